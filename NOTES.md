@@ -1,0 +1,18 @@
+# Notes
+
+## Open questions about the spec
+- **Must the single lamp be at a corner?** The spec chooses corners, but also wants exactly one lamp
+  whenever one *position* lights everything, and in a star that's no corner. We take the second to
+  win: the single lamp may stand anywhere, even between whole coordinates.
+- **May several lamps share the job of covering one triangle?** We say no, since every triangle has
+  to be wholly visible from its one assigned lamp. A lamp is removed only if each of its triangles
+  is wholly visible from some other lamp.
+
+## Rules that must always hold
+1. No part of a triangle is hidden from the lamp that it's assigned to.
+2. The triangles cover the room exactly: no gap, no overlap, and nothing outside the walls.
+3. I never get more lamps than a third of the corners.
+4. If one position can light everything, I get exactly one lamp.
+5. The region for a single lamp has every position that lights the whole room, and no other.
+6. No lamp is left whose triangles the others could cover.
+7. Every simple polygon gets an answer, and an outline that touches or crosses itself is refused.
