@@ -1,0 +1,62 @@
+// Points, walls and triangles, and the one exact test that all decisions about them come down to.
+
+import big { Integer }
+
+pub data Point { x: Int, y: Int }
+
+Point is Ordered  // From left to right, and then upward.
+
+Point is Shown {
+  fn text(self) -> Text { "({@x}, {@y})" }
+}
+
+pub data Wall { from: Point, to: Point }
+
+// Which way one direction bends from another, with y pointing up. Opposite ones are `straight` too.
+pub type Turn = left | straight | right
+
+// Positive if `second` points to the left of `first`, and negative if it points to the right.
+pub spec fn cross(first: Wall, second: Wall) -> Int {
+  (first.to.x - first.from.x) * (second.to.y - second.from.y)
+    - (first.to.y - first.from.y) * (second.to.x - second.from.x)
+}
+
+// Which way the path from `a` through `b` to `c` bends.
+pub inline fn turn(a: Point, b: Point, c: Point) -> Turn {
+  turn_between(Wall { from: a, to: b }, Wall { from: a, to: c })
+}
+
+pub inline fn turn_between(first: Wall, second: Wall) -> Turn {
+  claim (result == :left) == (cross(first, second) > 0)
+  claim (result == :right) == (cross(first, second) < 0)
+
+  if first.to.x.checked_sub(first.from.x) is some(first_x)
+      and first.to.y.checked_sub(first.from.y) is some(first_y)
+      and second.to.x.checked_sub(second.from.x) is some(second_x)
+      and second.to.y.checked_sub(second.from.y) is some(second_y) {
+    leftward = i128(first_x) * second_y
+    rightward = i128(first_y) * second_x
+    return if leftward > rightward {
+      :left
+    } else if leftward < rightward {
+      :right
+    } else {
+      :straight
+    }
+  }
+
+  turn_between_long(first, second)
+}
+
+// For walls that span more than an Int holds, whose products may not fit an i128.
+fn turn_between_long(first: Wall, second: Wall) -> Turn {
+  claim (result == :left) == (cross(first, second) > 0)
+  claim (result == :right) == (cross(first, second) < 0)
+
+  order = first.run().mul(second.rise()).compare(first.rise().mul(second.run()))
+  if order > 0 { :left } else if order < 0 { :right } else { :straight }
+}
+
+internal fn Wall.run(self) -> Integer { Integer.from_int(@to.x).sub_int(@from.x) }
+
+internal fn Wall.rise(self) -> Integer { Integer.from_int(@to.y).sub_int(@from.y) }
