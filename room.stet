@@ -1,0 +1,156 @@
+// Checks that an outline is a simple polygon, by sweeping across it from left to right.
+
+import ./geometry { Point, Wall, turn }
+
+// Why an outline isn't a room.
+pub type Problem =
+  | too_few_corners
+  // They cross, touch or overlap, other than at the corner that joins them.
+  | walls_meet(Wall, Wall)
+
+Problem is Shown {
+  fn text(self) -> Text {
+    match self {
+      :too_few_corners => "a room needs at least three different corners"
+      :walls_meet(a, b) => "the wall from {a.from} to {a.to} meets the wall from {b.from} to {b.to}"
+    }
+  }
+}
+
+// A simple polygon. Wall number i leads from corner number i to the next.
+pub type Room {
+  pub readonly corners: List<Point>,    // Counterclockwise, so the inside is left of each wall.
+  internal readonly stops: List<Stop>,  // One for each corner, from left to right.
+} where corners.size >= 3
+
+// A corner that the sweep came to, and the nearest walls straight below and above it.
+internal data Stop { corner: Int, below: Int?, above: Int? }
+
+// The outline may run either way round. A corner that's given twice in a row counts once, and so
+// does a first corner that's repeated at the end.
+pub fn Room.new(outline: [Point]) -> Room fails Problem {
+  var corners = copy outline
+  corners.dedup()
+  if corners.size > 1 and corners[0] == corners[corners.size - 1] { corners.pop() }
+  if corners.size < 3 { fail :too_few_corners }
+
+  is_reversed = is_clockwise(corners)
+  if is_reversed { corners.reverse() }
+  stops = sweep(corners) catch clash {
+    as_given = clash.walls.map(number => {
+      found = wall(corners, number)
+      if is_reversed { Wall { from: found.to, to: found.from } } else { found }
+    })
+
+    fail :walls_meet(as_given[0], as_given[1])
+  }
+
+  Room { corners, stops }
+}
+
+internal fn previous(corners: [Point], corner: Int) -> Int {
+  if corner == 0 { corners.size - 1 } else { corner - 1 }
+}
+
+internal fn next(corners: [Point], corner: Int) -> Int {
+  if corner == corners.size - 1 { 0 } else { corner + 1 }
+}
+
+internal fn wall(corners: [Point], number: Int) -> Wall {
+  Wall { from: corners[number], to: corners[next(corners, number)] }
+}
+
+// A simple polygon's leftmost corner is convex, so it turns the way that the whole outline does.
+fn is_clockwise(corners: [Point]) -> Bool {
+  leftmost = corners.find_min_by(corner => corner) else panic("an outline has corners")
+  before = corners[previous(corners, leftmost)]
+  turn(before, corners[leftmost], corners[next(corners, leftmost)]) == :right
+}
+
+// Two walls that meet where they shouldn't.
+type Clash { walls: [Int; 2] }
+
+// Shamos and Hoey's sweep. Corners with the same x are taken from the bottom up, as if the sweep
+// line leaned a little, so an upright wall is no special case.
+fn sweep(corners: [Point]) -> List<Stop> fails Clash {
+  var order = List.filled_by(corners.size, corner => corner)
+  order.sort_by(corner => corners[corner])
+
+  var stops = List<Stop>()
+  var crossed = List<Int>()  // The walls that the sweep line crosses, from the bottom up.
+  for rank, corner in order {
+    if order.get(rank + 1) is some(twin) and corners[twin] == corners[corner] {
+      fail Clash { walls: [corner, twin] }
+    }
+
+    stops.push(pass_corner(corners, corner, edit crossed))
+  }
+
+  stops
+}
+
+// Replaces the walls that end at a corner with those that start there.
+fn pass_corner(corners: [Point], corner: Int, edit crossed: List<Int>) -> Stop fails Clash {
+  point = corners[corner]
+  first = crossed.partition_point(number => side(corners, number, point) == :above)
+  var end = first
+  while crossed.get(end) is some(number) and side(corners, number, point) == :on {
+    if number != corner and number != previous(corners, corner) {
+      fail Clash { walls: [number, corner] }
+    }
+
+    end += 1
+  }
+
+  stop = Stop { corner, below: crossed.get(first - 1), above: crossed.get(end) }
+  starting = walls_starting_at(corners, corner)
+  new_end = first + starting.size
+  crossed.replace_range(first, end, starting)
+
+  // Two walls are always neighbors on the sweep line before it reaches their crossing.
+  for upper_at in [first, new_end] {
+    if crossed.get(upper_at - 1) is some(lower)
+        and crossed.get(upper_at) is some(upper)
+        and straddles(corners, lower, upper)
+        and straddles(corners, upper, lower) {
+      fail Clash { walls: [lower, upper] }
+    }
+  }
+
+  stop
+}
+
+// The walls whose left end is this corner, from the bottom up.
+fn walls_starting_at(corners: [Point], corner: Int) -> List<Int> fails Clash {
+  before = previous(corners, corner)
+  point = corners[corner]
+  after = corners[next(corners, corner)]
+  match (corners[before] > point, after > point) {
+    (false, false) => []
+    (true, false) => [before]
+    (false, true) => [corner]
+    (true, true) => match side(corners, before, after) {
+      :above => [before, corner]
+      :below => [corner, before]
+      :on => fail Clash { walls: [before, corner] }
+    }
+  }
+}
+
+type Side = above | on | below
+
+// Which side of a wall's line a point is on.
+fn side(corners: [Point], number: Int, point: Point) -> Side {
+  Wall { from, to } = wall(corners, number)
+  match if from < to { turn(from, to, point) } else { turn(to, from, point) } {
+    :left => :above
+    :straight => :on
+    :right => :below
+  }
+}
+
+// Whether one wall has an end on each side of another wall's line.
+fn straddles(corners: [Point], number: Int, other: Int) -> Bool {
+  Wall { from, to } = wall(corners, number)
+  (side(corners, other, from), side(corners, other, to)) is (:above, :below) | (:below, :above)
+}
