@@ -60,3 +60,6 @@ fn turn_between_long(first: Wall, second: Wall) -> Turn {
 internal fn Wall.run(self) -> Integer { Integer.from_int(@to.x).sub_int(@from.x) }
 
 internal fn Wall.rise(self) -> Integer { Integer.from_int(@to.y).sub_int(@from.y) }
+
+// Its corners run counterclockwise.
+pub data Triangle { a: Point, b: Point, c: Point }

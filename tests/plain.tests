@@ -1,6 +1,6 @@
 // Slow, obvious geometry for small coordinates, which calls none of the package's code.
 
-import lamps { Point, Wall }
+import lamps { Point, Triangle, Wall }
 
 // Twice the area of a triangle, which is negative if it runs clockwise.
 pub fn area(a: Point, b: Point, c: Point) -> Int {
@@ -26,7 +26,7 @@ fn cross_each_other(a: Wall, b: Wall) -> Bool {
     and area(b.from, b.to, a.from).sign() * area(b.from, b.to, a.to).sign() < 0
 }
 
-pub fn share_a_point(a: Wall, b: Wall) -> Bool {
+fn share_a_point(a: Wall, b: Wall) -> Bool {
   cross_each_other(a, b) or is_on(a, b.from) or is_on(a, b.to) or is_on(b, a.from) or is_on(b, a.to)
 }
 
@@ -49,4 +49,57 @@ pub fn is_simple(outline: [Point]) -> Bool {
   }
 
   all.size >= 3
+}
+
+pub fn scaled(outline: [Point], factor: Int) -> List<Point> {
+  outline.map(point => Point { x: point.x * factor, y: point.y * factor })
+}
+
+// Whether a point is in the room or on a wall, by counting the walls to its right.
+fn contains(all: [Wall], point: Point) -> Bool {
+  crossings = all.count(wall => {
+    (low, high) = if wall.from.y < wall.to.y { (wall.from, wall.to) } else { (wall.to, wall.from) }
+    low.y <= point.y < high.y and area(low, high, point) > 0
+  })
+
+  crossings % 2 == 1 or all.any(wall => is_on(wall, point))
+}
+
+// Whether the straight line between two points never leaves the room.
+pub fn sees(outline: [Point], from: Point, to: Point) -> Bool {
+  line = Wall { from, to }
+  if walls(outline).any(wall => cross_each_other(wall, line)) { return false }
+
+  // It can only leave at a corner, so the middle of each stretch between those speaks for the rest.
+  stops = (outline.filter(corner => is_on(line, corner)) + [from, to]).sorted_by(p => (p.x, p.y))
+  doubled = walls(scaled(outline, 2))
+  for i in 1..stops.size {
+    middle = Point { x: stops[i - 1].x + stops[i].x, y: stops[i - 1].y + stops[i].y }
+    if not contains(doubled, middle) { return false }
+  }
+
+  true
+}
+
+// Whether one of `near`'s sides has all of `far` beyond it.
+fn fences_off(near: Triangle, far: Triangle) -> Bool {
+  walls([near.a, near.b, near.c]).any(side => {
+    [far.a, far.b, far.c].all(corner => area(side.from, side.to, corner) <= 0)
+  })
+}
+
+// Whether the triangles are in the room, don't overlap, and have the room's area between them.
+pub fn cover_exactly(outline: [Point], triangles: [Triangle]) -> Bool {
+  for i, one in triangles {
+    if area(one.a, one.b, one.c) <= 0 { return false }
+    if not walls([one.a, one.b, one.c]).all(side => sees(outline, side.from, side.to)) {
+      return false
+    }
+
+    if not triangles[..i].all(other => fences_off(one, other) or fences_off(other, one)) {
+      return false
+    }
+  }
+
+  triangles.sum(one => area(one.a, one.b, one.c)) == outline_area(outline).abs()
 }
