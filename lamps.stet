@@ -13,4 +13,4 @@ pub type Room = room.Room
 pub type Problem = room.Problem
 
 // Cuts the room into triangles whose corners are its own. These are the ones that lamps are given.
-pub fn triangulate(space: Room) -> List<Triangle> { Mesh(space).triangles() }
+pub fn triangulate(room: Room) -> List<Triangle> { Mesh(room).triangles() }

@@ -1,0 +1,44 @@
+// Lines and the places where they meet, in integers of any size, so nothing is divided or rounded.
+
+import big { Integer }
+import ./geometry { Point, Wall }
+import ./position { Fraction, Position }
+
+// The place (x / scale, y / scale).
+pub data Spot { x: Integer, y: Integer, scale: Integer } where scale.sign() > 0
+
+pub fn Spot.of(point: Point) -> Spot {
+  Spot { x: Integer.from_int(point.x), y: Integer.from_int(point.y), scale: Integer.from_int(1) }
+}
+
+pub fn Spot.position(self) -> Position {
+  Position { x: Fraction(@x, @scale), y: Fraction(@y, @scale) }
+}
+
+pub fn Spot.is_left_of(self, other: Spot) -> Bool {
+  @x.mul(other.scale).compare(other.x.mul(@scale)) < 0
+}
+
+// A line with an inner side, which is where a * x + b * y + c is positive.
+pub data Line { a: Integer, b: Integer, c: Integer }
+
+// The inner side is on the wall's left.
+pub fn Line.along(wall: Wall) -> Line {
+  run = wall.run()
+  rise = wall.rise()
+  Line { a: rise.neg(), b: run, c: rise.mul_int(wall.from.x).sub(run.mul_int(wall.from.y)) }
+}
+
+// Returns 1 for a spot on the inner side, 0 on the line, and -1 on the outer side.
+pub fn Line.side(self, spot: Spot) -> Int {
+  @a.mul(spot.x).add(@b.mul(spot.y)).add(@c.mul(spot.scale)).sign()
+}
+
+// Where the two lines meet. `next` has to turn left from this one.
+pub fn Line.meet(self, next: Line) -> Spot {
+  Spot {
+    x: @b.mul(next.c).sub(next.b.mul(@c)),
+    y: @c.mul(next.a).sub(next.c.mul(@a)),
+    scale: @a.mul(next.b).sub(next.a.mul(@b)),
+  }
+}
