@@ -4,13 +4,21 @@ pub module
 
 import ./geometry
 import ./mesh { Mesh }
+import ./position
+import ./region
 import ./room
 
 pub type Point = geometry.Point
 pub type Wall = geometry.Wall
 pub type Triangle = geometry.Triangle
+pub type Fraction = position.Fraction
+pub type Position = position.Position
+pub type Region = region.Region
 pub type Room = room.Room
 pub type Problem = room.Problem
 
 // Cuts the room into triangles whose corners are its own. These are the ones that lamps are given.
 pub fn triangulate(room: Room) -> List<Triangle> { Mesh(room).triangles() }
+
+// The positions from which one lamp lights the whole room, or none if there aren't any.
+pub fn single_lamp_region(room: Room) -> Region? { region.find_region(room) }

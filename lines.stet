@@ -42,3 +42,18 @@ pub fn Line.meet(self, next: Line) -> Spot {
     scale: @a.mul(next.b).sub(next.a.mul(@b)),
   }
 }
+
+// Adds up positive multiples of two lines that face up and down, so that y drops out. Whatever is
+// on the inner side of both is on the inner side of the result.
+pub fn Line.cancel_y(self, other: Line) -> Line { @blend(other.b.abs(), other, @b.abs()) }
+
+// The same for x, with lines that face right and left.
+pub fn Line.cancel_x(self, other: Line) -> Line { @blend(other.a.abs(), other, @a.abs()) }
+
+fn Line.blend(self, weight: Integer, other: Line, other_weight: Integer) -> Line {
+  Line {
+    a: @a.mul(weight).add(other.a.mul(other_weight)),
+    b: @b.mul(weight).add(other.b.mul(other_weight)),
+    c: @c.mul(weight).add(other.c.mul(other_weight)),
+  }
+}

@@ -48,6 +48,10 @@ pub fn Room.new(outline: [Point]) -> Room fails Problem {
   Room { corners, stops }
 }
 
+pub fn Room.walls(self) -> List<Wall> {
+  List.filled_by(@corners.size, number => wall(@corners, number))
+}
+
 internal fn previous(corners: [Point], corner: Int) -> Int {
   if corner == 0 { corners.size - 1 } else { corner - 1 }
 }

@@ -49,3 +49,24 @@ fn fits(outline: [Point], corner: Int) -> Bool {
 
   true
 }
+
+// A simple polygon whose corners go once round a point. In half of them one is then nudged,
+// so the region for a single lamp is often tiny, or only just gone.
+pub fn random_star(edit rng: random.Rng) -> List<Point> {
+  reach = [2, 3, 6, 50][rng.below(4)]
+  loop {
+    var outline = List.filled_by(3 + rng.below(14), _ => {
+      at(rng.below(2 * reach + 1) - reach, rng.below(2 * reach + 1) - reach)
+    })
+
+    outline.sort_by(corner => F64(corner.y).atan2(F64(corner.x)))
+    if rng.below(2) == 0 { outline[rng.below(outline.size)].x += 1 }
+    outline.dedup()
+    if plain.is_simple(outline) { return outline }
+  }
+}
+
+// Only its middle, at (1/2, 1/2), sees into all four blades.
+pub fn pinwheel() -> List<Point> {
+  points([(2, 2), (4, 4), (-1, 2), (-3, 4), (-1, -1), (-3, -3), (2, -1), (4, -3)])
+}

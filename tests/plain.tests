@@ -1,6 +1,6 @@
 // Slow, obvious geometry for small coordinates, which calls none of the package's code.
 
-import lamps { Point, Triangle, Wall }
+import lamps { Point, Position, Triangle, Wall }
 
 // Twice the area of a triangle, which is negative if it runs clockwise.
 pub fn area(a: Point, b: Point, c: Point) -> Int {
@@ -102,4 +102,53 @@ pub fn cover_exactly(outline: [Point], triangles: [Triangle]) -> Bool {
   }
 
   triangles.sum(one => area(one.a, one.b, one.c)) == outline_area(outline).abs()
+}
+
+// The place (x / scale, y / scale), in lowest terms.
+pub data Place { x: Int, y: Int, scale: Int }
+
+fn place(x: Int, y: Int, scale: Int) -> Place {
+  common = x.gcd(y).gcd(scale) * scale.sign()
+  Place { x: x / common, y: y / common, scale: scale / common }
+}
+
+pub fn place_of(position: Position) -> Place {
+  parts = [
+    position.x.numerator,
+    position.x.denominator,
+    position.y.numerator,
+    position.y.denominator,
+  ].map(part => part.to_int() else panic("the room is small"))
+  place(parts[0] * parts[3], parts[2] * parts[1], parts[1] * parts[3])
+}
+
+// Whether no wall has the place on its outer side.
+fn is_within_walls(outline: [Point], spot: Place) -> Bool {
+  direction = outline_area(outline).sign()
+  walls(scaled(outline, spot.scale)).all(wall => {
+    area(wall.from, wall.to, Point { x: spot.x, y: spot.y }).sign() != -direction
+  })
+}
+
+// The corners of the region for a single lamp, found by trying wherever two walls' lines meet.
+pub fn region_corners(outline: [Point]) -> Set<Place> {
+  var found = Set<Place>()
+  for one in walls(outline) {
+    for other in walls(outline) {
+      near = area(other.from, other.to, one.from)
+      far = area(other.from, other.to, one.to)
+      if near <= far { continue }
+      spot =
+        place(one.to.x * near - one.from.x * far, one.to.y * near - one.from.y * far, near - far)
+      if is_within_walls(outline, spot) { found.add(spot) }
+    }
+  }
+
+  found
+}
+
+// A place that sees three corners of a triangle sees all of it, since a room has no holes.
+pub fn sees_all(outline: [Point], spot: Place, corners: [Point]) -> Bool {
+  room = scaled(outline, spot.scale)
+  scaled(corners, spot.scale).all(corner => sees(room, Point { x: spot.x, y: spot.y }, corner))
 }
