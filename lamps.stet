@@ -3,6 +3,7 @@
 pub module
 
 import ./geometry
+import ./lighting
 import ./mesh { Mesh }
 import ./position
 import ./region
@@ -14,8 +15,12 @@ pub type Triangle = geometry.Triangle
 pub type Fraction = position.Fraction
 pub type Position = position.Position
 pub type Region = region.Region
+pub type Lamp = lighting.Lamp
 pub type Room = room.Room
 pub type Problem = room.Problem
+
+// Chooses lamps that light the whole room, and gives each of the room's triangles to one of them.
+pub fn place(room: Room) -> List<Lamp> { lighting.place_lamps(room) }
 
 // Cuts the room into triangles whose corners are its own. These are the ones that lamps are given.
 pub fn triangulate(room: Room) -> List<Triangle> { Mesh(room).triangles() }

@@ -9,7 +9,11 @@ import ./room { Room }
 pub data Cell { corners: [Int; 3], neighbors: [Int?; 3] }
 
 // Each cell comes before its neighbor beyond side 2, and only the last has none there.
-pub type Mesh { pub readonly corners: List<Point>, pub readonly cells: List<Cell> }
+pub type Mesh {
+  pub readonly corners: List<Point>,
+  pub readonly cells: List<Cell>,
+  pub readonly fans: List<List<Int>>,  // For each corner, the cells that have it.
+}
 
 // A corner that's not yet cut off, and the cell behind the side that leads to it.
 data Step { corner: Int, behind: Int? }
@@ -26,7 +30,16 @@ pub fn Mesh.new(room: Room) -> Mesh {
   }
 
   if path.size != 2 { panic("the ears use up the room") }
-  Mesh { corners, cells }
+  Mesh { corners, fans: fans_of(cells, corners.size), cells }
+}
+
+fn fans_of(cells: [Cell], corner_count: Size) -> List<List<Int>> {
+  var fans = List.filled(corner_count, List<Int>())
+  for number, cell in cells {
+    for corner in cell.corners { fans[corner].push(number) }
+  }
+
+  fans
 }
 
 // Cuts off the path's last corner, and returns the step that now leads to the same corner as

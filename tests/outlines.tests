@@ -70,3 +70,13 @@ pub fn random_star(edit rng: random.Rng) -> List<Point> {
 pub fn pinwheel() -> List<Point> {
   points([(2, 2), (4, 4), (-1, 2), (-3, 4), (-1, -1), (-3, -3), (2, -1), (4, -3)])
 }
+
+// No position sees the tips of two teeth, so it needs a lamp for every third corner.
+pub fn comb(teeth: Int) -> List<Point> {
+  var outline = points([(0, 0), (1, 10)])
+  for tooth in 1..teeth {
+    outline += points([(6 * tooth - 4, 1), (6 * tooth, 1), (6 * tooth + 1, 10)])
+  }
+
+  outline + [at(6 * teeth - 4, 0)]
+}

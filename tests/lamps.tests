@@ -1,0 +1,37 @@
+import lamps { Lamp, Point, Room, Triangle, place }
+import random
+import ./outlines { at, comb, each_tiny_outline, random_outline, random_star }
+import ./plain
+
+fn lights(outline: [Point], lamp: Lamp, triangle: Triangle) -> Bool {
+  plain.sees_all(outline, plain.place_of(lamp.position), [triangle.a, triangle.b, triangle.c])
+}
+
+fn expect_good_lamps(outline: [Point]) {
+  placed = place(Room(outline))
+  expect placed.all(lamp => lamp.triangles.all(triangle => lights(outline, lamp, triangle)))
+  expect plain.cover_exactly(outline, placed.flat_map(lamp => lamp.triangles))
+  expect 3 * placed.size <= outline.size
+  expect placed.all(lamp => lamp.position.to_point() is some(point) and outline.has(point))
+}
+
+test "a comb gets a lamp for each tooth, which is a third of its corners" {
+  teeth = each(1..9)
+  expect comb(teeth).size == 3 * teeth
+  expect place(Room(comb(teeth))).size == teeth
+  expect_good_lamps(comb(teeth))
+}
+
+test "every tiny room is lit" {
+  each_tiny_outline([at(each(0..3), each(0..3))], outline => {
+    if plain.is_simple(outline) { expect_good_lamps(outline) }
+  })
+}
+
+test "a random room is lit" (seed: Int) {
+  var rng = random.new(seed)
+  for _ in 0..3 {
+    expect_good_lamps(random_outline(edit rng))
+    expect_good_lamps(random_star(edit rng))
+  }
+}
