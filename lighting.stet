@@ -5,15 +5,19 @@ import ./geometry { Triangle }
 import ./mesh { Mesh }
 import ./position { Position }
 import ./room { Room }
+import ./thinning { thin_out }
 
 // All of each triangle is visible from the position.
 pub data Lamp { position: Position, triangles: List<Triangle> }
 
 pub fn place_lamps(room: Room) -> List<Lamp> {
   mesh = Mesh(room)
-  triangles = mesh.triangles()
-  smallest_class(mesh).map(corner => Lamp {
+  choice = thin_out(mesh, smallest_class(mesh))
+  var lamps = choice.corners.map(corner => Lamp {
     position: Position.of(mesh.corners[corner]),
-    triangles: mesh.fans[corner].map(cell => triangles[cell]),
+    triangles: [],
   })
+
+  for cell, triangle in mesh.triangles() { lamps[choice.owners[cell]].triangles.push(triangle) }
+  lamps
 }

@@ -1,6 +1,6 @@
 import lamps { Lamp, Point, Room, Triangle, place }
 import random
-import ./outlines { at, comb, each_tiny_outline, random_outline, random_star }
+import ./outlines { at, comb, each_tiny_outline, points, random_outline, random_star }
 import ./plain
 
 fn lights(outline: [Point], lamp: Lamp, triangle: Triangle) -> Bool {
@@ -13,6 +13,12 @@ fn expect_good_lamps(outline: [Point]) {
   expect plain.cover_exactly(outline, placed.flat_map(lamp => lamp.triangles))
   expect 3 * placed.size <= outline.size
   expect placed.all(lamp => lamp.position.to_point() is some(point) and outline.has(point))
+
+  // No lamp could be removed.
+  for lamp in placed {
+    others = placed.filter(other => other != lamp)
+    expect lamp.triangles.any(triangle => not others.any(other => lights(outline, other, triangle)))
+  }
 }
 
 test "a comb gets a lamp for each tooth, which is a third of its corners" {
@@ -20,6 +26,32 @@ test "a comb gets a lamp for each tooth, which is a third of its corners" {
   expect comb(teeth).size == 3 * teeth
   expect place(Room(comb(teeth))).size == teeth
   expect_good_lamps(comb(teeth))
+}
+
+test "a U with 80 corners keeps only a few lamps" {
+  var outline = List<Point>()
+  for wall in plain.walls(points([
+    (0, 0),
+    (6, 0),
+    (6, 6),
+    (4, 6),
+    (4, 2),
+    (2, 2),
+    (2, 6),
+    (0, 6),
+  ])) {
+    for step in 0..10 {
+      outline.push(
+        at(
+          (10 - step) * wall.from.x + step * wall.to.x,
+          (10 - step) * wall.from.y + step * wall.to.y,
+        )
+      )
+    }
+  }
+
+  expect place(Room(outline)).size <= 4
+  expect_good_lamps(outline)
 }
 
 test "every tiny room is lit" {

@@ -1,0 +1,43 @@
+// Removes the lamps whose triangles others can cover.
+
+import ./mesh { Mesh }
+import ./sight { cells_seen_from }
+
+pub data Choice {
+  corners: List<Int>,  // Where the remaining lamps are.
+  owners: List<Int>,   // For each cell, the place in `corners` of a lamp that sees all of it.
+}
+
+// Every cell has to have a corner among the candidates. Each lamp that remains owns a cell that no
+// other one sees whole.
+pub fn thin_out(mesh: Mesh, take candidates: List<Int>) -> Choice {
+  claim result.corners.size <= (old candidates).size
+
+  // Lamps with many cells of their own get the first chance. One whose cells are all lit by then is
+  // dropped without working out what it sees, which is what keeps a large open room quick.
+  candidates.sort_by_int(corner => -mesh.fans[corner].size)
+  var lamp_counts = List.filled(mesh.cells.size, 0)  // How many lamps see each cell.
+  var switched_on = List<Int>()
+  for corner in candidates {
+    if mesh.fans[corner].all(cell => lamp_counts[cell] > 0) { continue }
+    for cell in cells_seen_from(mesh, corner) { lamp_counts[cell] += 1 }
+    switched_on.push(corner)
+  }
+
+  // Later lamps may have made an earlier one needless. A lamp that's needed stays so as others go,
+  // so one pass is enough.
+  var corners = List<Int>(), owners = List<Int?>.filled(mesh.cells.size, none)
+  for corner in reverse switched_on {
+    seen = cells_seen_from(mesh, corner)
+    if seen.all(cell => lamp_counts[cell] > 1) {
+      for cell in seen { lamp_counts[cell] -= 1 }
+      continue
+    }
+
+    for cell in seen { owners[cell] = owners[cell] else corners.size }
+    for cell in mesh.fans[corner] { owners[cell] = corners.size }  // A lamp keeps its own cells.
+    corners.push(corner)
+  }
+
+  Choice { corners, owners: owners.map(owner => owner else panic("every cell is lit")) }
+}
