@@ -2,7 +2,7 @@
 
 ## Open questions about the spec
 - **Must the single lamp be at a corner?** The spec chooses corners, but also wants exactly one lamp
-  whenever one *position* lights everything, and in a star that's no corner. We take the second to
+  whenever one *position* lights everything, and in some rooms that's no corner. We take the second to
   win: the single lamp may stand anywhere, even between whole coordinates.
 - **May several lamps share the job of covering one triangle?** We say no, since every triangle has
   to be wholly visible from its one assigned lamp. A lamp is removed only if each of its triangles
@@ -16,3 +16,10 @@
 5. The region for a single lamp has every position that lights the whole room, and no other.
 6. No lamp is left whose triangles the others could cover.
 7. Every simple polygon gets an answer, and an outline that touches or crosses itself is refused.
+
+## Other rules
+- The single lamp goes to the first of `room.corners` that will do. If none will, it goes to the
+  middle of the region, rounded to whole coordinates when the rounded point is in the region too.
+- A lamp that stays keeps the triangles at its own corner. Any other triangle goes to some lamp that
+  sees all of it, which needn't be the nearest.
+- If an outline meets itself in several places, the refusal names just one pair of walls.

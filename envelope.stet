@@ -41,10 +41,8 @@ fn Envelope.number_after(self, start: Line) -> Int {
   @joints.partition_point(joint => start.side(joint) <= 0)
 }
 
-// Whether a spot on the line `start` is on the envelope or its inner side.
-pub fn Envelope.admits(self, spot: Spot, start: Line) -> Bool {
-  @lines[@number_after(start)].side(spot) >= 0
-}
+// The line that forms the envelope where it crosses `start`, which is upright and faces along it.
+pub fn Envelope.line_at(self, start: Line) -> read Line { @lines[@number_after(start)] }
 
 // The ends and joints of the stretch between two upright lines that face each other.
 pub fn Envelope.corners_between(self, start: Line, end: Line) -> List<Spot> {

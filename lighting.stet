@@ -4,6 +4,7 @@ import ./coloring { smallest_class }
 import ./geometry { Triangle }
 import ./mesh { Mesh }
 import ./position { Position }
+import ./region { find_region }
 import ./room { Room }
 import ./thinning { thin_out }
 
@@ -12,6 +13,11 @@ pub data Lamp { position: Position, triangles: List<Triangle> }
 
 pub fn place_lamps(room: Room) -> List<Lamp> {
   mesh = Mesh(room)
+  region = find_region(room) else return lamps_at_corners(mesh)
+  [Lamp { position: region.lamp_spot(room).position(), triangles: mesh.triangles() }]
+}
+
+fn lamps_at_corners(mesh: Mesh) -> List<Lamp> {
   choice = thin_out(mesh, smallest_class(mesh))
   var lamps = choice.corners.map(corner => Lamp {
     position: Position.of(mesh.corners[corner]),

@@ -19,6 +19,20 @@ pub fn Spot.is_left_of(self, other: Spot) -> Bool {
   @x.mul(other.scale).compare(other.x.mul(@scale)) < 0
 }
 
+pub fn Spot.halfway_to(self, other: Spot) -> Spot {
+  Spot {
+    x: @x.mul(other.scale).add(other.x.mul(@scale)),
+    y: @y.mul(other.scale).add(other.y.mul(@scale)),
+    scale: @scale.mul(other.scale).mul_int(2),
+  }
+}
+
+pub fn Spot.nearest_point(self) -> Point? {
+  x = try @x.div_rounded(@scale, :half_even)
+  y = try @y.div_rounded(@scale, :half_even)
+  Point { x: try x.to_int(), y: try y.to_int() }
+}
+
 // A line with an inner side, which is where a * x + b * y + c is positive.
 pub data Line { a: Integer, b: Integer, c: Integer }
 
@@ -28,6 +42,13 @@ pub fn Line.along(wall: Wall) -> Line {
   rise = wall.rise()
   Line { a: rise.neg(), b: run, c: rise.mul_int(wall.from.x).sub(run.mul_int(wall.from.y)) }
 }
+
+// The upright line through a spot, whose inner side is to the right.
+pub fn Line.upright_at(spot: Spot) -> Line {
+  Line { a: spot.scale, b: Integer.from_int(0), c: spot.x.neg() }
+}
+
+pub fn Line.flipped(self) -> Line { Line { a: @a.neg(), b: @b.neg(), c: @c.neg() } }
 
 // Returns 1 for a spot on the inner side, 0 on the line, and -1 on the outer side.
 pub fn Line.side(self, spot: Spot) -> Int {

@@ -4,7 +4,6 @@
 // Walls that lead rightward bound it from below, and those that lead leftward from above. It
 // reaches as far to each side as that floor stays under that ceiling, and upright walls allow.
 
-import big { Integer }
 import ./envelope { Envelope }
 import ./geometry { Point, Wall }
 import ./lines { Line, Spot }
@@ -82,8 +81,25 @@ pub fn Region.has(self, point: Point) -> Bool {
   spot = Spot.of(point)
   if @left.side(spot) < 0 or @right.side(spot) < 0 { return false }
 
-  zero = Integer.from_int(0)
-  facing_right = Line { a: Integer.from_int(1), b: zero, c: spot.x.neg() }
-  facing_left = Line { a: Integer.from_int(-1), b: zero, c: spot.x }
-  @floor.admits(spot, facing_right) and @ceiling.admits(spot, facing_left)
+  upright = Line.upright_at(spot)
+  @floor.line_at(upright).side(spot) >= 0 and @ceiling.line_at(upright.flipped()).side(spot) >= 0
+}
+
+// Where to put the single lamp: at a corner of the room if one will do, and otherwise in the
+// region's middle, rounded to whole coordinates if that stays in the region.
+internal fn Region.lamp_spot(self, room: Room) -> Spot {
+  if room.corners.first_where(corner => @has(corner)) is some(corner) { return Spot.of(corner) }
+
+  middle = @middle()
+  if middle.nearest_point() is some(point) and @has(point) { Spot.of(point) } else { middle }
+}
+
+// Halfway between the two ends, and there halfway between the floor and the ceiling.
+fn Region.middle(self) -> Spot {
+  left_end = @left.meet(@floor.line_at(@left))
+  right_end = @right.meet(@ceiling.line_at(@right))
+  facing_right = Line.upright_at(left_end.halfway_to(right_end))
+  facing_left = facing_right.flipped()
+  bottom = facing_right.meet(@floor.line_at(facing_right))
+  bottom.halfway_to(facing_left.meet(@ceiling.line_at(facing_left)))
 }
