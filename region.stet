@@ -37,12 +37,11 @@ fn keep_floor_under_ceiling(floor: Envelope, ceiling: Envelope, edit span: Span)
   var lower = 0, upper = ceiling.lines.size - 1
   loop {
     span.narrow(floor.lines[lower].cancel_y(ceiling.lines[upper]))
-    match (floor.joints.get(lower), ceiling.joints.get(upper - 1)) {
-      (some(below), some(above)) => if below.is_left_of(above) { lower += 1 } else { upper -= 1 }
-      (some(_), none) => lower += 1
-      (none, some(_)) => upper -= 1
-      (none, none) => return
-    }
+    if lower == floor.joints.size and upper == 0 { return }
+
+    floor_bends_first = upper == 0
+      or (lower < floor.joints.size and floor.joints[lower].is_left_of(ceiling.joints[upper - 1]))
+    if floor_bends_first { lower += 1 } else { upper -= 1 }
   }
 }
 
