@@ -11,6 +11,8 @@ pub fn smallest_class(mesh: Mesh) -> List<Int> {
 
   var red = List<Int>(), green = List<Int>(), blue = List<Int>()
   for corner, color in color_corners(mesh) {
+    invariant red.size + green.size + blue.size == corner
+
     match color {
       :red => red.push(corner)
       :green => green.push(corner)
@@ -29,6 +31,8 @@ pub fn smallest_class(mesh: Mesh) -> List<Int> {
 
 // Puts the ears back, last first. Each one's base is then already colored, which decides its tip.
 fn color_corners(mesh: Mesh) -> List<Color> {
+  claim result.size == mesh.corners.size
+
   // The last ear's base is the wall between the last corner and the first.
   var colors = List.filled(mesh.corners.size, Color.red)
   colors[0] = :green

@@ -20,7 +20,12 @@ pub type Room = room.Room
 pub type Problem = room.Problem
 
 // Chooses lamps that light the whole room, and gives each of the room's triangles to one of them.
-pub fn place(room: Room) -> List<Lamp> { lighting.place_lamps(room) }
+pub fn place(room: Room) -> List<Lamp> {
+  // There are never more lamps than a third of the corners.
+  claim 3 * result.size <= room.corners.size
+
+  lighting.place_lamps(room)
+}
 
 // Cuts the room into triangles whose corners are its own. These are the ones that lamps are given.
 pub fn triangulate(room: Room) -> List<Triangle> { Mesh(room).triangles() }

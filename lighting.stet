@@ -12,12 +12,16 @@ import ./thinning { thin_out }
 pub data Lamp { position: Position, triangles: List<Triangle> }
 
 pub fn place_lamps(room: Room) -> List<Lamp> {
+  claim 3 * result.size <= room.corners.size
+
   mesh = Mesh(room)
   region = find_region(room) else return lamps_at_corners(mesh)
   [Lamp { position: region.lamp_spot(room).position(), triangles: mesh.triangles() }]
 }
 
 fn lamps_at_corners(mesh: Mesh) -> List<Lamp> {
+  claim 3 * result.size <= mesh.corners.size
+
   choice = thin_out(mesh, smallest_class(mesh))
   var lamps = choice.corners.map(corner => Lamp {
     position: Position.of(mesh.corners[corner]),

@@ -20,6 +20,8 @@ data Step { corner: Int, behind: Int? }
 
 // Walks along the walls, and on reaching each corner cuts off as many ears as the sweep counted.
 pub fn Mesh.new(room: Room) -> Mesh {
+  claim result.corners == room.corners
+
   corners = room.corners[..]
   ear_counts = count_ears(room)
   var cells = List<Cell>(), path = List<Step>()

@@ -29,6 +29,8 @@ internal data Stop { corner: Int, below: Int?, above: Int? }
 // The outline may run either way round. A corner that's given twice in a row counts once, and so
 // does a first corner that's repeated at the end.
 pub fn Room.new(outline: [Point]) -> Room fails Problem {
+  claim if succeeds { result.corners.size <= outline.size }
+
   var corners = copy outline
   corners.dedup()
   if corners.size > 1 and corners[0] == corners[corners.size - 1] { corners.pop() }
