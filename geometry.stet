@@ -63,3 +63,18 @@ internal fn Wall.rise(self) -> Integer { Integer.from_int(@to.y).sub_int(@from.y
 
 // Its corners run counterclockwise.
 pub data Triangle { a: Point, b: Point, c: Point }
+
+// For claims: any position with rational coordinates, (x / scale, y / scale), if `scale` is
+// positive.
+pub spec data Place { x: Int, y: Int, scale: Int }
+
+// Positive if the place is left of the line from one point to another, and 0 if it's on that line.
+pub spec fn leftness(from: Point, to: Point, place: Place) -> Int {
+  (to.x - from.x) * (place.y - from.y * place.scale)
+    - (to.y - from.y) * (place.x - from.x * place.scale)
+}
+
+pub proof fn sign_of_product(a: Int, b: Int) {
+  claim (a * b > 0) == ((a > 0 and b > 0) or (a < 0 and b < 0))
+  claim (a * b < 0) == ((a > 0 and b < 0) or (a < 0 and b > 0))
+}

@@ -2,6 +2,7 @@
 
 pub module
 
+import ./cover { cover_exactly }
 import ./geometry
 import ./lighting
 import ./mesh { Mesh }
@@ -24,11 +25,18 @@ pub fn place(room: Room) -> List<Lamp> {
   // There are never more lamps than a third of the corners.
   claim 3 * result.size <= room.corners.size
 
+  // Their triangles leave no gap, don't overlap, and stay within the walls.
+  claim cover_exactly(lighting.all_triangles(result), room.corners)
+
   lighting.place_lamps(room)
 }
 
 // Cuts the room into triangles whose corners are its own. These are the ones that lamps are given.
-pub fn triangulate(room: Room) -> List<Triangle> { Mesh(room).triangles() }
+pub fn triangulate(room: Room) -> List<Triangle> {
+  claim cover_exactly(result, room.corners)
+
+  Mesh(room).triangles
+}
 
 // The positions from which one lamp lights the whole room, or none if there aren't any.
 pub fn single_lamp_region(room: Room) -> Region? { region.find_region(room) }

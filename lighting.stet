@@ -1,6 +1,7 @@
 // Chooses the lamps, and hands each its triangles.
 
 import ./coloring { smallest_class }
+import ./cover { cover_exactly }
 import ./geometry { Triangle }
 import ./mesh { Mesh }
 import ./position { Position }
@@ -11,16 +12,20 @@ import ./thinning { thin_out }
 // All of each triangle is visible from the position.
 pub data Lamp { position: Position, triangles: List<Triangle> }
 
+pub spec fn all_triangles(lamps: [Lamp]) -> [Triangle] { lamps.flat_map(lamp => lamp.triangles) }
+
 pub fn place_lamps(room: Room) -> List<Lamp> {
   claim 3 * result.size <= room.corners.size
+  claim cover_exactly(all_triangles(result), room.corners)
 
   mesh = Mesh(room)
   region = find_region(room) else return lamps_at_corners(mesh)
-  [Lamp { position: region.lamp_spot(room).position(), triangles: mesh.triangles() }]
+  [Lamp { position: region.lamp_spot(room).position(), triangles: mesh.triangles }]
 }
 
 fn lamps_at_corners(mesh: Mesh) -> List<Lamp> {
   claim 3 * result.size <= mesh.corners.size
+  claim is_permutation(all_triangles(result), mesh.triangles)
 
   choice = thin_out(mesh, smallest_class(mesh))
   var lamps = choice.corners.map(corner => Lamp {
@@ -28,6 +33,28 @@ fn lamps_at_corners(mesh: Mesh) -> List<Lamp> {
     triangles: [],
   })
 
-  for cell, triangle in mesh.triangles() { lamps[choice.owners[cell]].triangles.push(triangle) }
+  for cell, triangle in mesh.triangles {
+    invariant lamps.size == choice.corners.size
+    invariant every one: Triangle {
+      times_given(lamps, one) == mesh.triangles[..cell].count_of(one)
+    }
+
+    lamps[choice.owners[cell]].triangles.push(triangle)
+  }
+
+  prove every one: Triangle {
+    all_triangles(lamps).count_of(one) == times_given(lamps, one)
+  } by {
+    counting_by_lamp(lamps, one)
+  }
+
   lamps
+}
+
+spec fn times_given(lamps: [Lamp], triangle: Triangle) -> Int {
+  lamps.sum(lamp => lamp.triangles.count_of(triangle))
+}
+
+proof fn counting_by_lamp(lamps: [Lamp], triangle: Triangle) {
+  claim all_triangles(lamps).count_of(triangle) == times_given(lamps, triangle)
 }

@@ -1,5 +1,6 @@
 // A room's triangles, and which of them are neighbors.
 
+import ./cover { closing_up, cover_exactly, cutting_off, fill_between, walking_on }
 import ./ears { count_ears }
 import ./geometry { Point, Triangle, turn }
 import ./room { Room }
@@ -12,27 +13,75 @@ pub data Cell { corners: [Int; 3], neighbors: [Int?; 3] }
 pub type Mesh {
   pub readonly corners: List<Point>,
   pub readonly cells: List<Cell>,
-  pub readonly fans: List<List<Int>>,  // For each corner, the cells that have it.
+  pub readonly triangles: List<Triangle>,  // For each cell, where its corners are.
+  pub readonly fans: List<List<Int>>,      // For each corner, the cells that have it.
 }
 
 // A corner that's not yet cut off, and the cell behind the side that leads to it.
-data Step { corner: Int, behind: Int? }
+data Step { corner: Int, point: Point, behind: Int? }
 
 // Walks along the walls, and on reaching each corner cuts off as many ears as the sweep counted.
+// Whatever those counts are, this either covers the room exactly or panics.
 pub fn Mesh.new(room: Room) -> Mesh {
   claim result.corners == room.corners
+  claim cover_exactly(result.triangles, room.corners)
 
   corners = room.corners[..]
   ear_counts = count_ears(room)
-  var cells = List<Cell>(), path = List<Step>()
-  for corner in 0..corners.size {
-    var step = Step { corner, behind: none }
-    for _ in 0..ear_counts[corner] { step = cut_ear(corners, step, edit path, edit cells) }
+  var cells = List<Cell>(), triangles = List<Triangle>()
+  var path: List<Step> = [Step { corner: 0, point: corners[0], behind: none }]
+  for corner in 1..corners.size {
+    invariant path.size > 0 and path[0].point == corners[0]
+    invariant path[path.size - 1].point == corners[corner - 1]
+    invariant fill_between(
+      triangles,
+      corners[..corner - 1],
+      points(path[..path.size - 1]),
+      corners[corner - 1],
+    )
+
+    var step = Step { corner, point: corners[corner], behind: none }
+    prove fill_between(triangles, corners[..corner], points(path), step.point) by {
+      walking_on(triangles, corners[..corner], points(path), step.point)
+    }
+
+    for _ in 0..ear_counts[corner] {
+      invariant path.size > 0 and path[0].point == corners[0] and step.point == corners[corner]
+      invariant fill_between(triangles, corners[..corner], points(path), step.point)
+
+      spec before = points(path)
+      spec earlier = triangles
+      tip = path.pop() else panic("an ear has a tip")
+      base = path.last() else panic("an ear has a base")
+      if turn(base.point, tip.point, step.point) != :left { panic("an ear runs counterclockwise") }
+      triangles.push(Triangle { a: base.point, b: tip.point, c: step.point })
+      step.behind = add_cell(base, tip, step, edit cells)
+      proof cutting_off(earlier, corners[..corner], before, step.point)
+      prove points(path) == before[..before.size - 1]
+    }
+
     path.push(step)
   }
 
   if path.size != 2 { panic("the ears use up the room") }
-  Mesh { corners, fans: fans_of(cells, corners.size), cells }
+  prove points(path[..1]) == [corners[0]]
+  proof closing_up(triangles, corners)
+  Mesh { corners, fans: fans_of(cells, corners.size), cells, triangles }
+}
+
+spec fn points(path: [Step]) -> [Point] { path.map(step => step.point) }
+
+// Adds an ear's cell, links it with the cells behind its two outer sides, and returns its number.
+fn add_cell(base: Step, tip: Step, end: Step, edit cells: List<Cell>) -> Int {
+  ear = cells.size
+  if tip.behind is some(cell) { cells[cell].neighbors[2] = ear }
+  if end.behind is some(cell) { cells[cell].neighbors[2] = ear }
+  cells.push(Cell {
+    corners: [base.corner, tip.corner, end.corner],
+    neighbors: [tip.behind, end.behind, none],
+  })
+
+  ear
 }
 
 fn fans_of(cells: [Cell], corner_count: Size) -> List<List<Int>> {
@@ -42,32 +91,4 @@ fn fans_of(cells: [Cell], corner_count: Size) -> List<List<Int>> {
   }
 
   fans
-}
-
-// Cuts off the path's last corner, and returns the step that now leads to the same corner as
-// `step`.
-fn cut_ear(corners: [Point], step: Step, edit path: List<Step>, edit cells: List<Cell>) -> Step {
-  tip = path.pop() else panic("an ear has a tip")
-  base = path.last() else panic("an ear has a base")
-  if turn(corners[base.corner], corners[tip.corner], corners[step.corner]) != :left {
-    panic("an ear runs counterclockwise")
-  }
-
-  ear = cells.size
-  if tip.behind is some(cell) { cells[cell].neighbors[2] = ear }
-  if step.behind is some(cell) { cells[cell].neighbors[2] = ear }
-  cells.push(Cell {
-    corners: [base.corner, tip.corner, step.corner],
-    neighbors: [tip.behind, step.behind, none],
-  })
-
-  Step { corner: step.corner, behind: ear }
-}
-
-pub fn Mesh.triangles(self) -> List<Triangle> {
-  @cells.map(cell => Triangle {
-    a: @corners[cell.corners[0]],
-    b: @corners[cell.corners[1]],
-    c: @corners[cell.corners[2]],
-  })
 }

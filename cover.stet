@@ -1,0 +1,182 @@
+// What it means for triangles to cover a room exactly. Only claims use this.
+
+import ./geometry { Place, Point, Triangle, Wall, cross, leftness, sign_of_product }
+
+// How many times the outline goes counterclockwise round a place. For a room that's 1 inside and 0
+// outside, and it may be either on a wall.
+pub spec fn winding(corners: [Point], place: Place) -> Int {
+  if corners.size == 0 { 0 } else { crossings(corners, corners[0], place) }
+}
+
+// Counts how often a path, continued to `end`, crosses the ray that leads right from a place.
+pub spec fn crossings(path: [Point], end: Point, place: Place) -> Int {
+  last = path.last() else return 0
+  crossings(path[..path.size - 1], last, place) + crossing(last, end, place)
+}
+
+// An upward crossing counts as 1, and a downward one as -1.
+pub spec fn crossing(from: Point, to: Point, place: Place) -> Int {
+  opaque
+  signed_crossing(height(from, place), height(to, place), leftness(from, to, place))
+}
+
+spec fn signed_crossing(from_height: Int, to_height: Int, side: Int) -> Int {
+  if from_height <= 0 < to_height and side > 0 { return 1 }
+  if to_height <= 0 < from_height and side < 0 { return -1 }
+  0
+}
+
+spec fn height(point: Point, place: Place) -> Int { point.y * place.scale - place.y }
+
+// The place is inside the triangle, and not on its edge.
+pub spec fn surrounds(triangle: Triangle, place: Place) -> Bool {
+  opaque
+  leftness(triangle.a, triangle.b, place) > 0
+    and leftness(triangle.b, triangle.c, place) > 0
+    and leftness(triangle.c, triangle.a, place) > 0
+}
+
+// The place is inside the triangle or on its edge.
+pub spec fn holds(triangle: Triangle, place: Place) -> Bool {
+  opaque
+  leftness(triangle.a, triangle.b, place) >= 0
+    and leftness(triangle.b, triangle.c, place) >= 0
+    and leftness(triangle.c, triangle.a, place) >= 0
+}
+
+// With the room's winding for `count`, this says that a place in the room is in some triangle and
+// inside at most one, and that a place outside the room is inside none.
+pub spec fn is_covered(place: Place, triangles: [Triangle], count: Int) -> Bool {
+  triangles.count(triangle => surrounds(triangle, place)) <= count
+    and count <= triangles.count(triangle => holds(triangle, place))
+}
+
+pub spec fn cover_exactly(triangles: [Triangle], corners: [Point]) -> Bool {
+  every place: Place {
+    if place.scale > 0 { is_covered(place, triangles, winding(corners, place)) }
+  }
+}
+
+// The triangles cover just what lies between the walls and a shortcut, which both lead to `end`.
+pub spec fn fill_between(
+  triangles: [Triangle],
+  walls: [Point],
+  shortcut: [Point],
+  end: Point,
+) -> Bool {
+  opaque
+  every place: Place {
+    if place.scale > 0 {
+      is_covered(place, triangles, crossings(walls, end, place) - crossings(shortcut, end, place))
+    }
+  }
+}
+
+// Both paths go on along the next wall.
+pub proof fn walking_on(triangles: [Triangle], walls: [Point], shortcut: [Point], end: Point) {
+  require walls.size > 0, shortcut.size > 0, shortcut[shortcut.size - 1] == walls[walls.size - 1]
+  require fill_between(
+    triangles,
+    walls[..walls.size - 1],
+    shortcut[..shortcut.size - 1],
+    walls[walls.size - 1],
+  )
+  claim fill_between(triangles, walls, shortcut, end)
+}
+
+// The shortcut skips its last corner, and the ear there joins the triangles.
+pub proof fn cutting_off(triangles: [Triangle], walls: [Point], shortcut: [Point], end: Point) {
+  require shortcut.size >= 2, fill_between(triangles, walls, shortcut, end)
+
+  spec ear = Triangle { a: shortcut[shortcut.size - 2], b: shortcut[shortcut.size - 1], c: end }
+
+  require cross(Wall { from: ear.a, to: ear.b }, Wall { from: ear.a, to: ear.c }) > 0
+
+  claim fill_between(triangles + [ear], walls, shortcut[..shortcut.size - 1], end)
+
+  shorter = shortcut[..shortcut.size - 1]
+  prove every place: Place {
+    if place.scale > 0 {
+      is_covered(
+        place,
+        triangles + [ear],
+        crossings(walls, end, place) - crossings(shorter, end, place),
+      )
+    }
+  } by {
+    cutting_an_ear(ear, place)
+    prove is_covered(
+      place,
+      triangles,
+      crossings(walls, end, place) - crossings(shortcut, end, place),
+    )
+    prove crossings(shortcut, end, place)
+      == crossings(shorter, ear.b, place) + crossing(ear.b, end, place)
+    prove crossings(shorter, ear.b, place) - crossing(ear.a, ear.b, place)
+      == crossings(shorter, end, place) - crossing(ear.a, end, place)
+  }
+}
+
+// Once the shortcut is just the last wall, walked backward, the triangles cover the whole room.
+pub proof fn closing_up(triangles: [Triangle], corners: [Point]) {
+  require corners.size > 0
+  require fill_between(
+    triangles,
+    corners[..corners.size - 1],
+    [corners[0]],
+    corners[corners.size - 1],
+  )
+  claim cover_exactly(triangles, corners)
+
+  last = corners[corners.size - 1]
+  prove every place: Place {
+    if place.scale > 0 { is_covered(place, triangles, winding(corners, place)) }
+  } by {
+    going_back_cancels(corners[0], last, place)
+    prove crossings([corners[0]], last, place) == crossing(corners[0], last, place)
+  }
+}
+
+proof fn going_back_cancels(from: Point, to: Point, place: Place) {
+  claim crossing(from, to, place) + crossing(to, from, place) == 0
+  prove leftness(from, to, place) == -leftness(to, from, place)
+}
+
+// Cutting the corner b off a path changes its crossings just for the places in that triangle.
+proof fn cutting_an_ear(ear: Triangle, place: Place) {
+  require place.scale > 0
+  require cross(Wall { from: ear.a, to: ear.b }, Wall { from: ear.a, to: ear.c }) > 0
+
+  spec change =
+    crossing(ear.a, ear.b, place) + crossing(ear.b, ear.c, place) - crossing(ear.a, ear.c, place)
+  claim (if surrounds(ear, place) { 1 } else { 0 })
+    <= change
+    <= (if holds(ear, place) { 1 } else { 0 })
+
+  going_back_cancels(ear.a, ear.c, place)
+  area = cross(Wall { from: ear.a, to: ear.b }, Wall { from: ear.a, to: ear.c })
+  ab = leftness(ear.a, ear.b, place)
+  bc = leftness(ear.b, ear.c, place)
+  ca = leftness(ear.c, ear.a, place)
+  a = height(ear.a, place)
+  b = height(ear.b, place)
+  c = height(ear.c, place)
+  prove ab + bc + ca == area * place.scale
+  prove a * bc + b * ca + c * ab == 0
+  prove if a == 0 and b == 0 { ab == 0 }
+  winds_once(a, b, c, ab, bc, ca)
+}
+
+// The same in numbers: the corners' heights above the place, and how far left of each side it is.
+proof fn winds_once(a: Int, b: Int, c: Int, ab: Int, bc: Int, ca: Int) {
+  require ab + bc + ca > 0, a * bc + b * ca + c * ab == 0, if a == 0 and b == 0 { ab == 0 }
+
+  spec total = signed_crossing(a, b, ab) + signed_crossing(b, c, bc) + signed_crossing(c, a, ca)
+  claim 0 <= total <= 1
+  claim if ab > 0 and bc > 0 and ca > 0 { total == 1 }
+  claim if ab < 0 or bc < 0 or ca < 0 { total == 0 }
+
+  sign_of_product(a, bc)
+  sign_of_product(b, ca)
+  sign_of_product(c, ab)
+}
