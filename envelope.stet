@@ -1,21 +1,37 @@
 // The edge of the area that's on the inner side of several walls, which all lead rightward or all
 // lead leftward.
 
-import ./geometry { Wall, turn, turn_between }
+import ./geometry { Place, Wall, turn, turn_between }
 import ./lines { Line, Spot }
 
 // Its lines are in the order that the walls lead, and joint i is where line i gives way to the
 // next.
 pub type Envelope { pub readonly lines: List<Line>, pub readonly joints: List<Spot> }
 
+pub spec fn Envelope.allows(self, place: Place) -> Bool {
+  every line in @lines { line.at(place) >= 0 }
+}
+
 pub fn Envelope.new(take walls: List<Wall>) -> Envelope {
+  claim every line in result.lines {
+    any wall in old walls { line.follows(wall) }
+  }
+
   walls.sort_with(comes_before)
   var lines = List<Line>(), joints = List<Spot>()
   for at, wall in walls {
+    invariant every kept in lines {
+      any one in walls { kept.follows(one) }
+    }
+
     if at > 0 and turn_between(walls[at - 1], wall) == :straight { continue }
 
     line = Line.along(wall)
     while joints.last() is some(joint) and line.side(joint) <= 0 {
+      invariant every kept in lines {
+        any one in walls { kept.follows(one) }
+      }
+
       joints.pop()
       lines.pop()
     }

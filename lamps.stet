@@ -3,11 +3,11 @@
 pub module
 
 import ./cover { cover_exactly }
-import ./geometry
+import ./geometry { Place }
 import ./lighting
 import ./mesh { Mesh }
 import ./position
-import ./region
+import ./region { is_within }
 import ./room
 
 pub type Point = geometry.Point
@@ -28,6 +28,11 @@ pub fn place(room: Room) -> List<Lamp> {
   // Their triangles leave no gap, don't overlap, and stay within the walls.
   claim cover_exactly(lighting.all_triangles(result), room.corners)
 
+  // If one position can light everything, there's exactly one lamp.
+  claim every spot: Place {
+    if is_within(room.walls(), spot) { result.size == 1 }
+  }
+
   lighting.place_lamps(room)
 }
 
@@ -39,4 +44,10 @@ pub fn triangulate(room: Room) -> List<Triangle> {
 }
 
 // The positions from which one lamp lights the whole room, or none if there aren't any.
-pub fn single_lamp_region(room: Room) -> Region? { region.find_region(room) }
+pub fn single_lamp_region(room: Room) -> Region? {
+  claim if result is none {
+    every spot: Place { not is_within(room.walls(), spot) }
+  }
+
+  region.find_region(room.walls())
+}

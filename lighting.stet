@@ -2,10 +2,10 @@
 
 import ./coloring { smallest_class }
 import ./cover { cover_exactly }
-import ./geometry { Triangle }
+import ./geometry { Place, Triangle }
 import ./mesh { Mesh }
 import ./position { Position }
-import ./region { find_region }
+import ./region { find_region, is_within }
 import ./room { Room }
 import ./thinning { thin_out }
 
@@ -17,9 +17,12 @@ pub spec fn all_triangles(lamps: [Lamp]) -> [Triangle] { lamps.flat_map(lamp => 
 pub fn place_lamps(room: Room) -> List<Lamp> {
   claim 3 * result.size <= room.corners.size
   claim cover_exactly(all_triangles(result), room.corners)
+  claim every place: Place {
+    if is_within(room.walls(), place) { result.size == 1 }
+  }
 
   mesh = Mesh(room)
-  region = find_region(room) else return lamps_at_corners(mesh)
+  region = find_region(room.walls()) else return lamps_at_corners(mesh)
   [Lamp { position: region.lamp_spot(room).position(), triangles: mesh.triangles }]
 }
 

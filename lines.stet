@@ -1,7 +1,7 @@
 // Lines and the places where they meet, in integers of any size, so nothing is divided or rounded.
 
 import big { Integer }
-import ./geometry { Point, Wall }
+import ./geometry { Place, Point, Wall, leftness }
 import ./position { Fraction, Position }
 
 // The place (x / scale, y / scale).
@@ -36,8 +36,20 @@ pub fn Spot.nearest_point(self) -> Point? {
 // A line with an inner side, which is where a * x + b * y + c is positive.
 pub data Line { a: Integer, b: Integer, c: Integer }
 
+pub spec fn Line.at(self, place: Place) -> Int {
+  opaque
+  @a.value() * place.x + @b.value() * place.y + @c.value() * place.scale
+}
+
+pub spec fn Line.follows(self, wall: Wall) -> Bool {
+  @b.value() == wall.to.x - wall.from.x
+    and every place: Place { @at(place) == leftness(wall.from, wall.to, place) }
+}
+
 // The inner side is on the wall's left.
 pub fn Line.along(wall: Wall) -> Line {
+  claim result.follows(wall)
+
   run = wall.run()
   rise = wall.rise()
   Line { a: rise.neg(), b: run, c: rise.mul_int(wall.from.x).sub(run.mul_int(wall.from.y)) }
@@ -66,15 +78,49 @@ pub fn Line.meet(self, next: Line) -> Spot {
 
 // Adds up positive multiples of two lines that face up and down, so that y drops out. Whatever is
 // on the inner side of both is on the inner side of the result.
-pub fn Line.cancel_y(self, other: Line) -> Line { @blend(other.b.abs(), other, @b.abs()) }
+pub fn Line.cancel_y(self, other: Line) -> Line {
+  claim if @b.value() > 0 and other.b.value() < 0 { result.b.value() == 0 }
+  claim result.is_implied_by(self, other)
+
+  @blend(other.b.abs(), other, @b.abs())
+}
 
 // The same for x, with lines that face right and left.
-pub fn Line.cancel_x(self, other: Line) -> Line { @blend(other.a.abs(), other, @a.abs()) }
+pub fn Line.cancel_x(self, other: Line) -> Line {
+  claim if @a.value() > 0 and other.a.value() < 0 { result.a.value() == 0 }
+  claim if @b.value() == 0 and other.b.value() == 0 { result.b.value() == 0 }
+  claim result.is_implied_by(self, other)
+
+  @blend(other.a.abs(), other, @a.abs())
+}
+
+pub spec fn Line.is_implied_by(self, one: Line, other: Line) -> Bool {
+  every place: Place {
+    if one.at(place) >= 0 and other.at(place) >= 0 { @at(place) >= 0 }
+  }
+}
 
 fn Line.blend(self, weight: Integer, other: Line, other_weight: Integer) -> Line {
+  claim every place: Place {
+    result.at(place) == weight.value() * @at(place) + other_weight.value() * other.at(place)
+  }
+
   Line {
     a: @a.mul(weight).add(other.a.mul(other_weight)),
     b: @b.mul(weight).add(other.b.mul(other_weight)),
     c: @c.mul(weight).add(other.c.mul(other_weight)),
   }
+}
+
+pub proof fn Line.excludes_everything(self) {
+  require @a.value() == 0, @b.value() == 0, @c.value() < 0
+  claim every place: Place {
+    if place.scale > 0 { @at(place) < 0 }
+  }
+}
+
+pub proof fn sign_of_value(number: Integer) {
+  claim (number.sign() > 0) == (number.value() > 0)
+  claim (number.sign() < 0) == (number.value() < 0)
+  prove number.is_zero() == (number.value() == 0)
 }

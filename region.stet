@@ -5,37 +5,68 @@
 // reaches as far to each side as that floor stays under that ceiling, and upright walls allow.
 
 import ./envelope { Envelope }
-import ./geometry { Point, Wall }
-import ./lines { Line, Spot }
+import ./geometry { Place, Point, Wall, leftness }
+import ./lines { Line, Spot, sign_of_value }
 import ./position { Position }
 import ./room { Room }
 
 // It's convex and includes its edge. It's never empty, but may be just a segment or a point.
 pub type Region { floor: Envelope, ceiling: Envelope, left: Line, right: Line }
 
+// A place lights the whole room just if no wall has it on its outer side.
+pub spec fn is_within(walls: [Wall], place: Place) -> Bool {
+  place.scale > 0 and every wall in walls { leftness(wall.from, wall.to, place) >= 0 }
+}
+
 // Returns none if no position lights the whole room.
-internal fn find_region(room: Room) -> Region? {
-  walls = room.walls()
+internal fn find_region(walls: [Wall]) -> Region? {
+  claim if result is none {
+    every place: Place { not is_within(walls, place) }
+  }
+
   floor = Envelope(walls.filter(wall => wall.from.x < wall.to.x))
   ceiling = Envelope(walls.filter(wall => wall.from.x > wall.to.x))
-
   var span = Span {}
   for wall in walls {
+    invariant span.allows_all_within(walls)
+
     if wall.from.x == wall.to.x { span.narrow(Line.along(wall)) }
   }
 
   keep_floor_under_ceiling(floor, ceiling, edit span)
+  prove span.allows_all_within(walls)
   if span.is_ruled_out { return none }
+
   left = span.left else panic("a room ends on the left")
   right = span.right else panic("a room ends on the right")
-  if left.cancel_x(right).c.sign() < 0 { return none }
+  gap = left.cancel_x(right)
+  if gap.c.sign() < 0 {
+    proof sign_of_value(gap.c)
+    proof gap.excludes_everything()
+    return none
+  }
+
   Region { floor, ceiling, left, right }
 }
 
 // Goes from left to right, through each pair of lines of which one is straight above the other.
 fn keep_floor_under_ceiling(floor: Envelope, ceiling: Envelope, edit span: Span) {
+  proved require every line in floor.lines { line.b.value() > 0 }
+  proved require every line in ceiling.lines { line.b.value() < 0 }
+  claim every place: Place {
+    if (old span).allows(place) and floor.allows(place) and ceiling.allows(place) {
+      span.allows(place)
+    }
+  }
+
   var lower = 0, upper = ceiling.lines.size - 1
   loop {
+    invariant every place: Place {
+      if (old span).allows(place) and floor.allows(place) and ceiling.allows(place) {
+        span.allows(place)
+      }
+    }
+
     span.narrow(floor.lines[lower].cancel_y(ceiling.lines[upper]))
     if lower == floor.joints.size and upper == 0 { return }
 
@@ -47,14 +78,37 @@ fn keep_floor_under_ceiling(floor: Envelope, ceiling: Envelope, edit span: Span)
 
 // The values of x that are still possible: those on the inner side of two upright lines.
 type Span { left: Line? = none, right: Line? = none, is_ruled_out: Bool = false }
+  claim if @left is some(line) { line.a.value() > 0 and line.b.value() == 0 }
+  claim if @right is some(line) { line.a.value() < 0 and line.b.value() == 0 }
+
+spec fn Span.allows(self, place: Place) -> Bool {
+  place.scale > 0
+    and not @is_ruled_out
+    and (if @left is some(line) { line.at(place) >= 0 })
+    and (if @right is some(line) { line.at(place) >= 0 })
+}
+
+spec fn Span.allows_all_within(self, walls: [Wall]) -> Bool {
+  every place: Place {
+    if is_within(walls, place) { @allows(place) }
+  }
+}
 
 // `limit` has no term in y. If it has none in x either, it allows everything or nothing.
 fn Span.narrow(edit self, take limit: Line) {
+  proved require limit.b.value() == 0
+  claim every place: Place {
+    if (old self).allows(place) and (old limit).at(place) >= 0 { @allows(place) }
+  }
+
+  proof sign_of_value(limit.a)
+  proof sign_of_value(limit.c)
   if limit.a.sign() > 0 {
     if is_stricter(limit, @left) { @left = limit }
   } else if limit.a.sign() < 0 {
     if is_stricter(limit, @right) { @right = limit }
   } else if limit.c.sign() < 0 {
+    proof limit.excludes_everything()
     @is_ruled_out = true
   }
 }

@@ -51,6 +51,11 @@ pub fn Room.new(outline: [Point]) -> Room fails Problem {
 }
 
 pub fn Room.walls(self) -> List<Wall> {
+  claim result.size == @corners.size
+  claim every i, found in result {
+    found.from == @corners[i] and found.to == @corners[(i + 1) % @corners.size]
+  }
+
   List.filled_by(@corners.size, number => wall(@corners, number))
 }
 
