@@ -28,9 +28,11 @@ pub fn place(room: Room) -> List<Lamp> {
   // Their triangles leave no gap, don't overlap, and stay within the walls.
   claim cover_exactly(lighting.all_triangles(result), room.corners)
 
-  // If one position can light everything, there's exactly one lamp.
+  // If one position can light everything, there's exactly one lamp, and it's at such a position.
   claim every spot: Place {
-    if is_within(room.walls(), spot) { result.size == 1 }
+    if is_within(room.walls(), spot) {
+      result.size == 1 and is_within(room.walls(), result[0].position.place())
+    }
   }
 
   lighting.place_lamps(room)

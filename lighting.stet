@@ -18,12 +18,14 @@ pub fn place_lamps(room: Room) -> List<Lamp> {
   claim 3 * result.size <= room.corners.size
   claim cover_exactly(all_triangles(result), room.corners)
   claim every place: Place {
-    if is_within(room.walls(), place) { result.size == 1 }
+    if is_within(room.walls(), place) {
+      result.size == 1 and is_within(room.walls(), result[0].position.place())
+    }
   }
 
   mesh = Mesh(room)
   region = find_region(room.walls()) else return lamps_at_corners(mesh)
-  [Lamp { position: region.lamp_spot(room).position(), triangles: mesh.triangles }]
+  [Lamp { position: region.lamp_position(room), triangles: mesh.triangles }]
 }
 
 fn lamps_at_corners(mesh: Mesh) -> List<Lamp> {

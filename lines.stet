@@ -11,6 +11,20 @@ pub fn Spot.of(point: Point) -> Spot {
   Spot { x: Integer.from_int(point.x), y: Integer.from_int(point.y), scale: Integer.from_int(1) }
 }
 
+pub fn Spot.at(position: Position) -> Spot {
+  claim result.place() == position.place()
+
+  Spot {
+    x: position.x.numerator.mul(position.y.denominator),
+    y: position.y.numerator.mul(position.x.denominator),
+    scale: position.x.denominator.mul(position.y.denominator),
+  }
+}
+
+pub spec fn Spot.place(self) -> Place {
+  Place { x: @x.value(), y: @y.value(), scale: @scale.value() }
+}
+
 pub fn Spot.position(self) -> Position {
   Position { x: Fraction(@x, @scale), y: Fraction(@y, @scale) }
 }
@@ -64,7 +78,11 @@ pub fn Line.flipped(self) -> Line { Line { a: @a.neg(), b: @b.neg(), c: @c.neg()
 
 // Returns 1 for a spot on the inner side, 0 on the line, and -1 on the outer side.
 pub fn Line.side(self, spot: Spot) -> Int {
-  @a.mul(spot.x).add(@b.mul(spot.y)).add(@c.mul(spot.scale)).sign()
+  claim (result < 0) == (@at(spot.place()) < 0)
+
+  total = @a.mul(spot.x).add(@b.mul(spot.y)).add(@c.mul(spot.scale))
+  proof sign_of_value(total)
+  total.sign()
 }
 
 // Where the two lines meet. `next` has to turn left from this one.

@@ -2,7 +2,7 @@
 // put it in a shadow.
 
 import big { Integer }
-import ./geometry { Point }
+import ./geometry { Place, Point }
 
 // It's in lowest terms and its denominator is positive, so `==` compares values.
 pub type Fraction { pub readonly numerator: Integer, pub readonly denominator: Integer }
@@ -49,6 +49,14 @@ pub data Position { x: Fraction, y: Fraction }
 
 Position is Shown {
   fn text(self) -> Text { "({@x}, {@y})" }
+}
+
+internal spec fn Position.place(self) -> Place {
+  Place {
+    x: @x.numerator.value() * @y.denominator.value(),
+    y: @y.numerator.value() * @x.denominator.value(),
+    scale: @x.denominator.value() * @y.denominator.value(),
+  }
 }
 
 pub fn Position.of(point: Point) -> Position {

@@ -138,9 +138,35 @@ pub fn Region.has(self, point: Point) -> Bool {
   @floor.line_at(upright).side(spot) >= 0 and @ceiling.line_at(upright.flipped()).side(spot) >= 0
 }
 
-// Where to put the single lamp: at a corner of the room if one will do, and otherwise in the
-// region's middle, rounded to whole coordinates if that stays in the region.
-internal fn Region.lamp_spot(self, room: Room) -> Spot {
+// Where to put the single lamp. A wrong place would leave shadows, so it's checked against each
+// wall.
+internal fn Region.lamp_position(self, room: Room) -> Position {
+  claim is_within(room.walls(), result.place())
+
+  position = @best_spot(room).position()
+  if not lights_everything(room.walls(), Spot.at(position)) {
+    panic("the region is within the walls")
+  }
+
+  position
+}
+
+fn lights_everything(walls: [Wall], spot: Spot) -> Bool {
+  claim result == is_within(walls, spot.place())
+
+  proof sign_of_value(spot.scale)
+  for at, wall in walls {
+    invariant is_within(walls[..at], spot.place())
+
+    if Line.along(wall).side(spot) < 0 { return false }
+  }
+
+  true
+}
+
+// A corner of the room if one will do. Otherwise the region's middle, rounded to whole coordinates
+// if that stays in the region.
+fn Region.best_spot(self, room: Room) -> Spot {
   if room.corners.first_where(corner => @has(corner)) is some(corner) { return Spot.of(corner) }
 
   middle = @middle()
