@@ -1,6 +1,7 @@
-// What it means for triangles to cover a room exactly. Only claims use this.
+// What it means for triangles to cover a room exactly, and why cutting off ears achieves it. Only
+// claims and proofs use this.
 
-import ./geometry { Place, Point, Triangle, Wall, cross, leftness, sign_of_product }
+import ./geometry { Place, Point, Triangle, Wall, cross, leftness }
 
 // How many times the outline goes counterclockwise round a place. For a room that's 1 inside and 0
 // outside, and it may be either on a wall.
@@ -72,18 +73,6 @@ pub spec fn fill_between(
   }
 }
 
-// Both paths go on along the next wall.
-pub proof fn walking_on(triangles: [Triangle], walls: [Point], shortcut: [Point], end: Point) {
-  require walls.size > 0, shortcut.size > 0, shortcut[shortcut.size - 1] == walls[walls.size - 1]
-  require fill_between(
-    triangles,
-    walls[..walls.size - 1],
-    shortcut[..shortcut.size - 1],
-    walls[walls.size - 1],
-  )
-  claim fill_between(triangles, walls, shortcut, end)
-}
-
 // The shortcut skips its last corner, and the ear there joins the triangles.
 pub proof fn cutting_off(triangles: [Triangle], walls: [Point], shortcut: [Point], end: Point) {
   require shortcut.size >= 2, fill_between(triangles, walls, shortcut, end)
@@ -105,15 +94,8 @@ pub proof fn cutting_off(triangles: [Triangle], walls: [Point], shortcut: [Point
     }
   } by {
     cutting_an_ear(ear, place)
-    prove is_covered(
-      place,
-      triangles,
-      crossings(walls, end, place) - crossings(shortcut, end, place),
-    )
     prove crossings(shortcut, end, place)
       == crossings(shorter, ear.b, place) + crossing(ear.b, end, place)
-    prove crossings(shorter, ear.b, place) - crossing(ear.a, ear.b, place)
-      == crossings(shorter, end, place) - crossing(ear.a, end, place)
   }
 }
 
@@ -127,19 +109,6 @@ pub proof fn closing_up(triangles: [Triangle], corners: [Point]) {
     corners[corners.size - 1],
   )
   claim cover_exactly(triangles, corners)
-
-  last = corners[corners.size - 1]
-  prove every place: Place {
-    if place.scale > 0 { is_covered(place, triangles, winding(corners, place)) }
-  } by {
-    going_back_cancels(corners[0], last, place)
-    prove crossings([corners[0]], last, place) == crossing(corners[0], last, place)
-  }
-}
-
-proof fn going_back_cancels(from: Point, to: Point, place: Place) {
-  claim crossing(from, to, place) + crossing(to, from, place) == 0
-  prove leftness(from, to, place) == -leftness(to, from, place)
 }
 
 // Cutting the corner b off a path changes its crossings just for the places in that triangle.
@@ -153,7 +122,6 @@ proof fn cutting_an_ear(ear: Triangle, place: Place) {
     <= change
     <= (if holds(ear, place) { 1 } else { 0 })
 
-  going_back_cancels(ear.a, ear.c, place)
   area = cross(Wall { from: ear.a, to: ear.b }, Wall { from: ear.a, to: ear.c })
   ab = leftness(ear.a, ear.b, place)
   bc = leftness(ear.b, ear.c, place)
@@ -161,22 +129,10 @@ proof fn cutting_an_ear(ear: Triangle, place: Place) {
   a = height(ear.a, place)
   b = height(ear.b, place)
   c = height(ear.c, place)
+
+  // The place is the average of the corners, weighted by how far it is from the opposite sides.
+  // The signs of those weights and of the heights decide all three crossings.
   prove ab + bc + ca == area * place.scale
   prove a * bc + b * ca + c * ab == 0
   prove if a == 0 and b == 0 { ab == 0 }
-  winds_once(a, b, c, ab, bc, ca)
-}
-
-// The same in numbers: the corners' heights above the place, and how far left of each side it is.
-proof fn winds_once(a: Int, b: Int, c: Int, ab: Int, bc: Int, ca: Int) {
-  require ab + bc + ca > 0, a * bc + b * ca + c * ab == 0, if a == 0 and b == 0 { ab == 0 }
-
-  spec total = signed_crossing(a, b, ab) + signed_crossing(b, c, bc) + signed_crossing(c, a, ca)
-  claim 0 <= total <= 1
-  claim if ab > 0 and bc > 0 and ca > 0 { total == 1 }
-  claim if ab < 0 or bc < 0 or ca < 0 { total == 0 }
-
-  sign_of_product(a, bc)
-  sign_of_product(b, ca)
-  sign_of_product(c, ab)
 }

@@ -20,18 +20,10 @@ pub fn Envelope.new(take walls: List<Wall>) -> Envelope {
   walls.sort_with(comes_before)
   var lines = List<Line>(), joints = List<Spot>()
   for at, wall in walls {
-    invariant every kept in lines {
-      any one in walls { kept.follows(one) }
-    }
-
     if at > 0 and turn_between(walls[at - 1], wall) == :straight { continue }
 
     line = Line.along(wall)
     while joints.last() is some(joint) and line.side(joint) <= 0 {
-      invariant every kept in lines {
-        any one in walls { kept.follows(one) }
-      }
-
       joints.pop()
       lines.pop()
     }

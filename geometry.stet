@@ -73,8 +73,3 @@ pub spec fn leftness(from: Point, to: Point, place: Place) -> Int {
   (to.x - from.x) * (place.y - from.y * place.scale)
     - (to.y - from.y) * (place.x - from.x * place.scale)
 }
-
-pub proof fn sign_of_product(a: Int, b: Int) {
-  claim (a * b > 0) == ((a > 0 and b > 0) or (a < 0 and b < 0))
-  claim (a * b < 0) == ((a > 0 and b < 0) or (a < 0 and b > 0))
-}

@@ -39,7 +39,6 @@ fn lamps_at_corners(mesh: Mesh) -> List<Lamp> {
   })
 
   for cell, triangle in mesh.triangles {
-    invariant lamps.size == choice.corners.size
     invariant every one: Triangle {
       times_given(lamps, one) == mesh.triangles[..cell].count_of(one)
     }

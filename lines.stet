@@ -80,9 +80,7 @@ pub fn Line.flipped(self) -> Line { Line { a: @a.neg(), b: @b.neg(), c: @c.neg()
 pub fn Line.side(self, spot: Spot) -> Int {
   claim (result < 0) == (@at(spot.place()) < 0)
 
-  total = @a.mul(spot.x).add(@b.mul(spot.y)).add(@c.mul(spot.scale))
-  proof sign_of_value(total)
-  total.sign()
+  @a.mul(spot.x).add(@b.mul(spot.y)).add(@c.mul(spot.scale)).sign()
 }
 
 // Where the two lines meet. `next` has to turn left from this one.

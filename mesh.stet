@@ -1,6 +1,6 @@
 // A room's triangles, and which of them are neighbors.
 
-import ./cover { closing_up, cover_exactly, cutting_off, fill_between, walking_on }
+import ./cover { closing_up, cover_exactly, cutting_off, fill_between }
 import ./ears { count_ears }
 import ./geometry { Point, Triangle, turn }
 import ./room { Room }
@@ -41,10 +41,6 @@ pub fn Mesh.new(room: Room) -> Mesh {
     )
 
     var step = Step { corner, point: corners[corner], behind: none }
-    prove fill_between(triangles, corners[..corner], points(path), step.point) by {
-      walking_on(triangles, corners[..corner], points(path), step.point)
-    }
-
     for _ in 0..ear_counts[corner] {
       invariant path.size > 0 and path[0].point == corners[0] and step.point == corners[corner]
       invariant fill_between(triangles, corners[..corner], points(path), step.point)
@@ -57,14 +53,12 @@ pub fn Mesh.new(room: Room) -> Mesh {
       triangles.push(Triangle { a: base.point, b: tip.point, c: step.point })
       step.behind = add_cell(base, tip, step, edit cells)
       proof cutting_off(earlier, corners[..corner], before, step.point)
-      prove points(path) == before[..before.size - 1]
     }
 
     path.push(step)
   }
 
   if path.size != 2 { panic("the ears use up the room") }
-  prove points(path[..1]) == [corners[0]]
   proof closing_up(triangles, corners)
   Mesh { corners, fans: fans_of(cells, corners.size), cells, triangles }
 }

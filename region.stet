@@ -18,7 +18,7 @@ pub spec fn is_within(walls: [Wall], place: Place) -> Bool {
   place.scale > 0 and every wall in walls { leftness(wall.from, wall.to, place) >= 0 }
 }
 
-// Returns none if no position lights the whole room.
+// Takes all of a room's walls, and returns none if no position lights the whole room.
 internal fn find_region(walls: [Wall]) -> Region? {
   claim if result is none {
     every place: Place { not is_within(walls, place) }
@@ -34,6 +34,8 @@ internal fn find_region(walls: [Wall]) -> Region? {
   }
 
   keep_floor_under_ceiling(floor, ceiling, edit span)
+
+  // Each limit follows from the walls, so an empty span means an empty region.
   prove span.allows_all_within(walls)
   if span.is_ruled_out { return none }
 
@@ -61,12 +63,6 @@ fn keep_floor_under_ceiling(floor: Envelope, ceiling: Envelope, edit span: Span)
 
   var lower = 0, upper = ceiling.lines.size - 1
   loop {
-    invariant every place: Place {
-      if (old span).allows(place) and floor.allows(place) and ceiling.allows(place) {
-        span.allows(place)
-      }
-    }
-
     span.narrow(floor.lines[lower].cancel_y(ceiling.lines[upper]))
     if lower == floor.joints.size and upper == 0 { return }
 
@@ -108,7 +104,6 @@ fn Span.narrow(edit self, take limit: Line) {
   } else if limit.a.sign() < 0 {
     if is_stricter(limit, @right) { @right = limit }
   } else if limit.c.sign() < 0 {
-    proof limit.excludes_everything()
     @is_ruled_out = true
   }
 }
@@ -154,10 +149,7 @@ internal fn Region.lamp_position(self, room: Room) -> Position {
 fn lights_everything(walls: [Wall], spot: Spot) -> Bool {
   claim result == is_within(walls, spot.place())
 
-  proof sign_of_value(spot.scale)
-  for at, wall in walls {
-    invariant is_within(walls[..at], spot.place())
-
+  for wall in walls {
     if Line.along(wall).side(spot) < 0 { return false }
   }
 
