@@ -52,8 +52,13 @@ pub spec fn is_covered(place: Place, triangles: [Triangle], count: Int) -> Bool 
     and count <= triangles.count(triangle => holds(triangle, place))
 }
 
+// It has area and runs counterclockwise. Otherwise `holds` could be true of places far outside it.
+pub spec fn is_proper(triangle: Triangle) -> Bool {
+  cross(Wall { from: triangle.a, to: triangle.b }, Wall { from: triangle.a, to: triangle.c }) > 0
+}
+
 pub spec fn cover_exactly(triangles: [Triangle], corners: [Point]) -> Bool {
-  every place: Place {
+  triangles.all(is_proper) and every place: Place {
     if place.scale > 0 { is_covered(place, triangles, winding(corners, place)) }
   }
 }
@@ -79,7 +84,7 @@ pub proof fn cutting_off(triangles: [Triangle], walls: [Point], shortcut: [Point
 
   spec ear = Triangle { a: shortcut[shortcut.size - 2], b: shortcut[shortcut.size - 1], c: end }
 
-  require cross(Wall { from: ear.a, to: ear.b }, Wall { from: ear.a, to: ear.c }) > 0
+  require is_proper(ear)
 
   claim fill_between(triangles + [ear], walls, shortcut[..shortcut.size - 1], end)
 
@@ -101,7 +106,7 @@ pub proof fn cutting_off(triangles: [Triangle], walls: [Point], shortcut: [Point
 
 // Once the shortcut is just the last wall, walked backward, the triangles cover the whole room.
 pub proof fn closing_up(triangles: [Triangle], corners: [Point]) {
-  require corners.size > 0
+  require corners.size > 0, triangles.all(is_proper)
   require fill_between(
     triangles,
     corners[..corners.size - 1],
@@ -114,7 +119,7 @@ pub proof fn closing_up(triangles: [Triangle], corners: [Point]) {
 // Cutting the corner b off a path changes its crossings just for the places in that triangle.
 proof fn cutting_an_ear(ear: Triangle, place: Place) {
   require place.scale > 0
-  require cross(Wall { from: ear.a, to: ear.b }, Wall { from: ear.a, to: ear.c }) > 0
+  require is_proper(ear)
 
   spec change =
     crossing(ear.a, ear.b, place) + crossing(ear.b, ear.c, place) - crossing(ear.a, ear.c, place)

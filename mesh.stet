@@ -1,6 +1,6 @@
 // A room's triangles, and which of them are neighbors.
 
-import ./cover { closing_up, cover_exactly, cutting_off, fill_between }
+import ./cover { closing_up, cover_exactly, cutting_off, fill_between, is_proper }
 import ./ears { count_ears }
 import ./geometry { Point, Triangle, turn }
 import ./room { Room }
@@ -31,6 +31,7 @@ pub fn Mesh.new(room: Room) -> Mesh {
   var cells = List<Cell>(), triangles = List<Triangle>()
   var path: List<Step> = [Step { corner: 0, point: corners[0], behind: none }]
   for corner in 1..corners.size {
+    invariant triangles.all(is_proper)
     invariant path.size > 0 and path[0].point == corners[0]
     invariant path[path.size - 1].point == corners[corner - 1]
     invariant fill_between(
@@ -42,6 +43,7 @@ pub fn Mesh.new(room: Room) -> Mesh {
 
     var step = Step { corner, point: corners[corner], behind: none }
     for _ in 0..ear_counts[corner] {
+      invariant triangles.all(is_proper)
       invariant path.size > 0 and path[0].point == corners[0] and step.point == corners[corner]
       invariant fill_between(triangles, corners[..corner], points(path), step.point)
 
