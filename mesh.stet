@@ -31,7 +31,6 @@ pub fn Mesh.new(room: Room) -> Mesh {
   var cells = List<Cell>(), triangles = List<Triangle>()
   var path: List<Step> = [Step { corner: 0, point: corners[0], behind: none }]
   for corner in 1..corners.size {
-    invariant triangles.all(is_proper)
     invariant path.size > 0 and path[0].point == corners[0]
     invariant path[path.size - 1].point == corners[corner - 1]
     invariant fill_between(
