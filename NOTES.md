@@ -19,7 +19,8 @@
 
 ## Other rules
 - The single lamp goes to the first of `room.corners` that will do. If none will, it goes to the
-  middle of the region, rounded to whole coordinates when the rounded point is in the region too.
+  middle of the region: halfway from left to right, and there halfway up. That's rounded to whole
+  coordinates, with ties to even, when the rounded point is in the region too.
 - A lamp that stays keeps the triangles at its own corner. Any other triangle goes to some lamp that
   sees all of it, which needn't be the nearest.
 - If an outline meets itself in several places, the refusal names just one pair of walls.

@@ -7,6 +7,10 @@ fn lights(outline: [Point], lamp: Lamp, triangle: Triangle) -> Bool {
   plain.sees_all(outline, plain.place_of(lamp.position), [triangle.a, triangle.b, triangle.c])
 }
 
+fn stands_at_corner(lamp: Lamp, triangle: Triangle) -> Bool {
+  lamp.position.to_point() is some(point) and [triangle.a, triangle.b, triangle.c].has(point)
+}
+
 fn expect_good_lamps(outline: [Point]) {
   placed = place(Room(outline))
   expect placed.all(lamp => lamp.triangles.all(triangle => lights(outline, lamp, triangle)))
@@ -14,12 +18,24 @@ fn expect_good_lamps(outline: [Point]) {
   expect 3 * placed.size <= outline.size
   expect (placed.size == 1) == (plain.region_corners(outline).size > 0)
 
+  if placed.size == 1 {
+    expect plain.place_of(placed[0].position) == plain.single_lamp(outline)
+  }
+
   // Only a single lamp may stand away from the corners, and only if no corner would do.
   if not placed.all(lamp => lamp.position.to_point() is some(point) and outline.has(point)) {
     expect placed.size == 1
     expect not outline.any(
       corner => plain.sees_all(outline, plain.Place { x: corner.x, y: corner.y, scale: 1 }, outline)
     )
+  }
+
+  // A triangle with a lamp at one of its corners belongs to that lamp.
+  for lamp in placed {
+    for triangle in lamp.triangles {
+      at_corners = placed.filter(other => stands_at_corner(other, triangle))
+      expect at_corners.all(other => other == lamp)
+    }
   }
 
   // No lamp could be removed.
@@ -37,10 +53,26 @@ test "a single lamp stands at a corner if one will do" {
   expect positions(points([(6, 0), (6, 2), (2, 2), (2, 6), (0, 6), (0, 0)])) == "(2, 2)"
 }
 
+test "of several corners that will do, the first gets the lamp" {
+  expect positions(points([(6, 2), (2, 2), (2, 6), (0, 6), (0, 0), (6, 0)])) == "(2, 2)"
+  expect positions(points([(0, 6), (0, 0), (6, 0), (6, 2), (2, 2), (2, 6)])) == "(0, 0)"
+
+  // This one runs clockwise, so the room's corners are in the opposite order.
+  expect positions(points([(0, 0), (0, 4), (4, 4), (4, 0)])) == "(4, 0)"
+}
+
 test "a cross with flared arms gets a single lamp in its middle, since no corner will do" {
   half = points([(9, -3), (9, 3), (2, 2), (3, 9), (-3, 9), (-2, 2)])
   cross = half + plain.scaled(half, -1)
   expect positions(cross) == "(0, 0)"
+  expect_good_lamps(cross)
+}
+
+test "a middle that's between whole coordinates is rounded, if that still lights the room" {
+  // The cross is symmetric about (3/2, 1/2).
+  half = points([(21, -6), (21, 7), (6, 5), (8, 20), (-5, 20), (-3, 5)])
+  cross = half + half.map(corner => at(3 - corner.x, 1 - corner.y))
+  expect positions(cross) == "(2, 0)"
   expect_good_lamps(cross)
 }
 
@@ -88,7 +120,12 @@ test "every tiny room is lit" {
   })
 }
 
-test "a random room is lit" (seed: Int) {
+test "a random room is lit" (seed: Int) { expect_random_rooms_lit(seed) }
+
+// Its denominators once overflowed the plain geometry.
+test "a lamp in a thin region is checked exactly" { expect_random_rooms_lit(-2266039694213658112) }
+
+fn expect_random_rooms_lit(seed: Int) {
   var rng = random.new(seed)
   for _ in 0..3 {
     expect_good_lamps(random_outline(edit rng))

@@ -3,15 +3,15 @@
 import lamps { Point, Position, Triangle, Wall }
 
 // Twice the area of a triangle, which is negative if it runs clockwise.
-pub fn area(a: Point, b: Point, c: Point) -> Int {
-  a.x * b.y - b.x * a.y + b.x * c.y - c.x * b.y + c.x * a.y - a.x * c.y
-}
+pub fn area(a: Point, b: Point, c: Point) -> i128 { wedge(a, b) + wedge(b, c) + wedge(c, a) }
+
+fn wedge(a: Point, b: Point) -> i128 { i128(a.x) * b.y - i128(b.x) * a.y }
 
 pub fn walls(outline: [Point]) -> List<Wall> {
   List.filled_by(outline.size, i => Wall { from: outline[i], to: outline[(i + 1) % outline.size] })
 }
 
-pub fn outline_area(outline: [Point]) -> Int {
+pub fn outline_area(outline: [Point]) -> i128 {
   walls(outline).sum(wall => area(outline[0], wall.from, wall.to))
 }
 
@@ -119,14 +119,17 @@ pub fn place_of(position: Position) -> Place {
     position.y.numerator,
     position.y.denominator,
   ].map(part => part.to_int() else panic("the room is small"))
-  place(parts[0] * parts[3], parts[2] * parts[1], parts[1] * parts[3])
+  scale = parts[1] / parts[1].gcd(parts[3]) * parts[3]
+  place(parts[0] * (scale / parts[1]), parts[2] * (scale / parts[3]), scale)
 }
 
 // Whether no wall has the place on its outer side.
 fn is_within_walls(outline: [Point], spot: Place) -> Bool {
   direction = outline_area(outline).sign()
-  walls(scaled(outline, spot.scale)).all(wall => {
-    area(wall.from, wall.to, Point { x: spot.x, y: spot.y }).sign() != -direction
+  walls(outline).all(wall => {
+    leftward = i128(wall.to.x - wall.from.x) * (spot.y - wall.from.y * spot.scale)
+    rightward = i128(wall.to.y - wall.from.y) * (spot.x - wall.from.x * spot.scale)
+    (leftward - rightward) * direction >= 0
   })
 }
 
@@ -135,8 +138,8 @@ pub fn region_corners(outline: [Point]) -> Set<Place> {
   var found = Set<Place>()
   for one in walls(outline) {
     for other in walls(outline) {
-      near = area(other.from, other.to, one.from)
-      far = area(other.from, other.to, one.to)
+      near = Int(area(other.from, other.to, one.from))
+      far = Int(area(other.from, other.to, one.to))
       if near <= far { continue }
       spot =
         place(one.to.x * near - one.from.x * far, one.to.y * near - one.from.y * far, near - far)
@@ -145,6 +148,53 @@ pub fn region_corners(outline: [Point]) -> Set<Place> {
   }
 
   found
+}
+
+// Where NOTES.md puts the lamp, in a room that one lamp can light.
+pub fn single_lamp(outline: [Point]) -> Place {
+  corners = if outline_area(outline) > 0 { copy outline } else { outline.reversed() }
+  for corner in corners {
+    if is_within_walls(outline, place(corner.x, corner.y, 1)) {
+      return place(corner.x, corner.y, 1)
+    }
+  }
+
+  middle = region_middle(corners)
+  rounded = place(nearest(middle.x, middle.scale), nearest(middle.y, middle.scale), 1)
+  if is_within_walls(outline, rounded) { rounded } else { middle }
+}
+
+// A tie goes to the even number.
+fn nearest(numerator: Int, denominator: Int) -> Int {
+  below = numerator.floor_div(denominator)
+  twice_rest = 2 * numerator.floor_mod(denominator)
+  is_nearer_above = twice_rest > denominator or (twice_rest == denominator and below % 2 != 0)
+  if is_nearer_above { below + 1 } else { below }
+}
+
+// Halfway from left to right, and there halfway up. The corners have to run counterclockwise.
+fn region_middle(corners: [Point]) -> Place {
+  var ends = region_corners(corners).keys()
+  ends.sort_with((a, b) => a.x * b.scale < b.x * a.scale)
+  between = halfway(ends[0], ends[ends.size - 1])
+
+  // The upright line there enters and leaves the region where it meets some wall's line.
+  var edges = List<Place>()
+  for wall in walls(corners) {
+    run = wall.to.x - wall.from.x
+    if run == 0 { continue }
+    climb = (wall.to.y - wall.from.y) * (between.x - wall.from.x * between.scale)
+    spot = place(between.x * run, wall.from.y * run * between.scale + climb, between.scale * run)
+    if is_within_walls(corners, spot) { edges.push_unique(spot) }
+  }
+
+  halfway(edges[0], edges[edges.size - 1])
+}
+
+fn halfway(a: Place, b: Place) -> Place {
+  scale = a.scale / a.scale.gcd(b.scale) * b.scale
+  (to_a, to_b) = (scale / a.scale, scale / b.scale)
+  place(a.x * to_a + b.x * to_b, a.y * to_a + b.y * to_b, 2 * scale)
 }
 
 // A place that sees three corners of a triangle sees all of it, since a room has no holes.
