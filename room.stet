@@ -1,6 +1,7 @@
 // Checks that an outline is a simple polygon, by sweeping across it from left to right.
 
 import ./geometry { Point, Wall, turn }
+import ./shape { enclose_the_same, tidying_keeps_the_shape, without_repeats }
 
 // Why an outline isn't a room.
 pub type Problem =
@@ -29,7 +30,16 @@ internal data Stop { corner: Int, below: Int?, above: Int? }
 // The outline may run either way round. A corner that's given twice in a row counts once, and so
 // does a first corner that's repeated at the end.
 pub fn Room.new(outline: [Point]) -> Room fails Problem {
+  spec given = without_repeats(outline)
+
+  // The room has the caller's corners in the caller's order, or its reverse, and so the same shape.
+  claim if succeeds {
+    result.corners == given or result.corners == given.reversed()
+  }
+
+  claim if succeeds { enclose_the_same(result.corners, outline) }
   claim if succeeds { result.corners.size <= outline.size }
+  claim (fails :too_few_corners) == (given.size < 3)
 
   var corners = copy outline
   corners.dedup()
@@ -47,6 +57,7 @@ pub fn Room.new(outline: [Point]) -> Room fails Problem {
     fail :walls_meet(as_given[0], as_given[1])
   }
 
+  proof tidying_keeps_the_shape(outline)
   Room { corners, stops }
 }
 
