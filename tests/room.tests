@@ -57,6 +57,24 @@ test "every tiny outline gets the right verdict" {
   each_tiny_outline([at(each(0..3), each(0..3))], outline => expect_right_verdict(outline))
 }
 
+test "every tiny outline that comes back to one of its corners is refused" {
+  each_tiny_outline([at(each(0..3), each(0..3))], outline => {
+    if outline.size == 6 { return }
+    for first in 0..outline.size {
+      for again in first + 2..outline.size + min(first, 1) {
+        expect_right_verdict(outline[..again] + [outline[first]] + outline[again..])
+      }
+    }
+  })
+}
+
+test "repeating any corners in a row changes nothing" (seed: Int) {
+  var rng = random.new(seed)
+  outline = random_outline(edit rng)
+  repeated = outline.flat_map(corner => List.filled(1 + rng.below(3), corner))
+  expect Room.new(repeated + List.filled(rng.below(3), outline[0])).corners == Room(outline).corners
+}
+
 test "a room with one corner moved gets the right verdict" (seed: Int) {
   var rng = random.new(seed)
   outline = random_outline(edit rng)
