@@ -16,6 +16,43 @@ pub type Mesh {
   pub readonly triangles: List<Triangle>,  // For each cell, where its corners are.
   pub readonly fans: List<List<Int>>,      // For each corner, the cells that have it.
 }
+  claim are_drawn_as(@cells, @corners, @triangles) and @triangles.all(is_proper)
+  claim are_linked(@cells)
+  claim @fans.size == @corners.size and are_fans(@fans, @cells)
+
+pub spec fn are_drawn_as(cells: [Cell], corners: [Point], triangles: [Triangle]) -> Bool {
+  triangles.size == cells.size and every number, cell in cells {
+    (every i in 0..3 { 0 <= cell.corners[i] < corners.size })
+      and triangles[number].a == corners[cell.corners[0]]
+      and triangles[number].b == corners[cell.corners[1]]
+      and triangles[number].c == corners[cell.corners[2]]
+  }
+}
+
+// The cell beyond a side has that side too, in the opposite direction.
+pub spec fn are_linked(cells: [Cell]) -> Bool {
+  every cell in cells {
+    has_side(cells, cell.neighbors[0], cell.corners[1], cell.corners[0])
+      and has_side(cells, cell.neighbors[1], cell.corners[2], cell.corners[1])
+      and has_side(cells, cell.neighbors[2], cell.corners[0], cell.corners[2])
+  }
+}
+
+// The cell, if there is one, has a side that leads from one of these corners to the other.
+pub spec fn has_side(cells: [Cell], cell: Int?, from: Int, to: Int) -> Bool {
+  number = cell else return true
+  if not 0 <= number < cells.size { return false }
+  [a, b, c] = cells[number].corners
+  (a == from and b == to) or (b == from and c == to) or (c == from and a == to)
+}
+
+pub spec fn are_fans(fans: [List<Int>], cells: [Cell]) -> Bool {
+  every corner, fan in fans {
+    every number in fan {
+      0 <= number < cells.size and cells[number].corners.has(corner)
+    }
+  }
+}
 
 // A corner that's not yet cut off, and the cell behind the side that leads to it.
 data Step { corner: Int, point: Point, behind: Int? }
@@ -33,6 +70,8 @@ pub fn Mesh.new(room: Room) -> Mesh {
   for corner in 1..corners.size {
     invariant path.size > 0 and path[0].point == corners[0]
     invariant path[path.size - 1].point == corners[corner - 1]
+    invariant are_drawn_as(cells, corners, triangles) and are_linked(cells)
+    invariant stands_on(path, corners) and borders(path, cells)
     invariant fill_between(
       triangles,
       corners[..corner - 1],
@@ -43,6 +82,9 @@ pub fn Mesh.new(room: Room) -> Mesh {
     var step = Step { corner, point: corners[corner], behind: none }
     for _ in 0..ear_counts[corner] {
       invariant triangles.all(is_proper)
+      invariant are_drawn_as(cells, corners, triangles) and are_linked(cells)
+      invariant stands_on(path, corners) and borders(path, cells) and step.corner == corner
+      invariant path.size > 0 and leads(path[path.size - 1], step, cells)
       invariant path.size > 0 and path[0].point == corners[0] and step.point == corners[corner]
       invariant fill_between(triangles, corners[..corner], points(path), step.point)
 
@@ -66,8 +108,32 @@ pub fn Mesh.new(room: Room) -> Mesh {
 
 spec fn points(path: [Step]) -> [Point] { path.map(step => step.point) }
 
+spec fn stands_on(path: [Step], corners: [Point]) -> Bool {
+  every step in path {
+    0 <= step.corner < corners.size and step.point == corners[step.corner]
+  }
+}
+
+spec fn borders(path: [Step], cells: [Cell]) -> Bool {
+  every i in 1..path.size { leads(path[i - 1], path[i], cells) }
+}
+
+// If there's a cell behind the side between two steps, that's its side 2.
+spec fn leads(from: Step, to: Step, cells: [Cell]) -> Bool {
+  number = to.behind else return true
+  0 <= number < cells.size
+    and cells[number].corners[0] == from.corner
+    and cells[number].corners[2] == to.corner
+}
+
 // Adds an ear's cell, links it with the cells behind its two outer sides, and returns its number.
 fn add_cell(base: Step, tip: Step, end: Step, edit cells: List<Cell>) -> Int {
+  proved require are_linked(cells) and leads(base, tip, cells) and leads(tip, end, cells)
+  claim are_linked(cells)
+  claim result == (old cells).size and cells.size == result + 1
+  claim cells[result].corners == [base.corner, tip.corner, end.corner]
+  claim every number in 0..result { cells[number].corners == (old cells)[number].corners }
+
   ear = cells.size
   if tip.behind is some(cell) { cells[cell].neighbors[2] = ear }
   if end.behind is some(cell) { cells[cell].neighbors[2] = ear }
@@ -80,9 +146,17 @@ fn add_cell(base: Step, tip: Step, end: Step, edit cells: List<Cell>) -> Int {
 }
 
 fn fans_of(cells: [Cell], corner_count: Size) -> List<List<Int>> {
+  claim result.size == corner_count and are_fans(result, cells)
+
   var fans = List.filled(corner_count, List<Int>())
   for number, cell in cells {
-    for corner in cell.corners { fans[corner].push(number) }
+    invariant are_fans(fans, cells)
+
+    for corner in cell.corners {
+      invariant are_fans(fans, cells)
+
+      fans[corner].push(number)
+    }
   }
 
   fans
