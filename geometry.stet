@@ -68,6 +68,8 @@ pub data Triangle { a: Point, b: Point, c: Point }
 // positive.
 pub spec data Place { x: Int, y: Int, scale: Int }
 
+internal spec fn Point.place(self) -> Place { Place { x: @x, y: @y, scale: 1 } }
+
 // Positive if the place is left of the line from one point to another, and 0 if it's on that line.
 pub spec fn leftness(from: Point, to: Point, place: Place) -> Int {
   (to.x - from.x) * (place.y - from.y * place.scale)

@@ -1,24 +1,64 @@
 // Finds the triangles that a corner sees whole, by following its light from each into the next.
 
-import ./geometry { turn }
-import ./mesh { Cell, Mesh }
+import ./beams {
+  Wedge, bend, filling, leaving_on_the_left, leaving_on_the_right, starting_out, turned, turning,
+}
+import ./geometry { Point, turn }
+import ./mesh { Cell, Mesh, has_side }
+import ./visibility { sees_whole }
 
 // Light that enters a cell through the side that starts at `cell.corners[side]`. It fills the angle
 // between the rays through the corners `right` and `left`, which is never zero.
 data Beam { cell: Int, side: Int, right: Int, left: Int }
 
+// Nothing stands between the lamp and the side that the beam enters by.
+spec fn Beam.is_clear(self, mesh: Mesh, lamp: Int) -> Bool {
+  opaque
+  if not (0 <= @cell < mesh.cells.size and 0 <= @side < 3) { return false }
+  tile = turned(mesh.triangles[@cell], @side)
+  reaches(mesh, lamp, @right, @left, tile.b, tile.a)
+}
+
+spec fn reaches(mesh: Mesh, lamp: Int, right: Int, left: Int, from: Point, to: Point) -> Bool {
+  0 <= lamp < mesh.corners.size
+    and 0 <= right < mesh.corners.size
+    and 0 <= left < mesh.corners.size
+    and Wedge {
+      lamp: mesh.corners[lamp],
+      right: mesh.corners[right],
+      left: mesh.corners[left],
+    }.reaches(mesh.triangles, from, to)
+}
+
+pub spec fn sees_cell(mesh: Mesh, lamp: Int, cell: Int) -> Bool {
+  0 <= lamp < mesh.corners.size
+    and 0 <= cell < mesh.cells.size
+    and sees_whole(mesh.triangles, mesh.corners[lamp].place(), mesh.triangles[cell])
+}
+
 // Each is listed once. A line of sight may graze a corner or run along a wall.
 pub fn cells_seen_from(mesh: Mesh, lamp: Int) -> List<Int> {
+  claim every cell in result { sees_cell(mesh, lamp, cell) }
+  claim every cell in mesh.fans[lamp] { sees_cell(mesh, lamp, cell) }
+
   var seen = copy mesh.fans[lamp], beams = List<Beam>()
-  for number in mesh.fans[lamp] {
+  for done, number in mesh.fans[lamp] {
+    invariant every beam in beams { beam.is_clear(mesh, lamp) }
+    invariant every i in 0..done { sees_cell(mesh, lamp, mesh.fans[lamp][i]) }
+
     cell = mesh.cells[number]
     at = place_in(cell, lamp)
+    proof turning(mesh.triangles, number, at, mesh.corners[lamp].place())
+    proof starting_out(mesh.triangles, turned(mesh.triangles[number], at))
     right = cell.corners[(at + 1) % 3]
     left = cell.corners[(at + 2) % 3]
     shine_out(mesh, cell, (at + 1) % 3, right, left, edit beams)
   }
 
   while beams.pop() is some(beam) {
+    invariant every waiting in beams { waiting.is_clear(mesh, lamp) }
+    invariant every cell in seen { sees_cell(mesh, lamp, cell) }
+
     if pass_through(mesh, lamp, beam, edit beams) { seen.push(beam.cell) }
   }
 
@@ -27,6 +67,11 @@ pub fn cells_seen_from(mesh: Mesh, lamp: Int) -> List<Int> {
 
 // Splits a beam at the cell's far corner, and returns whether it lit all of the cell.
 inline fn pass_through(mesh: Mesh, lamp: Int, beam: Beam, edit beams: List<Beam>) -> Bool {
+  proved require beam.is_clear(mesh, lamp)
+  proved require every waiting in beams { waiting.is_clear(mesh, lamp) }
+  claim every waiting in beams { waiting.is_clear(mesh, lamp) }
+  claim if result { sees_cell(mesh, lamp, beam.cell) }
+
   cell = mesh.cells[beam.cell]
   right_side = (beam.side + 1) % 3
   left_side = (beam.side + 2) % 3
@@ -34,19 +79,43 @@ inline fn pass_through(mesh: Mesh, lamp: Int, beam: Beam, edit beams: List<Beam>
   from_right = turn(mesh.corners[lamp], mesh.corners[beam.right], mesh.corners[far])
   from_left = turn(mesh.corners[lamp], mesh.corners[beam.left], mesh.corners[far])
 
+  spec tile = turned(mesh.triangles[beam.cell], beam.side)
+  spec light = Wedge {
+    lamp: mesh.corners[lamp],
+    right: mesh.corners[beam.right],
+    left: mesh.corners[beam.left],
+  }
+
+  proof turning(mesh.triangles, beam.cell, beam.side, light.lamp.place())
+  prove light.reaches(mesh.triangles, tile.b, tile.a)
+  prove tile.a == mesh.corners[cell.corners[beam.side]]
+    and tile.b == mesh.corners[cell.corners[right_side]]
+    and tile.c == mesh.corners[far]
+  prove (from_right == :left) == (bend(light.lamp, light.right, tile.c) > 0)
+  prove (from_right == :right) == (bend(light.lamp, light.right, tile.c) < 0)
+  prove (from_left == :left) == (bend(light.lamp, light.left, tile.c) > 0)
+  prove (from_left == :right) == (bend(light.lamp, light.left, tile.c) < 0)
+
   // The far corner takes over a ray that it's on, so that comparing numbers is enough below.
   if from_right == :left {
     left = if from_left == :left { beam.left } else { far }
+    proof leaving_on_the_right(mesh.triangles, tile, light)
     shine_out(mesh, cell, right_side, beam.right, left, edit beams)
   }
 
   if from_left == :right {
     right = if from_right == :right { beam.right } else { far }
+    proof leaving_on_the_left(mesh.triangles, tile, light)
     shine_out(mesh, cell, left_side, right, beam.left, edit beams)
   }
 
   fills_entrance = beam.left == cell.corners[beam.side] and beam.right == cell.corners[right_side]
-  fills_entrance and from_right != :right and from_left != :left
+  is_filled = fills_entrance and from_right != :right and from_left != :left
+  prove if is_filled { sees_whole(mesh.triangles, light.lamp.place(), tile) } by {
+    filling(mesh.triangles, tile, light.lamp)
+  }
+
+  is_filled
 }
 
 // Sends light out through a side of a cell, unless that's a wall.
@@ -58,11 +127,29 @@ inline fn shine_out(
   left: Int,
   edit beams: List<Beam>,
 ) {
+  proved require 0 <= side < 3
+  spec from = cell.corners[side]
+  spec to = cell.corners[(side + 1) % 3]
+  proved require has_side(mesh.cells, cell.neighbors[side], to, from)
+  claim every lamp in 0..mesh.corners.size {
+    if 0 <= from < mesh.corners.size
+        and 0 <= to < mesh.corners.size
+        and reaches(mesh, lamp, right, left, mesh.corners[from], mesh.corners[to])
+        and (every beam in old beams { beam.is_clear(mesh, lamp) }) {
+      every beam in beams { beam.is_clear(mesh, lamp) }
+    }
+  }
+
   beyond = cell.neighbors[side] else return
   entrance = place_in(mesh.cells[beyond], cell.corners[(side + 1) % 3])
+  proof turning(mesh.triangles, beyond, entrance, mesh.corners[0].place())
+  spec tile = turned(mesh.triangles[beyond], entrance)
+  prove tile.a == mesh.corners[to] and tile.b == mesh.corners[from]
   beams.push(Beam { cell: beyond, side: entrance, right, left })
 }
 
 inline fn place_in(cell: Cell, corner: Int) -> Int {
+  claim 0 <= result < 3 and cell.corners[result] == corner
+
   cell.corners.find(corner) else panic("the cell has that corner")
 }
