@@ -8,11 +8,19 @@ import ./position { Position }
 import ./region { find_region, is_within }
 import ./room { Room }
 import ./thinning { thin_out }
+import ./visibility { sees_whole }
 
 // All of each triangle is visible from the position.
 pub data Lamp { position: Position, triangles: List<Triangle> }
 
 pub spec fn all_triangles(lamps: [Lamp]) -> [Triangle] { lamps.flat_map(lamp => lamp.triangles) }
+
+// Each lamp sees all of each of its triangles, in the room that these tiles cover.
+pub spec fn see_their_triangles(lamps: [Lamp], tiles: [Triangle]) -> Bool {
+  every lamp in lamps {
+    every triangle in lamp.triangles { sees_whole(tiles, lamp.position.place(), triangle) }
+  }
+}
 
 pub fn place_lamps(room: Room) -> List<Lamp> {
   claim 3 * result.size <= room.corners.size
@@ -31,6 +39,7 @@ pub fn place_lamps(room: Room) -> List<Lamp> {
 fn lamps_at_corners(mesh: Mesh) -> List<Lamp> {
   claim 3 * result.size <= mesh.corners.size
   claim is_permutation(all_triangles(result), mesh.triangles)
+  claim see_their_triangles(result, mesh.triangles)
 
   choice = thin_out(mesh, smallest_class(mesh))
   var lamps = choice.corners.map(corner => Lamp {
@@ -39,6 +48,12 @@ fn lamps_at_corners(mesh: Mesh) -> List<Lamp> {
   })
 
   for cell, triangle in mesh.triangles {
+    invariant see_their_triangles(lamps, mesh.triangles)
+    invariant lamps.size == choice.corners.size and every i, lamp in lamps {
+      0 <= choice.corners[i] < mesh.corners.size
+        and lamp.position.place() == mesh.corners[choice.corners[i]].place()
+    }
+
     invariant every one: Triangle {
       times_given(lamps, one) == mesh.triangles[..cell].count_of(one)
     }

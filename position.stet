@@ -60,6 +60,8 @@ internal spec fn Position.place(self) -> Place {
 }
 
 pub fn Position.of(point: Point) -> Position {
+  claim result.place() == point.place()
+
   Position { x: Fraction.whole(point.x), y: Fraction.whole(point.y) }
 }
 

@@ -1,17 +1,29 @@
 // Removes the lamps whose triangles others can cover.
 
 import ./mesh { Mesh }
-import ./sight { cells_seen_from }
+import ./sight { cells_seen_from, sees_cell }
 
 pub data Choice {
   corners: List<Int>,  // Where the remaining lamps are.
   owners: List<Int>,   // For each cell, the place in `corners` of a lamp that sees all of it.
 }
 
+pub spec fn is_fit_owner(mesh: Mesh, corners: [Int], owner: Int, cell: Int) -> Bool {
+  0 <= owner < corners.size and sees_cell(mesh, corners[owner], cell)
+}
+
+spec fn are_fit_owners(mesh: Mesh, corners: [Int], owners: [Int?]) -> Bool {
+  every cell, given in owners {
+    if given is some(owner) { is_fit_owner(mesh, corners, owner, cell) }
+  }
+}
+
 // Every cell has to have a corner among the candidates. Each lamp that remains owns a cell that no
 // other one sees whole.
 pub fn thin_out(mesh: Mesh, take candidates: List<Int>) -> Choice {
   claim result.corners.size <= (old candidates).size
+  claim result.owners.size == mesh.cells.size
+  claim every cell, owner in result.owners { is_fit_owner(mesh, result.corners, owner, cell) }
 
   // Lamps with many cells of their own get the first chance. One whose cells are all lit by then is
   // dropped without working out what it sees, which is what keeps a large open room quick.
@@ -28,14 +40,27 @@ pub fn thin_out(mesh: Mesh, take candidates: List<Int>) -> Choice {
   // so one pass is enough.
   var corners = List<Int>(), owners = List<Int?>.filled(mesh.cells.size, none)
   for corner in reverse switched_on {
+    invariant are_fit_owners(mesh, corners, owners)
+
     seen = cells_seen_from(mesh, corner)
     if seen.all(cell => lamp_counts[cell] > 1) {
       for cell in seen { lamp_counts[cell] -= 1 }
       continue
     }
 
-    for cell in seen { owners[cell] = owners[cell] else corners.size }
-    for cell in mesh.fans[corner] { owners[cell] = corners.size }  // A lamp keeps its own cells.
+    for cell in seen {
+      invariant are_fit_owners(mesh, corners + [corner], owners)
+
+      owners[cell] = owners[cell] else corners.size
+    }
+
+    // A lamp keeps its own cells.
+    for cell in mesh.fans[corner] {
+      invariant are_fit_owners(mesh, corners + [corner], owners)
+
+      owners[cell] = corners.size
+    }
+
     corners.push(corner)
   }
 
