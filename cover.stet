@@ -21,13 +21,13 @@ pub spec fn crossing(from: Point, to: Point, place: Place) -> Int {
   signed_crossing(height(from, place), height(to, place), leftness(from, to, place))
 }
 
-spec fn signed_crossing(from_height: Int, to_height: Int, side: Int) -> Int {
+pub spec fn signed_crossing(from_height: Int, to_height: Int, side: Int) -> Int {
   if from_height <= 0 < to_height and side > 0 { return 1 }
   if to_height <= 0 < from_height and side < 0 { return -1 }
   0
 }
 
-spec fn height(point: Point, place: Place) -> Int { point.y * place.scale - place.y }
+pub spec fn height(point: Point, place: Place) -> Int { point.y * place.scale - place.y }
 
 // The place is inside the triangle, and not on its edge.
 pub spec fn surrounds(triangle: Triangle, place: Place) -> Bool {

@@ -9,6 +9,7 @@ import ./mesh { Mesh }
 import ./position
 import ./region { is_within }
 import ./room
+import ./visibility { sees_whole }
 
 pub type Point = geometry.Point
 pub type Wall = geometry.Wall
@@ -27,6 +28,13 @@ pub fn place(room: Room) -> List<Lamp> {
 
   // Their triangles leave no gap, don't overlap, and stay within the walls.
   claim cover_exactly(lighting.all_triangles(result), room.corners)
+
+  // No straight line from a lamp to any part of one of its triangles leaves the room.
+  claim every lamp in result {
+    every triangle in lamp.triangles {
+      sees_whole(lighting.all_triangles(result), lamp.position.place(), triangle)
+    }
+  }
 
   // If one position can light everything, there's exactly one lamp, and it's at such a position.
   claim every spot: Place {

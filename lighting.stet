@@ -7,8 +7,9 @@ import ./mesh { Mesh }
 import ./position { Position }
 import ./region { find_region, is_within }
 import ./room { Room }
+import ./star { faces_every_wall, seeing_everything }
 import ./thinning { thin_out }
-import ./visibility { sees_whole }
+import ./visibility { reordering, sees_whole }
 
 // All of each triangle is visible from the position.
 pub data Lamp { position: Position, triangles: List<Triangle> }
@@ -25,6 +26,7 @@ pub spec fn see_their_triangles(lamps: [Lamp], tiles: [Triangle]) -> Bool {
 pub fn place_lamps(room: Room) -> List<Lamp> {
   claim 3 * result.size <= room.corners.size
   claim cover_exactly(all_triangles(result), room.corners)
+  claim see_their_triangles(result, all_triangles(result))
   claim every place: Place {
     if is_within(room.walls(), place) {
       result.size == 1 and is_within(room.walls(), result[0].position.place())
@@ -33,13 +35,16 @@ pub fn place_lamps(room: Room) -> List<Lamp> {
 
   mesh = Mesh(room)
   region = find_region(room.walls()) else return lamps_at_corners(mesh)
-  [Lamp { position: region.lamp_position(room), triangles: mesh.triangles }]
+  position = region.lamp_position(room)
+  prove faces_every_wall(room.corners, position.place())
+  proof seeing_everything(mesh.triangles, room.corners, position.place())
+  [Lamp { position, triangles: mesh.triangles }]
 }
 
 fn lamps_at_corners(mesh: Mesh) -> List<Lamp> {
   claim 3 * result.size <= mesh.corners.size
   claim is_permutation(all_triangles(result), mesh.triangles)
-  claim see_their_triangles(result, mesh.triangles)
+  claim see_their_triangles(result, all_triangles(result))
 
   choice = thin_out(mesh, smallest_class(mesh))
   var lamps = choice.corners.map(corner => Lamp {
@@ -67,6 +72,7 @@ fn lamps_at_corners(mesh: Mesh) -> List<Lamp> {
     counting_by_lamp(lamps, one)
   }
 
+  proof reordering(mesh.triangles, all_triangles(lamps))
   lamps
 }
 

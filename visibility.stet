@@ -50,3 +50,17 @@ pub proof fn averaging(from: Point, to: Point, first: Place, second: Place, weig
   claim leftness(from, to, average(first, second, weights))
     == weights.first * leftness(from, to, first) + weights.second * leftness(from, to, second)
 }
+
+pub proof fn reordering(tiles: [Triangle], reordered: [Triangle]) {
+  require is_permutation(reordered, tiles)
+  claim every lamp: Place {
+    every triangle: Triangle {
+      if sees_whole(tiles, lamp, triangle) { sees_whole(reordered, lamp, triangle) }
+    }
+  }
+
+  prove every tile in tiles { reordered.has(tile) }
+  prove every place: Place {
+    if is_in_room(tiles, place) { is_in_room(reordered, place) }
+  }
+}
