@@ -75,3 +75,8 @@ pub spec fn leftness(from: Point, to: Point, place: Place) -> Int {
   (to.x - from.x) * (place.y - from.y * place.scale)
     - (to.y - from.y) * (place.x - from.x * place.scale)
 }
+
+// A place lights the whole room just if no wall has it on its outer side.
+pub spec fn is_within(walls: [Wall], place: Place) -> Bool {
+  place.scale > 0 and every wall in walls { leftness(wall.from, wall.to, place) >= 0 }
+}

@@ -3,11 +3,11 @@
 pub module
 
 import ./cover { cover_exactly }
-import ./geometry { Place }
+import ./geometry { Place, is_within }
 import ./lighting
 import ./mesh { Mesh }
 import ./position
-import ./region { is_within }
+import ./region
 import ./room
 import ./visibility { sees_whole }
 

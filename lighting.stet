@@ -2,12 +2,12 @@
 
 import ./coloring { smallest_class }
 import ./cover { cover_exactly }
-import ./geometry { Place, Triangle }
+import ./geometry { Place, Triangle, is_within }
 import ./mesh { Mesh }
 import ./position { Position }
-import ./region { find_region, is_within }
+import ./region { find_region }
 import ./room { Room }
-import ./star { faces_every_wall, seeing_everything }
+import ./proofs/star { faces_every_wall, seeing_everything }
 import ./thinning { thin_out }
 import ./visibility { reordering, sees_whole }
 

@@ -5,18 +5,13 @@
 // reaches as far to each side as that floor stays under that ceiling, and upright walls allow.
 
 import ./envelope { Envelope }
-import ./geometry { Place, Point, Wall, leftness }
+import ./geometry { Place, Point, Wall, is_within }
 import ./lines { Line, Spot, sign_of_value }
 import ./position { Position }
 import ./room { Room }
 
 // It's convex and includes its edge. It's never empty, but may be just a segment or a point.
 pub type Region { floor: Envelope, ceiling: Envelope, left: Line, right: Line }
-
-// A place lights the whole room just if no wall has it on its outer side.
-pub spec fn is_within(walls: [Wall], place: Place) -> Bool {
-  place.scale > 0 and every wall in walls { leftness(wall.from, wall.to, place) >= 0 }
-}
 
 // Takes all of a room's walls, and returns none if no position lights the whole room.
 internal fn find_region(walls: [Wall]) -> Region? {

@@ -1,6 +1,6 @@
 // Finds the triangles that a corner sees whole, by following its light from each into the next.
 
-import ./beams {
+import ./proofs/beams {
   Wedge, bend, filling, leaving_on_the_left, leaving_on_the_right, starting_out, turned, turning,
 }
 import ./geometry { Point, turn }

@@ -3,9 +3,9 @@
 // Light enters a tile through its side from `a` to `b`, so `b` is on its right, and `c` is the far
 // corner.
 
-import ./cover { holds, is_proper }
-import ./geometry { Place, Point, Triangle, Wall, cross, leftness }
-import ./visibility { Weights, average, averaging, averaging_scales, is_in_room, sees, sees_whole }
+import ../cover { holds, is_proper }
+import ../geometry { Place, Point, Triangle, Wall, cross, leftness }
+import ../visibility { Weights, average, averaging, averaging_scales, is_in_room, sees, sees_whole }
 
 // What lies between two rays from a lamp, which go through `right` and `left`.
 pub spec data Wedge { lamp: Point, right: Point, left: Point }

@@ -4,11 +4,11 @@
 // On the way from a target toward such a lamp, walls are only ever crossed inward, so the outline's
 // winding never drops.
 
-import ./cover {
+import ../cover {
   cover_exactly, crossing, crossings, height, holds, is_proper, signed_crossing, surrounds, winding,
 }
-import ./geometry { Place, Point, Triangle, Wall, cross, leftness }
-import ./visibility { Weights, average, averaging, averaging_scales, is_in_room, sees, sees_whole }
+import ../geometry { Place, Point, Triangle, Wall, cross, leftness }
+import ../visibility { Weights, average, averaging, averaging_scales, is_in_room, sees, sees_whole }
 
 pub spec fn faces_every_wall(corners: [Point], lamp: Place) -> Bool {
   corners.size > 0 and lamp.scale > 0 and faces_path(corners, corners[0], lamp)
