@@ -1,8 +1,11 @@
 // The edge of the area that's on the inner side of several walls, which all lead rightward or all
 // lead leftward.
 
-import ./geometry { Place, Wall, turn, turn_between }
+part proofs/envelope
+
+import ./geometry { Place, Wall, cross, is_within, leftness, turn, turn_between }
 import ./lines { Line, Spot }
+import ./proofs/halfplanes { Heading, cutting_off_a_joint, handing_over, is_joint, ordering_places }
 
 // Its lines are in the order that the walls lead, and joint i is where line i gives way to the
 // next.
@@ -12,24 +15,100 @@ pub spec fn Envelope.allows(self, place: Place) -> Bool {
   every line in @lines { line.at(place) >= 0 }
 }
 
+// Each line turns left into the next, and each joint is further along than the last.
+pub spec fn Envelope.is_convex(self, heading: Heading) -> Bool {
+  form_a_chain(heading, @lines, @joints)
+}
+
+spec fn form_a_chain(heading: Heading, lines: [Line], joints: [Spot]) -> Bool {
+  joints.size == max(lines.size - 1, 0)
+    and (every line in lines { heading.suits(line) })
+    and (every i, joint in joints { is_joint(lines[i], lines[i + 1], joint.place()) })
+    and every i in 1..joints.size { heading.ahead(joints[i - 1].place(), joints[i].place()) > 0 }
+}
+
+pub spec fn all_lead(heading: Heading, walls: [Wall]) -> Bool {
+  every wall in walls { heading.signed(wall.to.x - wall.from.x) > 0 }
+}
+
+pub spec fn heading_of(walls: [Wall]) -> Heading {
+  if walls.size > 0 and walls[0].from.x < walls[0].to.x { :rightward } else { :leftward }
+}
+
+// Whatever is on the inner side of the lines is on the inner side of the walls.
+spec fn stand_for(lines: [Line], walls: [Wall]) -> Bool {
+  opaque
+  every place: Place {
+    if place.scale > 0 and (every line in lines { line.at(place) >= 0 }) { is_within(walls, place) }
+  }
+}
+
 pub fn Envelope.new(take walls: List<Wall>) -> Envelope {
+  spec heading = heading_of(old walls)
+  proved require all_lead(heading_of(walls), walls)
+  claim result.is_convex(heading)
+  claim every place: Place {
+    if place.scale > 0 { result.allows(place) == is_within(old walls, place) }
+  }
+
   claim every line in result.lines {
     any wall in old walls { line.follows(wall) }
   }
 
+  proof sorting_is_possible(heading, walls)
   walls.sort_with(comes_before)
+  prove all_lead(heading, walls)
+  prove walls.sorted(comes_before)
+  prove every i in 1..walls.size { not comes_before(walls[i], walls[i - 1]) }
+  prove every i in 1..walls.size { not precedes(walls[i], walls[i - 1]) }
   var lines = List<Line>(), joints = List<Spot>()
   for at, wall in walls {
-    if at > 0 and turn_between(walls[at - 1], wall) == :straight { continue }
+    invariant form_a_chain(heading, lines, joints) and stand_for(lines, walls[..at])
+    invariant (lines.size == 0) == (at == 0)
+    invariant if lines.last() is some(last) { bend_to_wall(last, walls[at - 1]) == 0 }
+
+    proof if at > 0 {
+      moving_on(heading, lines[lines.size - 1], walls[at - 1], wall)
+    }
+
+    if at > 0 and turn_between(walls[at - 1], wall) == :straight {
+      proof skipping_a_parallel(heading, walls[at - 1], wall)
+      continue
+    }
 
     line = Line.along(wall)
     while joints.last() is some(joint) and line.side(joint) <= 0 {
+      invariant form_a_chain(heading, lines, joints) and stand_for(lines + [line], walls[..at + 1])
+      invariant if lines.last() is some(last) { last.bend_to(line) > 0 }
+
+      proof cutting_off_a_joint(
+        heading,
+        lines[lines.size - 2],
+        lines[lines.size - 1],
+        line,
+        joint.place(),
+      )
       joints.pop()
       lines.pop()
     }
 
     if lines.last() is some(last) { joints.push(last.meet(line)) }
+    prove if joints.size > 1 {
+      heading.ahead(joints[joints.size - 2].place(), joints[joints.size - 1].place()) > 0
+    } by {
+      earlier = joints[joints.size - 2].place()
+      joint = joints[joints.size - 1].place()
+      handing_over(heading, lines[lines.size - 1], line, joint, earlier)
+      ordering_places(earlier, joint, joint)
+    }
+
     lines.push(line)
+  }
+
+  prove stand_for(lines, walls)
+  prove every wall in old walls { walls.has(wall) }
+  prove every place: Place {
+    if is_within(walls, place) { is_within(old walls, place) }
   }
 
   Envelope { lines, joints }
@@ -37,6 +116,9 @@ pub fn Envelope.new(take walls: List<Wall>) -> Envelope {
 
 // Orders walls by direction. Of parallel ones only the innermost matters, so that comes first.
 fn comes_before(first: Wall, second: Wall) -> Bool {
+  claim result == precedes(first, second)
+  claim never panics
+
   match turn_between(first, second) {
     :left => true
     :straight => turn(second.from, second.to, first.from) == :left

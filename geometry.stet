@@ -48,12 +48,25 @@ pub inline fn turn_between(first: Wall, second: Wall) -> Turn {
   turn_between_long(first, second)
 }
 
-// For walls that span more than an Int holds, whose products may not fit an i128.
+const digit: i128 = 1 << 32
+
+// For walls that span more than an Int holds. Their products may not fit an i128, so they're worked
+// out in two digits. An Integer would do too, but a proof can't tell that its arithmetic returns,
+// and it has to know that of a test that walls are sorted by.
 fn turn_between_long(first: Wall, second: Wall) -> Turn {
   claim (result == :left) == (cross(first, second) > 0)
   claim (result == :right) == (cross(first, second) < 0)
 
-  order = first.run().mul(second.rise()).compare(first.rise().mul(second.run()))
+  first_x = i128(first.to.x) - first.from.x
+  first_y = i128(first.to.y) - first.from.y
+  second_x = i128(second.to.x) - second.from.x
+  second_y = i128(second.to.y) - second.from.y
+  high = first_x * (second_y / digit) - first_y * (second_x / digit)
+  low = first_x * (second_y % digit) - first_y * (second_x % digit)
+  prove cross(first, second) == high * digit + low
+
+  carried = high + low / digit
+  order = if carried != 0 { carried } else { low % digit }
   if order > 0 { :left } else if order < 0 { :right } else { :straight }
 }
 

@@ -22,6 +22,9 @@ pub fn Spot.at(position: Position) -> Spot {
 }
 
 pub spec fn Spot.place(self) -> Place {
+  claim result.scale > 0
+
+  sign_of_value(@scale)
   Place { x: @x.value(), y: @y.value(), scale: @scale.value() }
 }
 
@@ -56,8 +59,15 @@ pub spec fn Line.at(self, place: Place) -> Int {
 }
 
 pub spec fn Line.follows(self, wall: Wall) -> Bool {
-  @b.value() == wall.to.x - wall.from.x
+  @a.value() == wall.from.y - wall.to.y
+    and @b.value() == wall.to.x - wall.from.x
     and every place: Place { @at(place) == leftness(wall.from, wall.to, place) }
+}
+
+// Positive if `next` turns left from this line, and 0 if they're parallel.
+pub spec fn Line.bend_to(self, next: Line) -> Int {
+  opaque
+  @a.value() * next.b.value() - next.a.value() * @b.value()
 }
 
 // The inner side is on the wall's left.
@@ -78,13 +88,18 @@ pub fn Line.flipped(self) -> Line { Line { a: @a.neg(), b: @b.neg(), c: @c.neg()
 
 // Returns 1 for a spot on the inner side, 0 on the line, and -1 on the outer side.
 pub fn Line.side(self, spot: Spot) -> Int {
-  claim (result < 0) == (@at(spot.place()) < 0)
+  claim result == @at(spot.place()).sign()
 
-  @a.mul(spot.x).add(@b.mul(spot.y)).add(@c.mul(spot.scale)).sign()
+  distance = @a.mul(spot.x).add(@b.mul(spot.y)).add(@c.mul(spot.scale))
+  proof sign_of_value(distance)
+  distance.sign()
 }
 
 // Where the two lines meet. `next` has to turn left from this one.
 pub fn Line.meet(self, next: Line) -> Spot {
+  claim @at(result.place()) == 0 and next.at(result.place()) == 0
+  claim result.place().scale == @bend_to(next)
+
   Spot {
     x: @b.mul(next.c).sub(next.b.mul(@c)),
     y: @c.mul(next.a).sub(next.c.mul(@a)),

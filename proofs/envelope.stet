@@ -1,0 +1,104 @@
+// Why sorting walls by direction, and dropping those that others cut off, loses nothing.
+
+part of envelope
+
+spec fn run(wall: Wall) -> Int { wall.to.x - wall.from.x }
+
+// Positive if the first wall starts on the second one's inner side.
+spec fn inset(first: Wall, second: Wall) -> Int {
+  opaque
+  leftness(second.from, second.to, first.from.place())
+}
+
+spec fn precedes(first: Wall, second: Wall) -> Bool {
+  opaque
+  cross(first, second) > 0 or (cross(first, second) == 0 and inset(first, second) > 0)
+}
+
+proof fn sorting_is_possible(heading: Heading, walls: [Wall]) {
+  require all_lead(heading, walls)
+  claim is_strict_weak_order(walls, comes_before)
+
+  prove every a: Wall {
+    every b: Wall { comes_before(a, b) == precedes(a, b) }
+  }
+
+  prove every a in walls {
+    every b in walls {
+      every c in walls {
+        not (precedes(a, b) and precedes(b, a))
+          and (not precedes(a, c) or precedes(a, b) or precedes(b, c))
+      }
+    }
+  } by {
+    ordering_walls(heading, a, b, c)
+  }
+}
+
+proof fn ordering_walls(heading: Heading, a: Wall, b: Wall, c: Wall) {
+  require heading.signed(run(a)) > 0, heading.signed(run(b)) > 0, heading.signed(run(c)) > 0
+  claim not (precedes(a, b) and precedes(b, a))
+  claim not precedes(a, c) or precedes(a, b) or precedes(b, c)
+
+  prove cross(a, b) == -cross(b, a)
+  prove run(b) * cross(a, c) == run(c) * cross(a, b) + run(a) * cross(b, c)
+
+  if cross(a, b) == 0 {
+    being_parallel(a, b, b.from.place())
+    prove run(b) * inset(b, a) + run(a) * inset(a, b) == 0
+  }
+
+  if cross(b, c) == 0 {
+    being_parallel(b, c, a.from.place())
+    prove run(b) * inset(a, c) == run(c) * inset(a, b) + run(b) * inset(b, c)
+  }
+}
+
+proof fn being_parallel(a: Wall, b: Wall, place: Place) {
+  require cross(a, b) == 0
+  claim run(a) * leftness(b.from, b.to, place)
+    == run(b) * leftness(a.from, a.to, place) + run(a) * inset(a, b) * place.scale
+
+  prove run(a) * leftness(b.from, b.to, place)
+      - run(b) * leftness(a.from, a.to, place)
+      - run(a) * inset(a, b) * place.scale
+    == -cross(a, b) * (place.x - a.from.x * place.scale)
+}
+
+// Of two parallel walls, the one that's sorted later rules out nothing more.
+proof fn skipping_a_parallel(heading: Heading, earlier: Wall, wall: Wall) {
+  require heading.signed(run(earlier)) > 0, heading.signed(run(wall)) > 0
+  require cross(earlier, wall) == 0, not precedes(wall, earlier)
+  claim every place: Place {
+    if place.scale > 0 and leftness(earlier.from, earlier.to, place) >= 0 {
+      leftness(wall.from, wall.to, place) >= 0
+    }
+  }
+
+  prove cross(wall, earlier) == 0 and inset(wall, earlier) <= 0
+  prove every place: Place {
+    if place.scale > 0 and leftness(earlier.from, earlier.to, place) >= 0 {
+      leftness(wall.from, wall.to, place) >= 0
+    }
+  } by {
+    being_parallel(wall, earlier, place)
+    prove inset(wall, earlier) * place.scale <= 0
+  }
+}
+
+// Positive if the wall leads to the left of the line's direction.
+spec fn bend_to_wall(line: Line, wall: Wall) -> Int {
+  opaque
+  line.a.value() * run(wall) + line.b.value() * (wall.to.y - wall.from.y)
+}
+
+proof fn moving_on(heading: Heading, last: Line, earlier: Wall, wall: Wall) {
+  require heading.suits(last), heading.signed(run(earlier)) > 0
+  require bend_to_wall(last, earlier) == 0, not precedes(wall, earlier)
+  claim (bend_to_wall(last, wall) == 0) == (cross(earlier, wall) == 0)
+  claim bend_to_wall(last, wall) >= 0
+
+  prove cross(wall, earlier) == -cross(earlier, wall)
+  prove run(earlier) * bend_to_wall(last, wall) - run(wall) * bend_to_wall(last, earlier)
+    == last.b.value() * cross(earlier, wall)
+}

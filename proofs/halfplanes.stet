@@ -1,0 +1,102 @@
+// Facts about lines with an inner side, and about which of two places is further along.
+
+import ../geometry { Place }
+import ../lines { Line }
+
+// The way that walls lead. Those that lead rightward have their inner side above them.
+pub spec type Heading = rightward | leftward
+
+pub spec fn Heading.signed(self, number: Int) -> Int {
+  if self == :rightward { number } else { -number }
+}
+
+// Positive if `to` is further along than `from`, and 0 if one is straight above the other.
+pub spec fn Heading.ahead(self, from: Place, to: Place) -> Int { @signed(gap(from, to)) }
+
+pub spec fn gap(from: Place, to: Place) -> Int {
+  opaque
+  to.x * from.scale - from.x * to.scale
+}
+
+pub spec fn Heading.suits(self, line: Line) -> Bool { @signed(line.b.value()) > 0 }
+
+// At this place, the first line is at least as strict as the other.
+pub spec fn outdoes(line: Line, other: Line, place: Place) -> Bool {
+  (if line.at(place) >= 0 { other.at(place) >= 0 })
+    and (if line.at(place) > 0 { other.at(place) > 0 })
+}
+
+// One line turns left into the next at this place.
+pub spec fn is_joint(line: Line, next: Line, joint: Place) -> Bool {
+  line.bend_to(next) > 0 and joint.scale > 0 and line.at(joint) == 0 and next.at(joint) == 0
+}
+
+pub proof fn ordering_places(a: Place, b: Place, c: Place) {
+  require a.scale > 0, b.scale > 0, c.scale > 0
+  claim gap(b, a) == -gap(a, b), gap(c, b) == -gap(b, c), gap(c, a) == -gap(a, c)
+  claim if gap(a, b) >= 0 and gap(b, c) >= 0 {
+    gap(a, c) >= 0 and (gap(a, c) == 0) == (gap(a, b) + gap(b, c) == 0)
+  }
+
+  claim if gap(a, b) <= 0 and gap(b, c) <= 0 {
+    gap(a, c) <= 0 and (gap(a, c) == 0) == (gap(a, b) + gap(b, c) == 0)
+  }
+
+  prove b.scale * gap(a, c) == c.scale * gap(a, b) + a.scale * gap(b, c)
+}
+
+pub proof fn turning_further(heading: Heading, a: Line, b: Line, c: Line) {
+  require heading.suits(a), heading.suits(b), heading.suits(c)
+  require a.bend_to(b) >= 0, b.bend_to(c) >= 0
+  claim a.bend_to(c) >= 0 and (a.bend_to(c) == 0) == (a.bend_to(b) + b.bend_to(c) == 0)
+
+  prove b.b.value() * a.bend_to(c) == c.b.value() * a.bend_to(b) + a.b.value() * b.bend_to(c)
+}
+
+// Up to their joint the first line is the stricter, and from there on the second.
+pub proof fn handing_over(heading: Heading, line: Line, next: Line, joint: Place, place: Place) {
+  require heading.suits(line), heading.suits(next), is_joint(line, next, joint)
+  claim if heading.ahead(joint, place) <= 0 { outdoes(line, next, place) }
+  claim if heading.ahead(joint, place) >= 0 { outdoes(next, line, place) }
+
+  comparing_lines(line, next, joint, place)
+  difference = next.b.value() * line.at(place) - line.b.value() * next.at(place)
+  prove joint.scale * difference == line.bend_to(next) * gap(joint, place)
+  prove (difference >= 0) == (gap(joint, place) >= 0)
+    and (difference <= 0) == (gap(joint, place) <= 0)
+}
+
+// How far one line is above another changes in proportion to x.
+proof fn comparing_lines(line: Line, other: Line, from: Place, to: Place) {
+  claim from.scale * (other.b.value() * line.at(to) - line.b.value() * other.at(to))
+      - to.scale * (other.b.value() * line.at(from) - line.b.value() * other.at(from))
+    == line.bend_to(other) * gap(from, to)
+}
+
+// A line is needless if the one after it cuts off its joint with the one before.
+pub proof fn cutting_off_a_joint(
+  heading: Heading,
+  before: Line,
+  line: Line,
+  after: Line,
+  joint: Place,
+) {
+  require heading.suits(before), heading.suits(line), heading.suits(after)
+  require is_joint(before, line, joint), line.bend_to(after) > 0, after.at(joint) <= 0
+  claim before.bend_to(after) > 0
+  claim every place: Place {
+    if place.scale > 0 and before.at(place) >= 0 and after.at(place) >= 0 { line.at(place) >= 0 }
+  }
+
+  turning_further(heading, before, line, after)
+  rest = line.bend_to(after) * before.c.value()
+    + before.bend_to(line) * after.c.value()
+    - before.bend_to(after) * line.c.value()
+  prove every place: Place {
+    before.bend_to(after) * line.at(place) + rest * place.scale
+      == line.bend_to(after) * before.at(place) + before.bend_to(line) * after.at(place)
+  }
+
+  prove rest * joint.scale == before.bend_to(line) * after.at(joint)
+  prove rest <= 0
+}
