@@ -5,7 +5,10 @@ part proofs/envelope
 
 import ./geometry { Place, Wall, cross, is_within, leftness, turn, turn_between }
 import ./lines { Line, Spot }
-import ./proofs/halfplanes { Heading, cutting_off_a_joint, handing_over, is_joint, ordering_places }
+import ./proofs/halfplanes {
+  Heading, cutting_off_a_joint, handing_over, is_joint, ordering_places, outdoes,
+  passing_an_upright,
+}
 
 // Its lines are in the order that the walls lead, and joint i is where line i gives way to the
 // next.
@@ -25,6 +28,14 @@ spec fn form_a_chain(heading: Heading, lines: [Line], joints: [Spot]) -> Bool {
     and (every line in lines { heading.suits(line) })
     and (every i, joint in joints { is_joint(lines[i], lines[i + 1], joint.place()) })
     and every i in 1..joints.size { heading.ahead(joints[i - 1].place(), joints[i].place()) > 0 }
+}
+
+// The place is straight above, on or below the stretch that this line forms.
+pub spec fn Envelope.spans(self, heading: Heading, number: Int, place: Place) -> Bool {
+  0 <= number < @lines.size
+    and number <= @joints.size
+    and (number == 0 or heading.ahead(@joints[number - 1].place(), place) >= 0)
+    and (number == @joints.size or heading.ahead(@joints[number].place(), place) <= 0)
 }
 
 pub spec fn all_lead(heading: Heading, walls: [Wall]) -> Bool {
@@ -128,16 +139,67 @@ fn comes_before(first: Wall, second: Wall) -> Bool {
 
 // The number of the line that takes over at `start`, which is upright and faces along the envelope.
 fn Envelope.number_after(self, start: Line) -> Int {
-  @joints.partition_point(joint => start.side(joint) <= 0)
+  claim @takes_over_at(start, result)
+
+  @count_joints(start, are_inside: false)
+}
+
+// Counts the first joints, which are on a line's inner side or else aren't. It's a binary search,
+// written out since a proof can't follow an Integer's arithmetic through `partition_point`.
+fn Envelope.count_joints(self, line: Line, are_inside: Bool) -> Int {
+  claim 0 <= result <= @joints.size
+  claim result == 0 or (line.at(@joints[result - 1].place()) > 0) == are_inside
+  claim result == @joints.size or (line.at(@joints[result].place()) > 0) != are_inside
+
+  var low = 0, high = @joints.size
+  while low < high {
+    middle = (low + high) / 2
+    if (line.side(@joints[middle]) > 0) == are_inside { low = middle + 1 } else { high = middle }
+  }
+
+  low
+}
+
+spec fn Envelope.takes_over_at(self, start: Line, number: Int) -> Bool {
+  0 <= number <= @joints.size
+    and (number == 0 or start.at(@joints[number - 1].place()) <= 0)
+    and (number == @joints.size or start.at(@joints[number].place()) > 0)
+}
+
+// The way that an upright line faces.
+spec fn facing(start: Line) -> Heading {
+  if start.a.value() > 0 { :rightward } else { :leftward }
+}
+
+spec fn Envelope.runs_from(self, start: Line) -> Bool {
+  facing(start).starts_at(start) and @is_convex(facing(start))
 }
 
 // The line that forms the envelope where it crosses `start`, which is upright and faces along it.
-pub fn Envelope.line_at(self, start: Line) -> read Line { @lines[@number_after(start)] }
+pub fn Envelope.line_at(self, start: Line) -> read Line {
+  claim if @runs_from(start) {
+    every place: Place {
+      if place.scale > 0 and start.at(place) == 0 { (result.at(place) >= 0) == @allows(place) }
+    }
+  }
+
+  number = @number_after(start)
+  prove every place: Place {
+    if @runs_from(start) and number < @lines.size and place.scale > 0 and start.at(place) == 0 {
+      (@lines[number].at(place) >= 0) == @allows(place)
+    }
+  } by {
+    @crossing_at(facing(start), start, number, place)
+    @taking_over(facing(start), number, place)
+  }
+
+  @lines[number]
+}
 
 // The ends and joints of the stretch between two upright lines that face each other.
 pub fn Envelope.corners_between(self, start: Line, end: Line) -> List<Spot> {
   first = @number_after(start)
-  last = @joints.partition_point(joint => end.side(joint) > 0)
+  last = @count_joints(end, are_inside: true)
   var corners: List<Spot> = [start.meet(@lines[first])]
   if first < last { corners.extend(@joints[first..last]) }
   corners.push(@lines[last].meet(end))

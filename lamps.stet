@@ -59,5 +59,10 @@ pub fn single_lamp_region(room: Room) -> Region? {
     every spot: Place { not is_within(room.walls(), spot) }
   }
 
+  // It has every position that lights the room, and no other. `has` and `corners` say the rest.
+  claim if result is some(found) {
+    every spot: Place { found.contains(spot) == is_within(room.walls(), spot) }
+  }
+
   region.find_region(room.walls())
 }

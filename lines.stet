@@ -8,6 +8,8 @@ import ./position { Fraction, Position }
 pub data Spot { x: Integer, y: Integer, scale: Integer } where scale.sign() > 0
 
 pub fn Spot.of(point: Point) -> Spot {
+  claim result.place() == point.place()
+
   Spot { x: Integer.from_int(point.x), y: Integer.from_int(point.y), scale: Integer.from_int(1) }
 }
 
@@ -81,10 +83,18 @@ pub fn Line.along(wall: Wall) -> Line {
 
 // The upright line through a spot, whose inner side is to the right.
 pub fn Line.upright_at(spot: Spot) -> Line {
+  claim result.a.value() > 0 and result.b.value() == 0 and result.at(spot.place()) == 0
+
+  proof sign_of_value(spot.scale)
   Line { a: spot.scale, b: Integer.from_int(0), c: spot.x.neg() }
 }
 
-pub fn Line.flipped(self) -> Line { Line { a: @a.neg(), b: @b.neg(), c: @c.neg() } }
+pub fn Line.flipped(self) -> Line {
+  claim result.a.value() == -@a.value() and result.b.value() == -@b.value()
+  claim every place: Place { result.at(place) == -@at(place) }
+
+  Line { a: @a.neg(), b: @b.neg(), c: @c.neg() }
+}
 
 // Returns 1 for a spot on the inner side, 0 on the line, and -1 on the outer side.
 pub fn Line.side(self, spot: Spot) -> Int {
@@ -128,6 +138,12 @@ pub fn Line.cancel_x(self, other: Line) -> Line {
 pub spec fn Line.is_implied_by(self, one: Line, other: Line) -> Bool {
   every place: Place {
     if one.at(place) >= 0 and other.at(place) >= 0 { @at(place) >= 0 }
+  }
+}
+
+pub spec fn Line.is_as_strict_as(self, other: Line) -> Bool {
+  every place: Place {
+    if place.scale > 0 and @at(place) >= 0 { other.at(place) >= 0 }
   }
 }
 

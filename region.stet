@@ -5,13 +5,25 @@
 // reaches as far to each side as that floor stays under that ceiling, and upright walls allow.
 
 import ./envelope { Envelope }
-import ./geometry { Place, Point, Wall, is_within }
+import ./geometry { Place, Point, Wall, is_within, leftness }
 import ./lines { Line, Spot, sign_of_value }
 import ./position { Position }
+import ./proofs/halfplanes { Heading, comparing_uprights }
 import ./room { Room }
 
 // It's convex and includes its edge. It's never empty, but may be just a segment or a point.
 pub type Region { floor: Envelope, ceiling: Envelope, left: Line, right: Line }
+  claim @floor.is_convex(:rightward) and @ceiling.is_convex(:leftward)
+  claim Heading.rightward.starts_at(@left) and Heading.leftward.starts_at(@right)
+
+// The places that the region stands for.
+internal spec fn Region.contains(self, place: Place) -> Bool {
+  place.scale > 0
+    and @floor.allows(place)
+    and @ceiling.allows(place)
+    and @left.at(place) >= 0
+    and @right.at(place) >= 0
+}
 
 // Takes all of a room's walls, and returns none if no position lights the whole room.
 internal fn find_region(walls: [Wall]) -> Region? {
@@ -19,11 +31,16 @@ internal fn find_region(walls: [Wall]) -> Region? {
     every place: Place { not is_within(walls, place) }
   }
 
+  claim if result is some(region) {
+    every place: Place { region.contains(place) == is_within(walls, place) }
+  }
+
   floor = Envelope(walls.filter(wall => wall.from.x < wall.to.x))
   ceiling = Envelope(walls.filter(wall => wall.from.x > wall.to.x))
   var span = Span {}
-  for wall in walls {
+  for at, wall in walls {
     invariant span.allows_all_within(walls)
+    invariant span.keeps_within_uprights(walls[..at])
 
     if wall.from.x == wall.to.x { span.narrow(Line.along(wall)) }
   }
@@ -32,6 +49,12 @@ internal fn find_region(walls: [Wall]) -> Region? {
 
   // Each limit follows from the walls, so an empty span means an empty region.
   prove span.allows_all_within(walls)
+  prove span.keeps_within_uprights(walls)
+  prove every place: Place {
+    is_within(walls, place)
+      == (span.allows(place) and floor.allows(place) and ceiling.allows(place))
+  }
+
   if span.is_ruled_out { return none }
 
   left = span.left else panic("a room ends on the left")
@@ -54,6 +77,10 @@ fn keep_floor_under_ceiling(floor: Envelope, ceiling: Envelope, edit span: Span)
     if (old span).allows(place) and floor.allows(place) and ceiling.allows(place) {
       span.allows(place)
     }
+  }
+
+  claim every place: Place {
+    if span.allows(place) { (old span).allows(place) }
   }
 
   var lower = 0, upper = ceiling.lines.size - 1
@@ -85,11 +112,19 @@ spec fn Span.allows_all_within(self, walls: [Wall]) -> Bool {
   }
 }
 
+spec fn Span.keeps_within_uprights(self, walls: [Wall]) -> Bool {
+  every place: Place {
+    every wall in walls {
+      if @allows(place) and wall.from.x == wall.to.x { leftness(wall.from, wall.to, place) >= 0 }
+    }
+  }
+}
+
 // `limit` has no term in y. If it has none in x either, it allows everything or nothing.
 fn Span.narrow(edit self, take limit: Line) {
   proved require limit.b.value() == 0
   claim every place: Place {
-    if (old self).allows(place) and (old limit).at(place) >= 0 { @allows(place) }
+    @allows(place) == ((old self).allows(place) and (old limit).at(place) >= 0)
   }
 
   proof sign_of_value(limit.a)
@@ -105,7 +140,18 @@ fn Span.narrow(edit self, take limit: Line) {
 
 // Compares two upright lines that face the same way.
 fn is_stricter(limit: Line, so_far: Line?) -> Bool {
+  proved require limit.b.value() == 0
+  proved require if so_far is some(other) {
+    other.b.value() == 0 and limit.a.value().sign() * other.a.value().sign() > 0
+  }
+
+  claim result or so_far is not none
+  claim if so_far is some(other) {
+    if result { limit.is_as_strict_as(other) } else { other.is_as_strict_as(limit) }
+  }
+
   other = so_far else return true
+  proof comparing_uprights(limit, other)
   limit.c.mul(other.a.abs()).compare(other.c.mul(limit.a.abs())) < 0
 }
 
@@ -121,6 +167,8 @@ pub fn Region.corners(self) -> List<Position> {
 
 // Whether a lamp at this point lights the whole room.
 pub fn Region.has(self, point: Point) -> Bool {
+  claim result == @contains(point.place())
+
   spot = Spot.of(point)
   if @left.side(spot) < 0 or @right.side(spot) < 0 { return false }
 

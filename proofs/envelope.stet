@@ -102,3 +102,62 @@ proof fn moving_on(heading: Heading, last: Line, earlier: Wall, wall: Wall) {
   prove run(earlier) * bend_to_wall(last, wall) - run(wall) * bend_to_wall(last, earlier)
     == last.b.value() * cross(earlier, wall)
 }
+
+pub proof fn Envelope.ordering_joints(self, heading: Heading, earlier: Int, later: Int) {
+  require @is_convex(heading), 0 <= earlier <= later < @joints.size
+  decreases later
+  claim heading.ahead(@joints[earlier].place(), @joints[later].place()) >= 0
+
+  first = @joints[earlier].place()
+  if earlier < later {
+    @ordering_joints(heading, earlier, later - 1)
+    ordering_places(first, @joints[later - 1].place(), @joints[later].place())
+  } else {
+    ordering_places(first, first, first)
+  }
+}
+
+// Between its two joints, a line is the strictest of all.
+pub proof fn Envelope.taking_over(self, heading: Heading, number: Int, place: Place) {
+  require @is_convex(heading), @spans(heading, number, place), place.scale > 0
+  claim every line in @lines { outdoes(@lines[number], line, place) }
+
+  prove every other in 0..@lines.size { outdoes(@lines[number], @lines[other], place) } by {
+    @outdoing(heading, number, other, place)
+  }
+}
+
+proof fn Envelope.outdoing(self, heading: Heading, number: Int, other: Int, place: Place) {
+  require @is_convex(heading), @spans(heading, number, place), place.scale > 0
+  require 0 <= other < @lines.size
+  decreases (number - other).abs()
+  claim outdoes(@lines[number], @lines[other], place)
+
+  if other < number {
+    @outdoing(heading, number, other + 1, place)
+    @ordering_joints(heading, other, number - 1)
+    ordering_places(@joints[other].place(), @joints[number - 1].place(), place)
+    handing_over(heading, @lines[other], @lines[other + 1], @joints[other].place(), place)
+  } else if other > number {
+    @outdoing(heading, number, other - 1, place)
+    @ordering_joints(heading, number, other - 1)
+    ordering_places(@joints[other - 1].place(), @joints[number].place(), place)
+    ordering_places(@joints[number].place(), @joints[other - 1].place(), place)
+    handing_over(heading, @lines[other - 1], @lines[other], @joints[other - 1].place(), place)
+  }
+}
+
+// A place on an upright line is between the joints that the line is between.
+proof fn Envelope.crossing_at(self, heading: Heading, start: Line, number: Int, place: Place) {
+  require @is_convex(heading), heading.starts_at(start), number < @lines.size
+  require @takes_over_at(start, number), place.scale > 0, start.at(place) == 0
+  claim @spans(heading, number, place)
+
+  if number > 0 {
+    passing_an_upright(heading, start, place, @joints[number - 1].place())
+  }
+
+  if number < @joints.size {
+    passing_an_upright(heading, start, place, @joints[number].place())
+  }
+}

@@ -100,3 +100,46 @@ pub proof fn cutting_off_a_joint(
   prove rest * joint.scale == before.bend_to(line) * after.at(joint)
   prove rest <= 0
 }
+
+// It's upright, and its inner side is the way that the heading leads.
+pub spec fn Heading.starts_at(self, line: Line) -> Bool {
+  @signed(line.a.value()) > 0 and line.b.value() == 0
+}
+
+pub spec fn Heading.opposite(self) -> Heading {
+  if self == :rightward { :leftward } else { :rightward }
+}
+
+// Which side of an upright line a place is on depends only on its x.
+pub proof fn passing_an_upright(heading: Heading, line: Line, from: Place, to: Place) {
+  require heading.starts_at(line), from.scale > 0, to.scale > 0
+
+  spec ahead = heading.ahead(from, to)
+  claim gap(to, from) == -gap(from, to)
+  claim if ahead >= 0 and line.at(from) >= 0 { line.at(to) >= 0 }
+  claim if ahead >= 0 and line.at(from) > 0 { line.at(to) > 0 }
+  claim if ahead > 0 and line.at(from) >= 0 { line.at(to) > 0 }
+  claim if ahead <= 0 and line.at(from) <= 0 { line.at(to) <= 0 }
+  claim if ahead <= 0 and line.at(from) < 0 { line.at(to) < 0 }
+  claim if ahead < 0 and line.at(from) <= 0 { line.at(to) < 0 }
+
+  prove from.scale * line.at(to) - to.scale * line.at(from) == line.a.value() * gap(from, to)
+}
+
+pub proof fn comparing_uprights(line: Line, other: Line) {
+  require line.b.value() == 0, other.b.value() == 0
+  require line.a.value().sign() * other.a.value().sign() > 0
+
+  spec weight = other.a.value().abs()
+  spec other_weight = line.a.value().abs()
+  spec slack = line.c.value() * weight - other.c.value() * other_weight
+  claim if slack < 0 { line.is_as_strict_as(other) } else { other.is_as_strict_as(line) }
+
+  prove every place: Place {
+    if place.scale > 0 {
+      if slack < 0 { outdoes(line, other, place) } else { outdoes(other, line, place) }
+    }
+  } by {
+    prove weight * line.at(place) - other_weight * other.at(place) == slack * place.scale
+  }
+}
