@@ -18,6 +18,11 @@ pub spec fn Envelope.allows(self, place: Place) -> Bool {
   every line in @lines { line.at(place) >= 0 }
 }
 
+// The place is on the envelope itself.
+pub spec fn Envelope.touches(self, place: Place) -> Bool {
+  @allows(place) and any line in @lines { line.at(place) == 0 }
+}
+
 // Each line turns left into the next, and each joint is further along than the last.
 pub spec fn Envelope.is_convex(self, heading: Heading) -> Bool {
   form_a_chain(heading, @lines, @joints)

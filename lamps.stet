@@ -55,9 +55,7 @@ pub fn triangulate(room: Room) -> List<Triangle> {
 
 // The positions from which one lamp lights the whole room, or none if there aren't any.
 pub fn single_lamp_region(room: Room) -> Region? {
-  claim if result is none {
-    every spot: Place { not is_within(room.walls(), spot) }
-  }
+  claim (result is not none) == any spot: Place { is_within(room.walls(), spot) }
 
   // It has every position that lights the room, and no other. `has` and `corners` say the rest.
   claim if result is some(found) {

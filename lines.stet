@@ -3,6 +3,7 @@
 import big { Integer }
 import ./geometry { Place, Point, Wall, leftness }
 import ./position { Fraction, Position }
+import ./proofs/halfplanes { gap }
 
 // The place (x / scale, y / scale).
 pub data Spot { x: Integer, y: Integer, scale: Integer } where scale.sign() > 0
@@ -35,6 +36,8 @@ pub fn Spot.position(self) -> Position {
 }
 
 pub fn Spot.is_left_of(self, other: Spot) -> Bool {
+  claim result == (gap(@place(), other.place()) > 0)
+
   @x.mul(other.scale).compare(other.x.mul(@scale)) < 0
 }
 
@@ -105,6 +108,15 @@ pub fn Line.side(self, spot: Spot) -> Int {
   distance.sign()
 }
 
+pub spec fn Line.meeting(self, next: Line) -> Place {
+  opaque
+  Place {
+    x: @b.value() * next.c.value() - next.b.value() * @c.value(),
+    y: @c.value() * next.a.value() - next.c.value() * @a.value(),
+    scale: @bend_to(next),
+  }
+}
+
 // Where the two lines meet. `next` has to turn left from this one.
 pub fn Line.meet(self, next: Line) -> Spot {
   claim @at(result.place()) == 0 and next.at(result.place()) == 0
@@ -122,6 +134,11 @@ pub fn Line.meet(self, next: Line) -> Spot {
 pub fn Line.cancel_y(self, other: Line) -> Line {
   claim if @b.value() > 0 and other.b.value() < 0 { result.b.value() == 0 }
   claim result.is_implied_by(self, other)
+  claim every place: Place {
+    if @b.value() > 0 and other.b.value() < 0 and result.at(place) >= 0 {
+      @leaves_room_with(other, place)
+    }
+  }
 
   @blend(other.b.abs(), other, @b.abs())
 }
@@ -131,8 +148,18 @@ pub fn Line.cancel_x(self, other: Line) -> Line {
   claim if @a.value() > 0 and other.a.value() < 0 { result.a.value() == 0 }
   claim if @b.value() == 0 and other.b.value() == 0 { result.b.value() == 0 }
   claim result.is_implied_by(self, other)
+  claim every place: Place {
+    if @a.value() > 0 and other.a.value() < 0 and result.at(place) >= 0 {
+      @leaves_room_with(other, place)
+    }
+  }
 
   @blend(other.a.abs(), other, @a.abs())
+}
+
+// If the place isn't strictly inside one of these lines, then it isn't outside the other.
+pub spec fn Line.leaves_room_with(self, other: Line, place: Place) -> Bool {
+  (if @at(place) <= 0 { other.at(place) >= 0 }) and (if other.at(place) <= 0 { @at(place) >= 0 })
 }
 
 pub spec fn Line.is_implied_by(self, one: Line, other: Line) -> Bool {
@@ -163,6 +190,13 @@ pub proof fn Line.excludes_everything(self) {
   require @a.value() == 0, @b.value() == 0, @c.value() < 0
   claim every place: Place {
     if place.scale > 0 { @at(place) < 0 }
+  }
+}
+
+pub proof fn Line.allows_everything(self) {
+  require @a.value() == 0, @b.value() == 0, @c.value() >= 0
+  claim every place: Place {
+    if place.scale > 0 { @at(place) >= 0 }
   }
 }
 

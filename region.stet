@@ -4,17 +4,34 @@
 // Walls that lead rightward bound it from below, and those that lead leftward from above. It
 // reaches as far to each side as that floor stays under that ceiling, and upright walls allow.
 
+part proofs/region
+
 import ./envelope { Envelope }
 import ./geometry { Place, Point, Wall, is_within, leftness }
 import ./lines { Line, Spot, sign_of_value }
 import ./position { Position }
-import ./proofs/halfplanes { Heading, comparing_uprights }
+import ./proofs/halfplanes { Heading, comparing_uprights, gap, ordering_places }
 import ./room { Room }
 
 // It's convex and includes its edge. It's never empty, but may be just a segment or a point.
 pub type Region { floor: Envelope, ceiling: Envelope, left: Line, right: Line }
   claim @floor.is_convex(:rightward) and @ceiling.is_convex(:leftward)
   claim Heading.rightward.starts_at(@left) and Heading.leftward.starts_at(@right)
+  claim @floor.lines.size > 0 and @ceiling.lines.size > 0
+  claim every place: Place {
+    if place.scale > 0 { @left.leaves_room_with(@right, place) }
+  }
+  claim every place: Place {
+    if place.scale > 0 and @left.at(place) >= 0 and @right.at(place) >= 0 {
+      has_headroom(@floor, @ceiling, place)
+    }
+  }
+
+// If the place is on the floor then it's under the ceiling, and the other way round.
+spec fn has_headroom(floor: Envelope, ceiling: Envelope, place: Place) -> Bool {
+  (if floor.touches(place) { ceiling.allows(place) })
+    and (if ceiling.touches(place) { floor.allows(place) })
+}
 
 // The places that the region stands for.
 internal spec fn Region.contains(self, place: Place) -> Bool {
@@ -27,10 +44,7 @@ internal spec fn Region.contains(self, place: Place) -> Bool {
 
 // Takes all of a room's walls, and returns none if no position lights the whole room.
 internal fn find_region(walls: [Wall]) -> Region? {
-  claim if result is none {
-    every place: Place { not is_within(walls, place) }
-  }
-
+  claim (result is not none) == any place: Place { is_within(walls, place) }
   claim if result is some(region) {
     every place: Place { region.contains(place) == is_within(walls, place) }
   }
@@ -59,20 +73,27 @@ internal fn find_region(walls: [Wall]) -> Region? {
 
   left = span.left else panic("a room ends on the left")
   right = span.right else panic("a room ends on the right")
-  gap = left.cancel_x(right)
-  if gap.c.sign() < 0 {
-    proof sign_of_value(gap.c)
-    proof gap.excludes_everything()
+  width = left.cancel_x(right)
+  proof sign_of_value(width.c)
+  if width.c.sign() < 0 {
+    proof width.excludes_everything()
     return none
   }
 
-  Region { floor, ceiling, left, right }
+  proof width.allows_everything()
+  region = Region { floor, ceiling, left, right }
+  proof region.having_a_place()
+  region
 }
 
 // Goes from left to right, through each pair of lines of which one is straight above the other.
 fn keep_floor_under_ceiling(floor: Envelope, ceiling: Envelope, edit span: Span) {
-  proved require every line in floor.lines { line.b.value() > 0 }
-  proved require every line in ceiling.lines { line.b.value() < 0 }
+  proved require floor.is_convex(:rightward) and ceiling.is_convex(:leftward)
+  claim floor.lines.size > 0 and ceiling.lines.size > 0
+  claim every place: Place {
+    if span.allows(place) { has_headroom(floor, ceiling, place) }
+  }
+
   claim every place: Place {
     if (old span).allows(place) and floor.allows(place) and ceiling.allows(place) {
       span.allows(place)
@@ -85,11 +106,42 @@ fn keep_floor_under_ceiling(floor: Envelope, ceiling: Envelope, edit span: Span)
 
   var lower = 0, upper = ceiling.lines.size - 1
   loop {
+    invariant every place: Place {
+      if span.allows(place) and is_passed(floor, ceiling, lower, upper, place) {
+        has_headroom(floor, ceiling, place)
+      }
+    }
+
     span.narrow(floor.lines[lower].cancel_y(ceiling.lines[upper]))
+    prove every place: Place {
+      if span.allows(place)
+          and floor.spans(:rightward, lower, place)
+          and ceiling.spans(:leftward, upper, place) {
+        has_headroom(floor, ceiling, place)
+      }
+    } by {
+      comparing_a_pair(floor, ceiling, lower, upper, place)
+    }
+
     if lower == floor.joints.size and upper == 0 { return }
 
     floor_bends_first = upper == 0
       or (lower < floor.joints.size and floor.joints[lower].is_left_of(ceiling.joints[upper - 1]))
+    prove every place: Place {
+      if span.allows(place)
+          and (if floor_bends_first {
+            is_passed(floor, ceiling, lower + 1, upper, place)
+          } else {
+            is_passed(floor, ceiling, lower, upper - 1, place)
+          }) {
+        has_headroom(floor, ceiling, place)
+      }
+    } by {
+      if lower < floor.joints.size and upper > 0 {
+        moving_past(floor, ceiling, lower, upper, place)
+      }
+    }
+
     if floor_bends_first { lower += 1 } else { upper -= 1 }
   }
 }

@@ -161,3 +161,24 @@ proof fn Envelope.crossing_at(self, heading: Heading, start: Line, number: Int, 
     passing_an_upright(heading, start, place, @joints[number].place())
   }
 }
+
+// Where the envelope crosses an upright line that faces along it.
+pub spec fn Envelope.place_at(self, start: Line) -> Place {
+  number = @joints.find_where(joint => start.at(joint.place()) > 0) else @joints.size
+  start.meeting(@lines.get(number) else start)
+}
+
+pub proof fn Envelope.starting_at(self, heading: Heading, start: Line) {
+  require @is_convex(heading), @lines.size > 0, heading.starts_at(start)
+
+  spec place = @place_at(start)
+  claim place.scale > 0 and start.at(place) == 0 and @touches(place)
+
+  number = @joints.find_where(joint => start.at(joint.place()) > 0) else @joints.size
+  line = @lines[number]
+  prove place == start.meeting(line)
+  prove start.bend_to(line) > 0
+  prove start.at(place) == 0 and line.at(place) == 0 and place.scale == start.bend_to(line)
+  @crossing_at(heading, start, number, place)
+  @taking_over(heading, number, place)
+}
