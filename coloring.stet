@@ -8,10 +8,15 @@ type Color = red | green | blue
 // The corners that have the rarest color.
 pub fn smallest_class(mesh: Mesh) -> List<Int> {
   claim 3 * result.size <= mesh.corners.size
+  claim every color: Color { result.size <= color_corners(mesh).count_of(color) }
 
   var red = List<Int>(), green = List<Int>(), blue = List<Int>()
-  for corner, color in color_corners(mesh) {
+  colors = color_corners(mesh)
+  for corner, color in colors {
     invariant red.size + green.size + blue.size == corner
+    invariant red.size == colors[..corner].count_of(:red)
+    invariant green.size == colors[..corner].count_of(:green)
+    invariant blue.size == colors[..corner].count_of(:blue)
 
     match color {
       :red => red.push(corner)

@@ -36,7 +36,9 @@ pub fn place(room: Room) -> List<Lamp> {
     }
   }
 
-  // If one position can light everything, there's exactly one lamp, and it's at such a position.
+  // There's exactly one lamp just if one position can light everything, and it's at such a
+  // position.
+  claim (result.size == 1) == any spot: Place { is_within(room.walls(), spot) }
   claim every spot: Place {
     if is_within(room.walls(), spot) {
       result.size == 1 and is_within(room.walls(), result[0].position.place())

@@ -27,6 +27,7 @@ pub fn place_lamps(room: Room) -> List<Lamp> {
   claim 3 * result.size <= room.corners.size
   claim cover_exactly(all_triangles(result), room.corners)
   claim see_their_triangles(result, all_triangles(result))
+  claim (result.size == 1) == any place: Place { is_within(room.walls(), place) }
   claim every place: Place {
     if is_within(room.walls(), place) {
       result.size == 1 and is_within(room.walls(), result[0].position.place())
@@ -41,12 +42,14 @@ pub fn place_lamps(room: Room) -> List<Lamp> {
   [Lamp { position, triangles: mesh.triangles }]
 }
 
+// For a room that has no region.
 fn lamps_at_corners(mesh: Mesh) -> List<Lamp> {
-  claim 3 * result.size <= mesh.corners.size
+  claim result.size > 1 and 3 * result.size <= mesh.corners.size
   claim is_permutation(all_triangles(result), mesh.triangles)
   claim see_their_triangles(result, all_triangles(result))
 
   choice = thin_out(mesh, smallest_class(mesh))
+  if choice.corners.size <= 1 { panic("a corner that sees everything is in the region") }
   var lamps = choice.corners.map(corner => Lamp {
     position: Position.of(mesh.corners[corner]),
     triangles: [],
