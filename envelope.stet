@@ -6,7 +6,7 @@ part proofs/envelope
 import ./geometry { Place, Wall, cross, is_within, leftness, turn, turn_between }
 import ./lines { Line, Spot }
 import ./proofs/halfplanes {
-  Heading, cutting_off_a_joint, handing_over, is_joint, ordering_places, outdoes,
+  Heading, cutting_off_a_joint, fencing_a_stretch, handing_over, is_joint, ordering_places, outdoes,
   passing_an_upright,
 }
 
@@ -171,6 +171,12 @@ spec fn Envelope.takes_over_at(self, start: Line, number: Int) -> Bool {
     and (number == @joints.size or start.at(@joints[number].place()) > 0)
 }
 
+spec fn Envelope.gives_way_at(self, end: Line, number: Int) -> Bool {
+  0 <= number <= @joints.size
+    and (number == 0 or end.at(@joints[number - 1].place()) > 0)
+    and (number == @joints.size or end.at(@joints[number].place()) <= 0)
+}
+
 // The way that an upright line faces.
 spec fn facing(start: Line) -> Heading {
   if start.a.value() > 0 { :rightward } else { :leftward }
@@ -203,10 +209,15 @@ pub fn Envelope.line_at(self, start: Line) -> read Line {
 
 // The ends and joints of the stretch between two upright lines that face each other.
 pub fn Envelope.corners_between(self, start: Line, end: Line) -> List<Spot> {
+  spec heading = facing(start)
+  proved require @is_convex(heading) and face_each_other(heading, start, end)
+  claim @is_traced_by(heading, start, end, result)
+
   first = @number_after(start)
   last = @count_joints(end, are_inside: true)
   var corners: List<Spot> = [start.meet(@lines[first])]
   if first < last { corners.extend(@joints[first..last]) }
   corners.push(@lines[last].meet(end))
+  proof @tracing(heading, start, end, first, last, corners)
   corners
 }

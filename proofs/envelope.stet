@@ -182,3 +182,153 @@ pub proof fn Envelope.starting_at(self, heading: Heading, start: Line) {
   @crossing_at(heading, start, number, place)
   @taking_over(heading, number, place)
 }
+
+// The places follow the envelope from one upright line to another, and skip none of its joints.
+pub spec fn Envelope.is_traced_by(
+  self,
+  heading: Heading,
+  start: Line,
+  end: Line,
+  spots: [Spot],
+) -> Bool {
+  spots.size > 1
+    and start.at(spots[0].place()) == 0
+    and end.at(spots[spots.size - 1].place()) == 0
+    and (every spot in spots { @touches_between(start, end, spot.place()) })
+    and every i in 1..spots.size {
+      @is_straight(heading, spots[i - 1].place(), spots[i].place())
+    }
+}
+
+pub spec fn Envelope.touches_between(self, start: Line, end: Line, place: Place) -> Bool {
+  @touches(place) and start.at(place) >= 0 and end.at(place) >= 0
+}
+
+// One line leads from the first place to the second, unless that's no further along.
+spec fn Envelope.is_straight(self, heading: Heading, from: Place, to: Place) -> Bool {
+  opaque
+  any line in @lines {
+    line.at(from) == 0 and (line.at(to) == 0 or heading.ahead(from, to) <= 0)
+  }
+}
+
+pub spec fn face_each_other(heading: Heading, start: Line, end: Line) -> Bool {
+  heading.starts_at(start) and heading.opposite().starts_at(end) and every place: Place {
+    if place.scale > 0 { start.leaves_room_with(end, place) }
+  }
+}
+
+proof fn Envelope.tracing(
+  self,
+  heading: Heading,
+  start: Line,
+  end: Line,
+  first: Int,
+  last: Int,
+  spots: [Spot],
+) {
+  require @is_convex(heading), face_each_other(heading, start, end), @lines.size > 0
+  require @takes_over_at(start, first), @gives_way_at(end, last)
+  require spots.size == 2 + max(last - first, 0)
+  require every i in 1..spots.size - 1 { spots[i] == @joints[first + i - 1] }
+
+  spec from = spots[0].place()
+  spec to = spots[spots.size - 1].place()
+
+  require start.at(from) == 0, @lines[first].at(from) == 0
+  require end.at(to) == 0, @lines[last].at(to) == 0
+
+  claim @is_traced_by(heading, start, end, spots)
+
+  @crossing_at(heading, start, first, from)
+  @taking_over(heading, first, from)
+  prove @touches_between(start, end, from)
+  if last > 0 {
+    passing_an_upright(heading.opposite(), end, to, @joints[last - 1].place())
+  }
+
+  if last < @joints.size {
+    passing_an_upright(heading.opposite(), end, to, @joints[last].place())
+  }
+
+  @taking_over(heading, last, to)
+  prove @touches_between(start, end, to)
+  prove every i in 1..spots.size - 1 { @touches_between(start, end, spots[i].place()) } by {
+    @passing_a_joint(heading, start, end, first, last, first + i - 1)
+  }
+
+  if first > last {
+    joint = @joints[last].place()
+    @ordering_joints(heading, last, first - 1)
+    ordering_places(joint, @joints[first - 1].place(), from)
+    ordering_places(to, joint, from)
+    prove @is_straight(heading, from, to)
+  } else {
+    prove every i in 1..spots.size {
+      @is_straight(heading, spots[i - 1].place(), spots[i].place())
+    } by {
+      prove @lines[first + i - 1].at(spots[i - 1].place()) == 0
+      prove @lines[first + i - 1].at(spots[i].place()) == 0
+    }
+  }
+}
+
+proof fn Envelope.passing_a_joint(
+  self,
+  heading: Heading,
+  start: Line,
+  end: Line,
+  first: Int,
+  last: Int,
+  number: Int,
+) {
+  require @is_convex(heading), face_each_other(heading, start, end)
+  require @takes_over_at(start, first), @gives_way_at(end, last), first <= number < last
+
+  spec joint = @joints[number].place()
+  claim @touches_between(start, end, joint)
+
+  @ordering_joints(heading, first, number)
+  @ordering_joints(heading, number, last - 1)
+  @ordering_joints(heading, number, number)
+  passing_an_upright(heading, start, @joints[first].place(), joint)
+  passing_an_upright(heading.opposite(), end, @joints[last - 1].place(), joint)
+  ordering_places(joint, joint, joint)
+  @taking_over(heading, number, joint)
+}
+
+// A fence that faces the same way as the envelope, and leaves its corners alone, cuts off nothing.
+pub proof fn Envelope.fencing(
+  self,
+  heading: Heading,
+  start: Line,
+  end: Line,
+  spots: [Spot],
+  fence: Line,
+  place: Place,
+) {
+  require @is_convex(heading), face_each_other(heading, start, end)
+  require @is_traced_by(heading, start, end, spots)
+  require heading.signed(fence.b.value()) >= 0, every spot in spots { fence.at(spot.place()) >= 0 }
+  require place.scale > 0, @allows(place), start.at(place) >= 0, end.at(place) >= 0
+  claim fence.at(place) >= 0
+
+  passing_an_upright(heading, start, spots[0].place(), place)
+  passing_an_upright(heading.opposite(), end, spots[spots.size - 1].place(), place)
+  passed = spots[1..].find_where(spot => heading.ahead(spot.place(), place) <= 0) else 0
+  from = spots[passed].place()
+  to = spots[passed + 1].place()
+  prove heading.ahead(spots[1..][spots.size - 2].place(), place) <= 0
+  prove heading.ahead(to, place) <= 0
+  prove heading.ahead(from, place) >= 0
+  prove @is_straight(heading, from, to)
+  ordering_places(from, to, place)
+  ordering_places(from, place, to)
+  prove every line in @lines {
+    if line.at(from) == 0 and (line.at(to) == 0 or heading.ahead(from, to) <= 0) {
+      fence.at(place) >= 0
+    }
+  } by {
+    fencing_a_stretch(heading, fence, line, from, if line.at(to) == 0 { to } else { from }, place)
+  }
+}

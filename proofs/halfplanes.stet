@@ -143,3 +143,29 @@ pub proof fn comparing_uprights(line: Line, other: Line) {
     prove weight * line.at(place) - other_weight * other.at(place) == slack * place.scale
   }
 }
+
+// A fence that faces the same way as a line, or is upright, can't cut off a place that's on the
+// line's inner side, between two places on the line that it leaves alone.
+pub proof fn fencing_a_stretch(
+  heading: Heading,
+  fence: Line,
+  line: Line,
+  from: Place,
+  to: Place,
+  place: Place,
+) {
+  require heading.suits(line), heading.signed(fence.b.value()) >= 0
+  require from.scale > 0, line.at(from) == 0, fence.at(from) >= 0
+  require to.scale > 0, line.at(to) == 0, fence.at(to) >= 0
+  require place.scale > 0, line.at(place) >= 0
+  require heading.ahead(from, place) >= 0, heading.ahead(to, place) <= 0
+  claim fence.at(place) >= 0
+
+  end = if fence.bend_to(line) >= 0 { from } else { to }
+  comparing_lines(fence, line, end, place)
+  prove heading.signed(fence.bend_to(line) * gap(end, place)) >= 0
+  prove heading.signed(place.scale * line.b.value() * fence.at(end)) >= 0
+  difference = line.b.value() * fence.at(place) - fence.b.value() * line.at(place)
+  prove heading.signed(end.scale * difference) >= 0
+  prove heading.signed(difference) >= 0
+}
