@@ -81,6 +81,14 @@ pub data Triangle { a: Point, b: Point, c: Point }
 // positive.
 pub spec data Place { x: Int, y: Int, scale: Int }
 
+internal spec fn Place.is_same_as(self, other: Place) -> Bool {
+  opaque
+  @scale > 0
+    and other.scale > 0
+    and @x * other.scale == other.x * @scale
+    and @y * other.scale == other.y * @scale
+}
+
 internal spec fn Point.place(self) -> Place { Place { x: @x, y: @y, scale: 1 } }
 
 // Positive if the place is left of the line from one point to another, and 0 if it's on that line.

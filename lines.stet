@@ -2,7 +2,7 @@
 
 import big { Integer }
 import ./geometry { Place, Point, Wall, leftness }
-import ./position { Fraction, Position }
+import ./position { Fraction, Position, sign_of_value }
 import ./proofs/halfplanes { gap }
 
 // The place (x / scale, y / scale).
@@ -32,6 +32,8 @@ pub spec fn Spot.place(self) -> Place {
 }
 
 pub fn Spot.position(self) -> Position {
+  claim result.place().is_same_as(@place())
+
   Position { x: Fraction(@x, @scale), y: Fraction(@y, @scale) }
 }
 
@@ -198,10 +200,4 @@ pub proof fn Line.allows_everything(self) {
   claim every place: Place {
     if place.scale > 0 { @at(place) >= 0 }
   }
-}
-
-pub proof fn sign_of_value(number: Integer) {
-  claim (number.sign() > 0) == (number.value() > 0)
-  claim (number.sign() < 0) == (number.value() < 0)
-  prove number.is_zero() == (number.value() == 0)
 }

@@ -17,7 +17,11 @@ Fraction is Shown {
 
 internal fn Fraction.new(numerator: Integer, denominator: Integer) -> Fraction {
   require denominator.sign() > 0
+  claim result.denominator.value() > 0
+  claim result.numerator.value() * denominator.value()
+    == numerator.value() * result.denominator.value()
 
+  proof sign_of_value(denominator)
   common = numerator.magnitude.gcd(denominator.magnitude).to_integer()
   Fraction {
     numerator: divide_exactly(numerator, common),
@@ -26,6 +30,9 @@ internal fn Fraction.new(numerator: Integer, denominator: Integer) -> Fraction {
 }
 
 fn divide_exactly(number: Integer, divisor: Integer) -> Integer {
+  claim result.value() * divisor.value() == number.value()
+  claim if number.value() > 0 and divisor.value() >= 0 { result.value() > 0 }
+
   division = number.div_rem_floor(divisor) else panic("a common divisor isn't zero")
   if not division.remainder.is_zero() { panic("a common divisor leaves no remainder") }
   division.quotient
@@ -66,4 +73,14 @@ pub fn Position.of(point: Point) -> Position {
 }
 
 // Returns none unless both coordinates are whole numbers.
-pub fn Position.to_point(self) -> Point? { Point { x: try @x.to_int(), y: try @y.to_int() } }
+pub fn Position.to_point(self) -> Point? {
+  claim if result is some(point) { point.place() == @place() }
+
+  Point { x: try @x.to_int(), y: try @y.to_int() }
+}
+
+pub proof fn sign_of_value(number: Integer) {
+  claim (number.sign() > 0) == (number.value() > 0)
+  claim (number.sign() < 0) == (number.value() < 0)
+  prove number.is_zero() == (number.value() == 0)
+}

@@ -8,9 +8,9 @@ part proofs/region
 
 import ./envelope { Envelope }
 import ./geometry { Place, Point, Wall, is_within, leftness }
-import ./lines { Line, Spot, sign_of_value }
-import ./position { Position }
-import ./proofs/halfplanes { Heading, comparing_uprights, gap, ordering_places }
+import ./lines { Line, Spot }
+import ./position { Position, sign_of_value }
+import ./proofs/halfplanes { Heading, comparing_uprights, gap, ordering_places, rescaling }
 import ./room { Room }
 
 // It's convex and includes its edge. It's never empty, but may be just a segment or a point.
@@ -207,13 +207,35 @@ fn is_stricter(limit: Line, so_far: Line?) -> Bool {
   limit.c.mul(other.a.abs()).compare(other.c.mul(limit.a.abs())) < 0
 }
 
+// The region is the smallest convex shape that has these corners. Each is in it, and none is
+// missing: a line that has them all on its inner side has the whole region there.
+spec fn Region.is_hull_of(self, corners: [Position]) -> Bool {
+  (every corner in corners { @contains(corner.place()) }) and every fence: Line {
+    if every corner in corners { fence.at(corner.place()) >= 0 } {
+      every place: Place {
+        if @contains(place) { fence.at(place) >= 0 }
+      }
+    }
+  }
+}
+
 // The region's corners, counterclockwise from the lowest of the leftmost. A segment has two, and a
 // point has one.
 pub fn Region.corners(self) -> List<Position> {
-  spots = @floor.corners_between(@left, @right) + @ceiling.corners_between(@right, @left)
+  claim result.size > 0 and @is_hull_of(result)
+
+  below = @floor.corners_between(@left, @right)
+  above = @ceiling.corners_between(@right, @left)
+  spec on_floor = below
+  spec on_ceiling = above
+  spots = below + above
   var corners = spots.map(spot => spot.position())
+  prove every i, spot in spots { corners[i].place().is_same_as(spot.place()) }
+  prove stand_at(corners, spots)
   corners.dedup()
+  prove stand_at(corners, spots)
   if corners.size > 1 and corners[0] == corners[corners.size - 1] { corners.pop() }
+  proof @outlining(on_floor, on_ceiling, corners)
   corners
 }
 

@@ -169,3 +169,13 @@ pub proof fn fencing_a_stretch(
   prove heading.signed(end.scale * difference) >= 0
   prove heading.signed(difference) >= 0
 }
+
+// A place is on the same side of every line, however it's written.
+pub proof fn rescaling(place: Place, other: Place) {
+  require place.is_same_as(other)
+  claim every line: Line { (line.at(place) >= 0) == (line.at(other) >= 0) }
+
+  prove every line: Line { (line.at(place) >= 0) == (line.at(other) >= 0) } by {
+    prove line.at(place) * other.scale == line.at(other) * place.scale
+  }
+}

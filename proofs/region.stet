@@ -1,4 +1,4 @@
-// Why a region is never empty.
+// Why a region is never empty, and why its corners outline it.
 
 part of region
 
@@ -53,4 +53,59 @@ proof fn Region.having_a_place(self) {
   prove @right.at(foot) >= 0
   prove has_headroom(@floor, @ceiling, foot)
   prove @contains(foot)
+}
+
+proof fn Region.outlining(self, below: [Spot], above: [Spot], corners: [Position]) {
+  require @floor.is_traced_by(:rightward, @left, @right, below)
+  require @ceiling.is_traced_by(:leftward, @right, @left, above)
+  require stand_at(corners, below + above)
+  claim @is_hull_of(corners)
+
+  spots = below + above
+  prove every spot in spots { @contains(spot.place()) }
+  prove every corner in corners { @contains(corner.place()) } by {
+    prove every spot in spots {
+      if corner.place().is_same_as(spot.place()) { @contains(corner.place()) }
+    } by {
+      rescaling(corner.place(), spot.place())
+    }
+  }
+
+  prove every fence: Line {
+    if every corner in corners { fence.at(corner.place()) >= 0 } {
+      every place: Place {
+        if @contains(place) { fence.at(place) >= 0 }
+      }
+    }
+  } by {
+    prove every spot in spots { fence.at(spot.place()) >= 0 } by {
+      prove every corner in corners {
+        if corner.place().is_same_as(spot.place()) { fence.at(spot.place()) >= 0 }
+      } by {
+        rescaling(corner.place(), spot.place())
+      }
+    }
+
+    prove every spot in below { fence.at(spot.place()) >= 0 }
+    prove every spot in above { fence.at(spot.place()) >= 0 }
+    prove every place: Place {
+      if @contains(place) { fence.at(place) >= 0 }
+    } by {
+      if fence.b.value() >= 0 {
+        @floor.fencing(:rightward, @left, @right, below, fence, place)
+      } else {
+        @ceiling.fencing(:leftward, @right, @left, above, fence, place)
+      }
+    }
+  }
+}
+
+// They're the same places, apart from order and repeats.
+spec fn stand_at(corners: [Position], spots: [Spot]) -> Bool {
+  (every corner in corners {
+    any spot in spots { corner.place().is_same_as(spot.place()) }
+  })
+    and every spot in spots {
+      any corner in corners { corner.place().is_same_as(spot.place()) }
+    }
 }
