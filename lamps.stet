@@ -45,6 +45,9 @@ pub fn place(room: Room) -> List<Lamp> {
     }
   }
 
+  // Several lamps all stand at corners.
+  claim result.size == 1 or lighting.stand_at_corners(result, room.corners)
+
   lighting.place_lamps(room)
 }
 

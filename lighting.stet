@@ -2,7 +2,7 @@
 
 import ./coloring { smallest_class }
 import ./cover { cover_exactly }
-import ./geometry { Place, Triangle, is_within }
+import ./geometry { Place, Point, Triangle, is_within }
 import ./mesh { Mesh }
 import ./position { Position }
 import ./region { find_region }
@@ -23,10 +23,17 @@ pub spec fn see_their_triangles(lamps: [Lamp], tiles: [Triangle]) -> Bool {
   }
 }
 
+pub spec fn stand_at_corners(lamps: [Lamp], corners: [Point]) -> Bool {
+  every lamp in lamps {
+    any corner in corners { lamp.position.place() == corner.place() }
+  }
+}
+
 pub fn place_lamps(room: Room) -> List<Lamp> {
   claim 3 * result.size <= room.corners.size
   claim cover_exactly(all_triangles(result), room.corners)
   claim see_their_triangles(result, all_triangles(result))
+  claim result.size == 1 or stand_at_corners(result, room.corners)
   claim (result.size == 1) == any place: Place { is_within(room.walls(), place) }
   claim every place: Place {
     if is_within(room.walls(), place) {
@@ -47,6 +54,7 @@ fn lamps_at_corners(mesh: Mesh) -> List<Lamp> {
   claim result.size > 1 and 3 * result.size <= mesh.corners.size
   claim is_permutation(all_triangles(result), mesh.triangles)
   claim see_their_triangles(result, all_triangles(result))
+  claim stand_at_corners(result, mesh.corners)
 
   choice = thin_out(mesh, smallest_class(mesh))
   if choice.corners.size <= 1 { panic("a corner that sees everything is in the region") }

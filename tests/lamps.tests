@@ -74,6 +74,10 @@ test "a middle that's between whole coordinates is rounded, if that still lights
   cross = half + half.map(corner => at(3 - corner.x, 1 - corner.y))
   expect positions(cross) == "(2, 0)"
   expect_good_lamps(cross)
+
+  // A tie goes to the even number, in each direction.
+  expect positions(cross.map(corner => at(corner.x + 1, corner.y + 1))) == "(2, 2)"
+  expect positions(cross.map(corner => at(corner.x - 4, corner.y - 3))) == "(-2, -2)"
 }
 
 test "a single lamp stands between whole coordinates if it has to" {
