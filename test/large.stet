@@ -1,9 +1,12 @@
-// Runs large rooms of awkward shapes through the package, checks what's quick to check, and prints
-// how long each took. An argument sets the number of corners.
+// Runs large rooms of awkward shapes through the package, checks the lamps with slow and obvious
+// geometry, and prints how long each took. An argument sets the number of corners. The checks on
+// sight cover everything up to the usual size, and an even sample beyond it.
 
-import lamps { Point, Room }
+import lamps { Lamp, Point, Room, Triangle }
 import math { tau }
 import random
+
+const usual_size = 9_000
 
 fn at(x: Int, y: Int) -> Point { Point { x, y } }
 
@@ -60,8 +63,130 @@ fn hall(size: Size) -> List<Point> {
   outline
 }
 
+// Its passages are one square wide, with a corner at every step, so very many corners are in line.
+fn maze(size: Size) -> List<Point> {
+  var rng = random.new(3), squares = Set<Point>()
+  width = (size / 4).isqrt()
+  for x in 0..width {
+    for y in 0..width {
+      squares.add(at(2 * x, 2 * y))
+      if x > 0 and (y == 0 or rng.below(2) == 0) {
+        squares.add(at(2 * x - 1, 2 * y))
+      } else if y > 0 {
+        squares.add(at(2 * x, 2 * y - 1))
+      }
+    }
+  }
+
+  var next = Map<Point, Point>()
+  for Point { x, y } in squares {
+    if not squares.has(at(x, y - 1)) { next[at(x, y)] = at(x + 1, y) }
+    if not squares.has(at(x + 1, y)) { next[at(x + 1, y)] = at(x + 1, y + 1) }
+    if not squares.has(at(x, y + 1)) { next[at(x + 1, y + 1)] = at(x, y + 1) }
+    if not squares.has(at(x - 1, y)) { next[at(x, y + 1)] = at(x, y) }
+  }
+
+  var outline: List<Point> = [at(0, 0)]
+  while outline.size < next.size {
+    outline.push(next.get(outline[outline.size - 1]) else panic("the walls form a loop"))
+  }
+
+  outline
+}
+
 fn twice_area(a: Point, b: Point, c: Point) -> i128 {
   i128(b.x - a.x) * (c.y - a.y) - i128(b.y - a.y) * (c.x - a.x)
+}
+
+// Whether a line from a corner toward a point starts into the room, or along a wall.
+fn leads_inward(corners: [Point], number: Int, toward: Point) -> Bool {
+  before = corners[(number + corners.size - 1) % corners.size]
+  corner = corners[number]
+  after = corners[(number + 1) % corners.size]
+  is_inside_before = twice_area(before, corner, toward) >= 0
+  is_inside_after = twice_area(corner, after, toward) >= 0
+  if twice_area(before, corner, after) > 0 {
+    is_inside_before and is_inside_after
+  } else {
+    is_inside_before or is_inside_after
+  }
+}
+
+// Whether the line to a corner stays in the room. To leave, it has to cross a wall, or slip out at
+// a corner that it touches. This only looks at the walls, and not at the triangles.
+fn sees(corners: [Point], from: Point, to: Point) -> Bool {
+  (left, right) = (min(from.x, to.x), max(from.x, to.x))
+  (bottom, top) = (min(from.y, to.y), max(from.y, to.y))
+  for number, corner in corners {
+    next = corners[if number + 1 == corners.size { 0 } else { number + 1 }]
+    if max(corner.x, next.x) < left or min(corner.x, next.x) > right { continue }
+    if max(corner.y, next.y) < bottom or min(corner.y, next.y) > top { continue }
+
+    side = twice_area(from, to, corner).sign()
+    if side == 0 and left <= corner.x <= right and bottom <= corner.y <= top {
+      if not (leads_inward(corners, number, from) and leads_inward(corners, number, to)) {
+        return false
+      }
+    } else if side * twice_area(from, to, next).sign() < 0
+        and twice_area(corner, next, from).sign() * twice_area(corner, next, to).sign() < 0 {
+      return false
+    }
+  }
+
+  true
+}
+
+// A place that sees three corners of a triangle sees all of it, since a room has no holes.
+fn lights(room: Room, lamp: Point, triangle: Triangle) -> Bool {
+  [triangle.a, triangle.b, triangle.c].all(corner => sees(room.corners, lamp, corner))
+}
+
+fn position_of(lamp: Lamp) -> Point {
+  lamp.position.to_point() else panic("these rooms' lamps have whole coordinates")
+}
+
+fn check_sight(room: Room, placed: [Lamp]) {
+  stride = room.corners.size.ceil_div(usual_size).pow(2)
+  var count = 0
+  for lamp in placed {
+    position = position_of(lamp)
+    for triangle in lamp.triangles {
+      if count % stride == 0 and not lights(room, position, triangle) {
+        panic("a triangle is hidden from its lamp")
+      }
+
+      count += 1
+    }
+  }
+}
+
+// This tries every other lamp on a lamp's triangles, so it's for smaller rooms.
+fn check_none_is_needless(outline: [Point]) {
+  room = Room(outline)
+  placed = lamps.place(room)
+  positions = placed.map(position_of)
+  for number, lamp in placed {
+    others = positions[..number] + positions[number + 1..]
+    if lamp.triangles.all(triangle => others.any(other => lights(room, other, triangle))) {
+      panic("a lamp could be removed")
+    }
+  }
+}
+
+// Swapping two corners that are far apart has to get the outline refused.
+fn check_refusal(outline: [Point]) {
+  var tangled = copy outline
+  tangled.swap(outline.size / 7, outline.size / 3)
+  _ = Room(tangled) catch :walls_meet(a, b) {
+    if twice_area(a.from, a.to, b.from).sign() * twice_area(a.from, a.to, b.to).sign() > 0
+        or twice_area(b.from, b.to, a.from).sign() * twice_area(b.from, b.to, a.to).sign() > 0 {
+      panic("the walls that were named keep clear of each other")
+    }
+
+    return
+  }
+
+  panic("a tangled outline was accepted")
 }
 
 fn try_room(name: Str, outline: [Point], needs_one_lamp: Bool) {
@@ -86,12 +211,15 @@ fn try_room(name: Str, outline: [Point], needs_one_lamp: Bool) {
   if (placed.size == 1) != needs_one_lamp or (region_size > 0) != needs_one_lamp {
     panic("the verdict on a single lamp is wrong")
   }
+
+  check_sight(room, placed)
+  check_refusal(outline)
 }
 
 fn main() {
   size: Size = match Env.args() {
     [given] => given.to_int() else panic("the argument is a number of corners")
-    else => 9_000
+    else => usual_size
   }
 
   try_room("bowl", bowl(size), true)
@@ -100,4 +228,8 @@ fn main() {
   try_room("comb on its side", comb_on_its_side(size), false)
   try_room("cave", cave(size), false)
   try_room("hall", hall(size), false)
+  try_room("maze", maze(size), false)
+  for outline in [comb(900), comb_on_its_side(900), cave(900), hall(900), maze(900)] {
+    check_none_is_needless(outline)
+  }
 }
