@@ -76,11 +76,12 @@ pub fn Envelope.new(take walls: List<Wall>) -> Envelope {
   prove all_lead(heading, walls)
   prove walls.sorted(comes_before)
   prove every i in 1..walls.size { not comes_before(walls[i], walls[i - 1]) }
-  prove every i in 1..walls.size { not precedes(walls[i], walls[i - 1]) }
   var lines = List<Line>(), joints = List<Spot>()
   for at, wall in walls {
     invariant form_a_chain(heading, lines, joints) and stand_for(lines, walls[..at])
     invariant (lines.size == 0) == (at == 0)
+
+    // The last line is parallel to the last wall, even if that wall was skipped.
     invariant if lines.last() is some(last) { bend_to_wall(last, walls[at - 1]) == 0 }
 
     proof if at > 0 {
@@ -119,12 +120,6 @@ pub fn Envelope.new(take walls: List<Wall>) -> Envelope {
     }
 
     lines.push(line)
-  }
-
-  prove stand_for(lines, walls)
-  prove every wall in old walls { walls.has(wall) }
-  prove every place: Place {
-    if is_within(walls, place) { is_within(old walls, place) }
   }
 
   Envelope { lines, joints }

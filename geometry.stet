@@ -63,8 +63,9 @@ fn turn_between_long(first: Wall, second: Wall) -> Turn {
   second_y = i128(second.to.y) - second.from.y
   high = first_x * (second_y / digit) - first_y * (second_x / digit)
   low = first_x * (second_y % digit) - first_y * (second_x % digit)
-  prove cross(first, second) == high * digit + low
 
+  // The two digits make up the whole product.
+  prove cross(first, second) == high * digit + low
   carried = high + low / digit
   order = if carried != 0 { carried } else { low % digit }
   if order > 0 { :left } else if order < 0 { :right } else { :straight }

@@ -5,9 +5,9 @@ import ./cover { cover_exactly }
 import ./geometry { Place, Point, Triangle, is_within }
 import ./mesh { Mesh }
 import ./position { Position }
+import ./proofs/star { seeing_everything }
 import ./region { find_region }
 import ./room { Room }
-import ./proofs/star { faces_every_wall, seeing_everything }
 import ./thinning { thin_out }
 import ./visibility { reordering, sees_whole }
 
@@ -44,7 +44,6 @@ pub fn place_lamps(room: Room) -> List<Lamp> {
   mesh = Mesh(room)
   region = find_region(room.walls()) else return lamps_at_corners(mesh)
   position = region.lamp_position(room)
-  prove faces_every_wall(room.corners, position.place())
   proof seeing_everything(mesh.triangles, room.corners, position.place())
   [Lamp { position, triangles: mesh.triangles }]
 }

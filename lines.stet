@@ -90,7 +90,6 @@ pub fn Line.along(wall: Wall) -> Line {
 pub fn Line.upright_at(spot: Spot) -> Line {
   claim result.a.value() > 0 and result.b.value() == 0 and result.at(spot.place()) == 0
 
-  proof sign_of_value(spot.scale)
   Line { a: spot.scale, b: Integer.from_int(0), c: spot.x.neg() }
 }
 

@@ -81,11 +81,11 @@ pub fn Mesh.new(room: Room) -> Mesh {
 
     var step = Step { corner, point: corners[corner], behind: none }
     for _ in 0..ear_counts[corner] {
-      invariant triangles.all(is_proper)
       invariant are_drawn_as(cells, corners, triangles) and are_linked(cells)
-      invariant stands_on(path, corners) and borders(path, cells) and step.corner == corner
       invariant path.size > 0 and leads(path[path.size - 1], step, cells)
       invariant path.size > 0 and path[0].point == corners[0] and step.point == corners[corner]
+
+      // The triangles so far fill just what lies between the walls and the path.
       invariant fill_between(triangles, corners[..corner], points(path), step.point)
 
       spec before = points(path)
@@ -150,13 +150,7 @@ fn fans_of(cells: [Cell], corner_count: Size) -> List<List<Int>> {
 
   var fans = List.filled(corner_count, List<Int>())
   for number, cell in cells {
-    invariant are_fans(fans, cells)
-
-    for corner in cell.corners {
-      invariant are_fans(fans, cells)
-
-      fans[corner].push(number)
-    }
+    for corner in cell.corners { fans[corner].push(number) }
   }
 
   fans

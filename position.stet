@@ -21,7 +21,6 @@ internal fn Fraction.new(numerator: Integer, denominator: Integer) -> Fraction {
   claim result.numerator.value() * denominator.value()
     == numerator.value() * result.denominator.value()
 
-  proof sign_of_value(denominator)
   common = numerator.magnitude.gcd(denominator.magnitude).to_integer()
   Fraction {
     numerator: divide_exactly(numerator, common),

@@ -63,7 +63,6 @@ internal fn find_region(walls: [Wall]) -> Region? {
 
   // Each limit follows from the walls, so an empty span means an empty region.
   prove span.allows_all_within(walls)
-  prove span.keeps_within_uprights(walls)
   prove every place: Place {
     is_within(walls, place)
       == (span.allows(place) and floor.allows(place) and ceiling.allows(place))

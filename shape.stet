@@ -36,10 +36,7 @@ pub proof fn tidying_keeps_the_shape(outline: [Point]) {
 proof fn dropping_repeats(outline: [Point], place: Place) {
   claim winding(without_repeats(outline), place) == winding(outline, place)
 
-  if outline.size > 0 {
-    skipping_repeats(outline, outline[0], place)
-    crossing_backward(outline[0], outline[0], place)
-  }
+  if outline.size > 0 { skipping_repeats(outline, outline[0], place) }
 }
 
 proof fn skipping_repeats(path: [Point], end: Point, place: Place) {
@@ -47,10 +44,7 @@ proof fn skipping_repeats(path: [Point], end: Point, place: Place) {
   claim crossings(path.deduped(), end, place) == crossings(path, end, place)
   claim path.deduped().first() == path.first()
 
-  if path.last() is some(last) {
-    skipping_repeats(path[..path.size - 1], last, place)
-    crossing_backward(last, last, place)
-  }
+  if path.last() is some(last) { skipping_repeats(path[..path.size - 1], last, place) }
 }
 
 proof fn going_round_backward(corners: [Point], place: Place) {
@@ -58,7 +52,6 @@ proof fn going_round_backward(corners: [Point], place: Place) {
 
   if corners.last() is some(last) {
     walking_backward(corners[..corners.size - 1], last, last, place)
-    prove corners[..corners.size - 1] + [last] == corners
     crossing_backward(last, corners[0], place)
   }
 }
@@ -71,8 +64,6 @@ proof fn walking_backward(path: [Point], last: Point, end: Point, place: Place) 
 
   if path.last() is some(before) {
     walking_backward(path[..path.size - 1], before, end, place)
-    prove path[..path.size - 1] + [before] == path
-    prove (path + [last]).reversed() == [last] + path.reversed()
     starting_earlier(last, path.reversed(), end, place)
     crossing_backward(before, last, place)
   }
@@ -83,14 +74,9 @@ proof fn starting_earlier(start: Point, path: [Point], end: Point, place: Place)
   claim crossings([start] + path, end, place)
     == crossing(start, (path + [end])[0], place) + crossings(path, end, place)
 
-  if path.last() is some(last) {
-    starting_earlier(start, path[..path.size - 1], last, place)
-    prove ([start] + path)[..path.size] == [start] + path[..path.size - 1]
-  }
+  if path.last() is some(last) { starting_earlier(start, path[..path.size - 1], last, place) }
 }
 
 proof fn crossing_backward(from: Point, to: Point, place: Place) {
   claim crossing(to, from, place) == -crossing(from, to, place)
-
-  prove leftness(to, from, place) == -leftness(from, to, place)
 }

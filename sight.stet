@@ -1,10 +1,10 @@
 // Finds the triangles that a corner sees whole, by following its light from each into the next.
 
-import ./proofs/beams {
-  Wedge, bend, filling, leaving_on_the_left, leaving_on_the_right, starting_out, turned, turning,
-}
 import ./geometry { Point, turn }
 import ./mesh { Cell, Mesh, has_side }
+import ./proofs/beams {
+  Wedge, filling, leaving_on_the_left, leaving_on_the_right, starting_out, turned, turning,
+}
 import ./visibility { sees_whole }
 
 // Light that enters a cell through the side that starts at `cell.corners[side]`. It fills the angle
@@ -43,7 +43,6 @@ pub fn cells_seen_from(mesh: Mesh, lamp: Int) -> List<Int> {
 
   var seen = copy mesh.fans[lamp], beams = List<Beam>()
   for done, number in mesh.fans[lamp] {
-    invariant every beam in beams { beam.is_clear(mesh, lamp) }
     invariant every i in 0..done { sees_cell(mesh, lamp, mesh.fans[lamp][i]) }
 
     cell = mesh.cells[number]
@@ -87,14 +86,9 @@ inline fn pass_through(mesh: Mesh, lamp: Int, beam: Beam, edit beams: List<Beam>
   }
 
   proof turning(mesh.triangles, beam.cell, beam.side, light.lamp.place())
-  prove light.reaches(mesh.triangles, tile.b, tile.a)
   prove tile.a == mesh.corners[cell.corners[beam.side]]
     and tile.b == mesh.corners[cell.corners[right_side]]
     and tile.c == mesh.corners[far]
-  prove (from_right == :left) == (bend(light.lamp, light.right, tile.c) > 0)
-  prove (from_right == :right) == (bend(light.lamp, light.right, tile.c) < 0)
-  prove (from_left == :left) == (bend(light.lamp, light.left, tile.c) > 0)
-  prove (from_left == :right) == (bend(light.lamp, light.left, tile.c) < 0)
 
   // The far corner takes over a ray that it's on, so that comparing numbers is enough below.
   if from_right == :left {
@@ -142,9 +136,6 @@ inline fn shine_out(
 
   beyond = cell.neighbors[side] else return
   entrance = place_in(mesh.cells[beyond], cell.corners[(side + 1) % 3])
-  proof turning(mesh.triangles, beyond, entrance, mesh.corners[0].place())
-  spec tile = turned(mesh.triangles[beyond], entrance)
-  prove tile.a == mesh.corners[to] and tile.b == mesh.corners[from]
   beams.push(Beam { cell: beyond, side: entrance, right, left })
 }
 

@@ -48,11 +48,7 @@ pub fn thin_out(mesh: Mesh, take candidates: List<Int>) -> Choice {
       continue
     }
 
-    for cell in seen {
-      invariant are_fit_owners(mesh, corners + [corner], owners)
-
-      owners[cell] = owners[cell] else corners.size
-    }
+    for cell in seen { owners[cell] = owners[cell] else corners.size }
 
     // A lamp keeps its own cells.
     for cell in mesh.fans[corner] {

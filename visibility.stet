@@ -41,11 +41,6 @@ pub spec fn average(first: Place, second: Place, weights: Weights) -> Place {
   }
 }
 
-pub proof fn averaging_scales(first: Place, second: Place, weights: Weights) {
-  require first.scale > 0, second.scale > 0, weights.are_valid()
-  claim average(first, second, weights).scale > 0
-}
-
 pub proof fn averaging(from: Point, to: Point, first: Place, second: Place, weights: Weights) {
   claim leftness(from, to, average(first, second, weights))
     == weights.first * leftness(from, to, first) + weights.second * leftness(from, to, second)
@@ -57,10 +52,5 @@ pub proof fn reordering(tiles: [Triangle], reordered: [Triangle]) {
     every triangle: Triangle {
       if sees_whole(tiles, lamp, triangle) { sees_whole(reordered, lamp, triangle) }
     }
-  }
-
-  prove every tile in tiles { reordered.has(tile) }
-  prove every place: Place {
-    if is_in_room(tiles, place) { is_in_room(reordered, place) }
   }
 }

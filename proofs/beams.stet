@@ -5,13 +5,13 @@
 
 import ../cover { holds, is_proper }
 import ../geometry { Place, Point, Triangle, Wall, cross, leftness }
-import ../visibility { Weights, average, averaging, averaging_scales, is_in_room, sees, sees_whole }
+import ../visibility { Weights, average, is_in_room, sees, sees_whole }
 
 // What lies between two rays from a lamp, which go through `right` and `left`.
 pub spec data Wedge { lamp: Point, right: Point, left: Point }
 
 // Positive if the ray through `second` is left of the ray through `first`.
-pub spec fn bend(lamp: Point, first: Point, second: Point) -> Int {
+spec fn bend(lamp: Point, first: Point, second: Point) -> Int {
   opaque
   cross(Wall { from: lamp, to: first }, Wall { from: lamp, to: second })
 }
@@ -76,10 +76,6 @@ pub proof fn turning(tiles: [Triangle], number: Int, start: Int, lamp: Place) {
   claim is_tile(tiles, tile)
   claim tile.a != tile.b and tile.b != tile.c and tile.c != tile.a
   claim if sees_whole(tiles, lamp, tile) { sees_whole(tiles, lamp, tiles[number]) }
-
-  prove every place: Place { holds(tile, place) == holds(tiles[number], place) }
-  prove every place: Place { is_inside(tile, place) == holds(tiles[number], place) }
-  prove bend(tile.a, tile.b, tile.c) > 0
 }
 
 // A lamp at a tile's first corner sees all of it, and its light reaches the opposite side.
@@ -91,8 +87,6 @@ pub proof fn starting_out(tiles: [Triangle], tile: Triangle) {
   lamp = tile.a.place()
   prove bend(tile.a, tile.b, tile.c) > 0
   prove bend(tile.a, tile.b, tile.b) == 0 and bend(tile.a, tile.c, tile.c) == 0
-  prove bend(tile.a, tile.c, tile.b) < 0
-  prove every place: Place { side(tile.a, tile.c, place) == -side(tile.c, tile.a, place) }
   prove side(tile.a, tile.b, lamp) == 0 and side(tile.c, tile.a, lamp) == 0
   prove side(tile.b, tile.c, lamp) == bend(tile.a, tile.b, tile.c)
   prove every target: Place {
@@ -101,11 +95,9 @@ pub proof fn starting_out(tiles: [Triangle], tile: Triangle) {
     prove every weights: Weights {
       if weights.are_valid() { is_in_room(tiles, average(lamp, target, weights)) }
     } by {
-      prove is_inside(tile, target)
       staying_on_one_side(tile.a, tile.b, lamp, target, weights)
       staying_on_one_side(tile.b, tile.c, lamp, target, weights)
       staying_on_one_side(tile.c, tile.a, lamp, target, weights)
-      prove is_inside(tile, average(lamp, target, weights))
     }
   }
 }
@@ -127,7 +119,6 @@ pub proof fn leaving_on_the_right(tiles: [Triangle], tile: Triangle, light: Wedg
       is_in_room(tiles, place)
     }
   } by {
-    widening(part, light, place)
     widening(part, exit, place)
     going_through(tiles, tile, light, place)
   }
@@ -149,7 +140,6 @@ pub proof fn leaving_on_the_left(tiles: [Triangle], tile: Triangle, light: Wedge
       is_in_room(tiles, place)
     }
   } by {
-    widening(part, light, place)
     widening(part, exit, place)
     going_through(tiles, tile, light, place)
   }
@@ -164,30 +154,23 @@ pub proof fn filling(tiles: [Triangle], tile: Triangle, lamp: Point) {
 
   claim sees_whole(tiles, lamp.place(), tile)
 
-  facing_the_exits(tiles, tile, light)
   prove side(lamp, tile.a, lamp.place()) == 0 and side(lamp, tile.b, lamp.place()) == 0
   prove side(tile.b, tile.c, lamp.place()) == bend(lamp, tile.b, tile.c)
-  prove side(tile.c, tile.a, lamp.place()) == -bend(lamp, tile.a, tile.c)
   prove every target: Place {
     if target.scale > 0 and holds(tile, target) { sees(tiles, lamp.place(), target) }
   } by {
     prove is_inside(tile, target)
     weighing_corners(tile, lamp, tile.a, target)
     weighing_corners(tile, lamp, tile.b, target)
-    prove light.has(target)
     prove every weights: Weights {
       if weights.are_valid() { is_in_room(tiles, average(lamp.place(), target, weights)) }
     } by {
       place = average(lamp.place(), target, weights)
-      averaging_scales(lamp.place(), target, weights)
       staying_on_one_side(lamp, tile.a, lamp.place(), target, weights)
       staying_on_one_side(lamp, tile.b, lamp.place(), target, weights)
       staying_on_one_side(tile.b, tile.c, lamp.place(), target, weights)
       staying_on_one_side(tile.c, tile.a, lamp.place(), target, weights)
-      prove light.has(place)
-      prove side(tile.b, tile.a, place) >= 0 or is_inside(tile, place) by {
-        prove side(tile.b, tile.a, place) == -side(tile.a, tile.b, place)
-      }
+      prove side(tile.b, tile.a, place) >= 0 or is_inside(tile, place)
     }
   }
 }
@@ -206,8 +189,6 @@ proof fn facing_the_exits(tiles: [Triangle], tile: Triangle, light: Wedge) {
   claim if bend(lamp, light.right, tile.c) > 0 { bend(lamp, tile.b, tile.c) > 0 }
   claim if bend(lamp, light.left, tile.c) < 0 { bend(lamp, tile.c, tile.a) > 0 }
 
-  prove light.is_part_of(Wedge { lamp, right: tile.b, left: tile.a })
-  prove bend(tile.a, tile.b, tile.c) > 0
   passing_the_far_corner(tile, lamp, light.right)
   passing_the_far_corner(tile, lamp, light.left)
 }
@@ -221,7 +202,6 @@ proof fn passing_the_far_corner(tile: Triangle, lamp: Point, ray: Point) {
   entrance = bend(lamp, tile.b, tile.a)
   right_exit = bend(lamp, tile.b, tile.c)
   left_exit = bend(lamp, tile.c, tile.a)
-  prove right_exit + left_exit - entrance == bend(tile.a, tile.b, tile.c)
   prove entrance * bend(lamp, ray, tile.c)
     == -right_exit * bend(lamp, tile.a, ray) - left_exit * bend(lamp, tile.b, ray)
 }
@@ -245,7 +225,6 @@ proof fn going_through(tiles: [Triangle], tile: Triangle, light: Wedge, place: P
 
   facing_the_exits(tiles, tile, light)
   widening(light, Wedge { lamp, right: tile.b, left: tile.a }, place)
-  prove side(tile.b, tile.a, place) == -side(tile.a, tile.b, place)
   if side(tile.a, tile.b, place) > 0 {
     weighing_corners(tile, lamp, tile.a, place)
     weighing_corners(tile, lamp, tile.b, place)
@@ -290,7 +269,4 @@ proof fn staying_on_one_side(
   spec between = side(from, to, average(first, second, weights))
   claim if side(from, to, first) >= 0 and side(from, to, second) >= 0 { between >= 0 }
   claim if side(from, to, first) <= 0 and side(from, to, second) <= 0 { between <= 0 }
-
-  averaging(from, to, first, second, weights)
-  prove between == weights.first * side(from, to, first) + weights.second * side(from, to, second)
 }

@@ -19,10 +19,6 @@ proof fn sorting_is_possible(heading: Heading, walls: [Wall]) {
   require all_lead(heading, walls)
   claim is_strict_weak_order(walls, comes_before)
 
-  prove every a: Wall {
-    every b: Wall { comes_before(a, b) == precedes(a, b) }
-  }
-
   prove every a in walls {
     every b in walls {
       every c in walls {
@@ -40,16 +36,11 @@ proof fn ordering_walls(heading: Heading, a: Wall, b: Wall, c: Wall) {
   claim not (precedes(a, b) and precedes(b, a))
   claim not precedes(a, c) or precedes(a, b) or precedes(b, c)
 
-  prove cross(a, b) == -cross(b, a)
   prove run(b) * cross(a, c) == run(c) * cross(a, b) + run(a) * cross(b, c)
 
-  if cross(a, b) == 0 {
-    being_parallel(a, b, b.from.place())
-    prove run(b) * inset(b, a) + run(a) * inset(a, b) == 0
-  }
+  if cross(a, b) == 0 { prove run(b) * inset(b, a) + run(a) * inset(a, b) == 0 }
 
   if cross(b, c) == 0 {
-    being_parallel(b, c, a.from.place())
     prove run(b) * inset(a, c) == run(c) * inset(a, b) + run(b) * inset(b, c)
   }
 }
@@ -58,11 +49,6 @@ proof fn being_parallel(a: Wall, b: Wall, place: Place) {
   require cross(a, b) == 0
   claim run(a) * leftness(b.from, b.to, place)
     == run(b) * leftness(a.from, a.to, place) + run(a) * inset(a, b) * place.scale
-
-  prove run(a) * leftness(b.from, b.to, place)
-      - run(b) * leftness(a.from, a.to, place)
-      - run(a) * inset(a, b) * place.scale
-    == -cross(a, b) * (place.x - a.from.x * place.scale)
 }
 
 // Of two parallel walls, the one that's sorted later rules out nothing more.
@@ -75,14 +61,12 @@ proof fn skipping_a_parallel(heading: Heading, earlier: Wall, wall: Wall) {
     }
   }
 
-  prove cross(wall, earlier) == 0 and inset(wall, earlier) <= 0
   prove every place: Place {
     if place.scale > 0 and leftness(earlier.from, earlier.to, place) >= 0 {
       leftness(wall.from, wall.to, place) >= 0
     }
   } by {
     being_parallel(wall, earlier, place)
-    prove inset(wall, earlier) * place.scale <= 0
   }
 }
 
@@ -112,8 +96,6 @@ pub proof fn Envelope.ordering_joints(self, heading: Heading, earlier: Int, late
   if earlier < later {
     @ordering_joints(heading, earlier, later - 1)
     ordering_places(first, @joints[later - 1].place(), @joints[later].place())
-  } else {
-    ordering_places(first, first, first)
   }
 }
 
@@ -142,7 +124,6 @@ proof fn Envelope.outdoing(self, heading: Heading, number: Int, other: Int, plac
     @outdoing(heading, number, other - 1, place)
     @ordering_joints(heading, number, other - 1)
     ordering_places(@joints[other - 1].place(), @joints[number].place(), place)
-    ordering_places(@joints[number].place(), @joints[other - 1].place(), place)
     handing_over(heading, @lines[other - 1], @lines[other], @joints[other - 1].place(), place)
   }
 }
@@ -177,7 +158,6 @@ pub proof fn Envelope.starting_at(self, heading: Heading, start: Line) {
   number = @joints.find_where(joint => start.at(joint.place()) > 0) else @joints.size
   line = @lines[number]
   prove place == start.meeting(line)
-  prove start.bend_to(line) > 0
   prove start.at(place) == 0 and line.at(place) == 0 and place.scale == start.bend_to(line)
   @crossing_at(heading, start, number, place)
   @taking_over(heading, number, place)
@@ -268,7 +248,6 @@ proof fn Envelope.tracing(
       @is_straight(heading, spots[i - 1].place(), spots[i].place())
     } by {
       prove @lines[first + i - 1].at(spots[i - 1].place()) == 0
-      prove @lines[first + i - 1].at(spots[i].place()) == 0
     }
   }
 }
@@ -290,10 +269,8 @@ proof fn Envelope.passing_a_joint(
 
   @ordering_joints(heading, first, number)
   @ordering_joints(heading, number, last - 1)
-  @ordering_joints(heading, number, number)
   passing_an_upright(heading, start, @joints[first].place(), joint)
   passing_an_upright(heading.opposite(), end, @joints[last - 1].place(), joint)
-  ordering_places(joint, joint, joint)
   @taking_over(heading, number, joint)
 }
 
@@ -318,12 +295,8 @@ pub proof fn Envelope.fencing(
   passed = spots[1..].find_where(spot => heading.ahead(spot.place(), place) <= 0) else 0
   from = spots[passed].place()
   to = spots[passed + 1].place()
-  prove heading.ahead(spots[1..][spots.size - 2].place(), place) <= 0
-  prove heading.ahead(to, place) <= 0
-  prove heading.ahead(from, place) >= 0
   prove @is_straight(heading, from, to)
   ordering_places(from, to, place)
-  ordering_places(from, place, to)
   prove every line in @lines {
     if line.at(from) == 0 and (line.at(to) == 0 or heading.ahead(from, to) <= 0) {
       fence.at(place) >= 0

@@ -59,11 +59,8 @@ pub proof fn handing_over(heading: Heading, line: Line, next: Line, joint: Place
   claim if heading.ahead(joint, place) <= 0 { outdoes(line, next, place) }
   claim if heading.ahead(joint, place) >= 0 { outdoes(next, line, place) }
 
-  comparing_lines(line, next, joint, place)
   difference = next.b.value() * line.at(place) - line.b.value() * next.at(place)
   prove joint.scale * difference == line.bend_to(next) * gap(joint, place)
-  prove (difference >= 0) == (gap(joint, place) >= 0)
-    and (difference <= 0) == (gap(joint, place) <= 0)
 }
 
 // How far one line is above another changes in proportion to x.
@@ -97,7 +94,6 @@ pub proof fn cutting_off_a_joint(
       == line.bend_to(after) * before.at(place) + before.bend_to(line) * after.at(place)
   }
 
-  prove rest * joint.scale == before.bend_to(line) * after.at(joint)
   prove rest <= 0
 }
 
@@ -165,9 +161,6 @@ pub proof fn fencing_a_stretch(
   comparing_lines(fence, line, end, place)
   prove heading.signed(fence.bend_to(line) * gap(end, place)) >= 0
   prove heading.signed(place.scale * line.b.value() * fence.at(end)) >= 0
-  difference = line.b.value() * fence.at(place) - fence.b.value() * line.at(place)
-  prove heading.signed(end.scale * difference) >= 0
-  prove heading.signed(difference) >= 0
 }
 
 // A place is on the same side of every line, however it's written.

@@ -41,18 +41,16 @@ proof fn moving_past(floor: Envelope, ceiling: Envelope, lower: Int, upper: Int,
   claim if gap(below, above) <= 0 and gap(above, place) < 0 { gap(below, place) < 0 }
 
   ordering_places(above, below, place)
-  ordering_places(below, above, place)
 }
 
 // The left end of the floor is in the region.
 proof fn Region.having_a_place(self) {
   claim any place: Place { @contains(place) }
 
-  foot = @floor.place_at(@left)
   @floor.starting_at(:rightward, @left)
-  prove @right.at(foot) >= 0
-  prove has_headroom(@floor, @ceiling, foot)
-  prove @contains(foot)
+
+  // This names the place that the claim says exists.
+  prove @contains(@floor.place_at(@left))
 }
 
 proof fn Region.outlining(self, below: [Spot], above: [Spot], corners: [Position]) {
@@ -86,8 +84,6 @@ proof fn Region.outlining(self, below: [Spot], above: [Spot], corners: [Position
       }
     }
 
-    prove every spot in below { fence.at(spot.place()) >= 0 }
-    prove every spot in above { fence.at(spot.place()) >= 0 }
     prove every place: Place {
       if @contains(place) { fence.at(place) >= 0 }
     } by {

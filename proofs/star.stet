@@ -8,7 +8,7 @@ import ../cover {
   cover_exactly, crossing, crossings, height, holds, is_proper, signed_crossing, surrounds, winding,
 }
 import ../geometry { Place, Point, Triangle, Wall, cross, leftness }
-import ../visibility { Weights, average, averaging, averaging_scales, is_in_room, sees, sees_whole }
+import ../visibility { Weights, average, averaging, is_in_room, sees, sees_whole }
 
 pub spec fn faces_every_wall(corners: [Point], lamp: Place) -> Bool {
   corners.size > 0 and lamp.scale > 0 and faces_path(corners, corners[0], lamp)
@@ -58,21 +58,15 @@ proof fn seeing_a_place(
   toward_lamp = Weights { first: weight * weights.first, second: 1 }
   inner = average(target, middle, toward_middle)
   nearby = average(lamp, inner, toward_lamp)
-  prove toward_middle.first >= 0 and toward_lamp.first >= 0
-  averaging_scales(target, middle, toward_middle)
-  averaging_scales(lamp, inner, toward_lamp)
   moving_inside(tile, target, toward_middle.first)
-  prove winding(corners, inner) > 0 by { winding_inside(tiles, corners, tile, inner) }
+  prove winding(corners, inner) > 0
   approaching(corners, corners[0], lamp, inner, toward_lamp.first)
   prove winding(corners, nearby) > 0
   prove is_in_room(tiles, nearby)
+
+  // The place on the new line of sight is the old one, moved a little toward the middle.
   prove nearby == average(place, middle, Weights { first: weight, second: 1 })
   barely_moving(tiles, place, middle)
-}
-
-proof fn winding_inside(tiles: [Triangle], corners: [Point], tile: Triangle, place: Place) {
-  require cover_exactly(tiles, corners), tiles.has(tile), place.scale > 0, surrounds(tile, place)
-  claim winding(corners, place) > 0
 }
 
 spec fn middle_of(tile: Triangle) -> Place {
@@ -89,9 +83,13 @@ proof fn moving_inside(tile: Triangle, target: Place, weight: Int) {
   prove leftness(tile.a, tile.b, middle) == area
   prove leftness(tile.b, tile.c, middle) == area
   prove leftness(tile.c, tile.a, middle) == area
-  averaging(tile.a, tile.b, target, middle, weights)
-  averaging(tile.b, tile.c, target, middle, weights)
-  averaging(tile.c, tile.a, target, middle, weights)
+
+  // The target is outside no side, and the middle is strictly inside each.
+  prove surrounds(tile, average(target, middle, weights)) by {
+    averaging(tile.a, tile.b, target, middle, weights)
+    averaging(tile.b, tile.c, target, middle, weights)
+    averaging(tile.c, tile.a, target, middle, weights)
+  }
 }
 
 // A weight that's greater than the place's distance from any tile's side.
@@ -119,10 +117,10 @@ proof fn barely_moving(tiles: [Triangle], place: Place, toward: Place) {
 
   claim is_in_room(tiles, place)
 
+  // A place that's outside one of a tile's sides stays outside that side.
   prove every tile in tiles {
     if holds(tile, nearby) { holds(tile, place) }
   } by {
-    prove weights.first > reach(tile, toward)
     staying_outside(tile.a, tile.b, place, toward, weights.first)
     staying_outside(tile.b, tile.c, place, toward, weights.first)
     staying_outside(tile.c, tile.a, place, toward, weights.first)
@@ -134,8 +132,6 @@ proof fn staying_outside(from: Point, to: Point, place: Place, toward: Place, we
 
   spec weights = Weights { first: weight, second: 1 }
   claim if leftness(from, to, place) < 0 { leftness(from, to, average(place, toward, weights)) < 0 }
-
-  averaging(from, to, place, toward, weights)
 }
 
 // The rays from the two places and the line between them fence off a strip. Whatever a path takes
@@ -151,9 +147,8 @@ proof fn approaching(path: [Point], end: Point, lamp: Place, target: Place, weig
 
   if path.last() is some(last) {
     approaching(path[..path.size - 1], last, lamp, target, weight)
-    averaging_scales(lamp, target, weights)
-    averaging(last, end, lamp, target, weights)
-    prove leftness(last, end, lamp) >= 0
+
+    // The lamp is on the wall's inner side, so moving toward it never crosses the wall outward.
     prove leftness(last, end, nearer) >= leftness(last, end, target)
     crossing_the_strip(last, end, target, nearer)
   }
