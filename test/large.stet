@@ -8,6 +8,9 @@ import random
 
 const usual_size = 9_000
 
+// At this size, work that grows with the square of the corners takes many seconds.
+const timed_size = 400_000
+
 fn at(x: Int, y: Int) -> Point { Point { x, y } }
 
 fn on_circle(radius: Int, part: F64) -> Point {
@@ -92,6 +95,17 @@ fn maze(size: Size) -> List<Point> {
   }
 
   outline
+}
+
+// One lamp lights it. The sweep comes to its teeth from the top down, and then crosses them all.
+fn saw(size: Size) -> List<Point> {
+  teeth = size / 2 - 1
+  var outline = List<Point>()
+  for tooth in 0..teeth {
+    outline.extend([at(size, -2 * tooth), at(tooth, -2 * tooth - 1)])
+  }
+
+  outline + [at(size, -2 * teeth), at(size * size, -teeth)]
 }
 
 fn twice_area(a: Point, b: Point, c: Point) -> i128 {
@@ -189,6 +203,22 @@ fn check_refusal(outline: [Point]) {
   panic("a tangled outline was accepted")
 }
 
+fn time_to_accept(outline: [Point]) -> Duration {
+  start = Clock.monotonic()
+  room = Room(outline)
+  if room.corners.size != outline.size { panic("a corner is missing") }
+  Clock.monotonic() - start
+}
+
+// The limit follows this machine's speed, and the extra second allows for a busy one.
+fn check_time_to_accept(name: Str, outline: [Point]) {
+  limit = time_to_accept(bowl(outline.size)) * 50 + 1s
+  taken = time_to_accept(outline)
+  if taken > limit {
+    panic("accepting the {name} took {taken}, which is over {limit}")
+  }
+}
+
 fn try_room(name: Str, outline: [Point], needs_one_lamp: Bool) {
   start = Clock.monotonic()
   room = Room(outline)
@@ -232,4 +262,6 @@ fn main() {
   for outline in [comb(900), comb_on_its_side(900), cave(900), hall(900), maze(900)] {
     check_none_is_needless(outline)
   }
+
+  check_time_to_accept("saw", saw(timed_size))
 }
