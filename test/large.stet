@@ -210,12 +210,26 @@ fn time_to_accept(outline: [Point]) -> Duration {
   Clock.monotonic() - start
 }
 
-// The limit follows this machine's speed, and the extra second allows for a busy one.
-fn check_time_to_accept(name: Str, outline: [Point]) {
-  limit = time_to_accept(bowl(outline.size)) * 50 + 1s
-  taken = time_to_accept(outline)
-  if taken > limit {
-    panic("accepting the {name} took {taken}, which is over {limit}")
+// The outline as it is, and turned and mirrored in the seven other ways.
+fn orientations(outline: [Point]) -> List<List<Point>> {
+  [(1, 1), (1, -1), (-1, 1), (-1, -1)].flat_map(((x_sign, y_sign)) => {
+    mirrored = outline.map(corner => at(corner.x * x_sign, corner.y * y_sign))
+    [mirrored, mirrored.map(corner => at(corner.y, corner.x))]
+  })
+}
+
+// Whatever its shape, and whichever way it faces, a room takes about as long to accept as a convex
+// one. That sets the limit by this machine's speed, and the extra second allows for a busy one.
+fn check_times_to_accept() {
+  size = timed_size
+  limit = time_to_accept(bowl(size)) * 50 + 1s
+  for outline in [star(size), comb(size), cave(size), hall(size), maze(size), saw(size)] {
+    for oriented in orientations(outline) {
+      taken = time_to_accept(oriented)
+      if taken > limit {
+        panic("accepting a room took {taken}, which is over {limit}")
+      }
+    }
   }
 }
 
@@ -259,9 +273,10 @@ fn main() {
   try_room("cave", cave(size), false)
   try_room("hall", hall(size), false)
   try_room("maze", maze(size), false)
+  try_room("saw", saw(size), true)
   for outline in [comb(900), comb_on_its_side(900), cave(900), hall(900), maze(900)] {
     check_none_is_needless(outline)
   }
 
-  check_time_to_accept("saw", saw(timed_size))
+  check_times_to_accept()
 }
