@@ -1,6 +1,7 @@
 // Checks that an outline is a simple polygon, by sweeping across it from left to right.
 
 import ./geometry { Point, Wall, turn }
+import ./lineup { Lineup }
 import ./shape { enclose_the_same, tidying_keeps_the_shape, without_repeats }
 
 // Why an outline isn't a room.
@@ -99,7 +100,7 @@ fn sweep(corners: [Point]) -> List<Stop> fails Clash {
   order.sort_by(corner => corners[corner])
 
   var stops = List<Stop>()
-  var crossed = List<Int>()  // The walls that the sweep line crosses, from the bottom up.
+  var crossed = Lineup()
   for rank, corner in order {
     if order.get(rank + 1) is some(twin) and corners[twin] == corners[corner] {
       fail Clash { walls: [corner, twin] }
@@ -112,27 +113,24 @@ fn sweep(corners: [Point]) -> List<Stop> fails Clash {
 }
 
 // Replaces the walls that end at a corner with those that start there.
-fn pass_corner(corners: [Point], corner: Int, edit crossed: List<Int>) -> Stop fails Clash {
+fn pass_corner(corners: [Point], corner: Int, edit crossed: Lineup) -> Stop fails Clash {
   point = corners[corner]
-  first = crossed.partition_point(number => side(corners, number, point) == :above)
-  var end = first
-  while crossed.get(end) is some(number) and side(corners, number, point) == :on {
+  crossed.move_above(number => side(corners, number, point) == :above)
+  while crossed.above() is some(number) and side(corners, number, point) == :on {
     if number != corner and number != previous(corners, corner) {
       fail Clash { walls: [number, corner] }
     }
 
-    end += 1
+    crossed.remove_above()
   }
 
-  stop = Stop { corner, below: crossed.get(first - 1), above: crossed.get(end) }
+  stop = Stop { corner, below: crossed.below(), above: crossed.above() }
   starting = walls_starting_at(corners, corner)
-  new_end = first + starting.size
-  crossed.replace_range(first, end, starting)
+  for number in starting { crossed.insert_below(number) }
 
   // Two walls are always neighbors on the sweep line before it reaches their crossing.
-  for upper_at in [first, new_end] {
-    if crossed.get(upper_at - 1) is some(lower)
-        and crossed.get(upper_at) is some(upper)
+  for pair in [(stop.below, starting.first()), (crossed.below(), stop.above)] {
+    if pair is (some(lower), some(upper))
         and straddles(corners, lower, upper)
         and straddles(corners, upper, lower) {
       fail Clash { walls: [lower, upper] }
