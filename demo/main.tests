@@ -23,6 +23,12 @@ test "the picture of the gallery shows each lamp that the list has" {
   expect run("--svg").1.count("<circle") == 4
 }
 
+test "a room that's far from the origin is drawn in its own shape" {
+  far = 1 << 62
+  (_, drawn) = run("--svg {far},0 {far + 4},0 {far},4")
+  expect drawn.contains(`<path d="M30.0,770.0 770.0,770.0 30.0,30.0Z" fill="none"/>`)
+}
+
 test "what isn't a room is refused" {
   expect run("0,0 4,4 4,0 0,4") == (1, "")
   expect run("0,0 4 0,4") == (2, "")
