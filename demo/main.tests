@@ -29,6 +29,25 @@ test "a room that's far from the origin is drawn in its own shape" {
   expect drawn.contains(`<path d="M30.0,770.0 770.0,770.0 30.0,30.0Z" fill="none"/>`)
 }
 
+// The rooms below stay within Int's range when they're moved this far.
+type Shift = Int where Int.min_value() + 20 <= it <= Int.max_value() - 20
+
+fn picture_of(outline: Str, right: Shift, up: Shift) -> (u8, Text) {
+  moved = outline.words().map(word => {
+    corner = parse_corner(word) else panic("the outline has only corners")
+    "{corner.x + right},{corner.y + up}"
+  })
+
+  run("--svg " + moved.join(" "))
+}
+
+test "a room has the same picture wherever it is" (right: Shift, up: Shift) {
+  // They have several lamps, a region with fractions for corners, and a lamp at a fraction.
+  for outline in [gallery, "0,0 7,0 7,2 3,3 1,8 0,8", "2,2 4,4 -1,2 -3,4 -1,-1 -3,-3 2,-1 4,-3"] {
+    expect picture_of(outline, right, up) == (0, picture_of(outline, 0, 0).1)
+  }
+}
+
 test "what isn't a room is refused" {
   expect run("0,0 4,4 4,0 0,4") == (1, "")
   expect run("0,0 4 0,4") == (2, "")
