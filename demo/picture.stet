@@ -1,13 +1,13 @@
 // Draws a lit room as an SVG, with each lamp's triangles in that lamp's color.
 
-import lamps { Lamp, Point, Position, Region, Room }
+import lamps { Fraction, Lamp, Point, Position, Region, Room }
 import markup
 
 const picture_size = 800.0
 const margin = 30.0
 
 // Fits a room into the picture, with y pointing up.
-data Frame { left: F64, top: F64, scale: F64, width: F64, height: F64 }
+data Frame { left: Int, bottom: Int, scale: F64, width: F64, height: F64 }
 
 fn Frame.around(room: Room) -> Frame {
   xs = room.corners.map(corner => corner.x).sorted()
@@ -16,20 +16,26 @@ fn Frame.around(room: Room) -> Frame {
   height = F64(i128(ys[ys.size - 1]) - ys[0])
   scale = (picture_size - 2.0 * margin) / max(width, height)
   Frame {
-    left: F64(xs[0]),
-    top: F64(ys[ys.size - 1]),
+    left: xs[0],
+    bottom: ys[0],
     scale,
     width: width * scale + 2.0 * margin,
     height: height * scale + 2.0 * margin,
   }
 }
 
+// It subtracts before it rounds, since far from the origin a float can't tell corners apart.
+fn distance(from: Int, to: Fraction) -> F64 {
+  numerator = to.numerator.sub(to.denominator.mul_int(from))
+  numerator.divide_to_float(to.denominator) else panic("a position is within a room")
+}
+
 fn Frame.x(self, position: Position) -> Text {
-  (margin + (position.x.to_float() - @left) * @scale).to_fixed(1)
+  (margin + distance(@left, position.x) * @scale).to_fixed(1)
 }
 
 fn Frame.y(self, position: Position) -> Text {
-  (margin + (@top - position.y.to_float()) * @scale).to_fixed(1)
+  (@height - margin - distance(@bottom, position.y) * @scale).to_fixed(1)
 }
 
 fn Frame.path(self, positions: [Position]) -> Text {
