@@ -29,6 +29,9 @@ pub fn place(room: Room) -> List<Lamp> {
   // Their triangles leave no gap, don't overlap, and stay within the walls.
   claim cover_exactly(lighting.all_triangles(result), room.corners)
 
+  // They're the triangles that `triangulate` gives, and each goes to just one lamp.
+  claim is_permutation(lighting.all_triangles(result), triangulate(room))
+
   // No straight line from a lamp to any part of one of its triangles leaves the room.
   claim every lamp in result {
     every triangle in lamp.triangles {

@@ -32,6 +32,7 @@ pub spec fn stand_at_corners(lamps: [Lamp], corners: [Point]) -> Bool {
 pub fn place_lamps(room: Room) -> List<Lamp> {
   claim 3 * result.size <= room.corners.size
   claim cover_exactly(all_triangles(result), room.corners)
+  claim is_permutation(all_triangles(result), Mesh(room).triangles)
   claim see_their_triangles(result, all_triangles(result))
   claim result.size == 1 or stand_at_corners(result, room.corners)
   claim (result.size == 1) == any place: Place { is_within(room.walls(), place) }

@@ -1,4 +1,4 @@
-import lamps { Lamp, Point, Room, Triangle, place }
+import lamps { Lamp, Point, Room, Triangle, place, triangulate }
 import random
 import ./outlines { at, comb, each_tiny_outline, pinwheel, points, random_outline, random_star }
 import ./plain
@@ -15,6 +15,7 @@ fn expect_good_lamps(outline: [Point]) {
   placed = place(Room(outline))
   expect placed.all(lamp => lamp.triangles.all(triangle => lights(outline, lamp, triangle)))
   expect plain.cover_exactly(outline, placed.flat_map(lamp => lamp.triangles))
+  expect Set.of(placed.flat_map(lamp => lamp.triangles)) == Set.of(triangulate(Room(outline)))
   expect 3 * placed.size <= outline.size
   expect (placed.size == 1) == (plain.region_corners(outline).size > 0)
 
