@@ -51,10 +51,14 @@ pub fn Spot.halfway_to(self, other: Spot) -> Spot {
   }
 }
 
-pub fn Spot.nearest_point(self) -> Point? {
-  x = try @x.div_rounded(@scale, :half_even)
-  y = try @y.div_rounded(@scale, :half_even)
-  Point { x: try x.to_int(), y: try y.to_int() }
+// The spot has to be in a room, so that its coordinates are within Int's range.
+pub fn Spot.nearest_point(self) -> Point {
+  Point { x: nearest_int(@x, @scale), y: nearest_int(@y, @scale) }
+}
+
+fn nearest_int(numerator: Integer, scale: Integer) -> Int {
+  rounded = numerator.div_rounded(scale, :half_even) else panic("a spot's scale is positive")
+  rounded.to_int() else panic("the spot is within a room")
 }
 
 // A line with an inner side, which is where a * x + b * y + c is positive.

@@ -278,7 +278,8 @@ fn Region.best_spot(self, room: Room) -> Spot {
   if room.corners.first_where(corner => @has(corner)) is some(corner) { return Spot.of(corner) }
 
   middle = @middle()
-  if middle.nearest_point() is some(point) and @has(point) { Spot.of(point) } else { middle }
+  rounded = middle.nearest_point()
+  if @has(rounded) { Spot.of(rounded) } else { middle }
 }
 
 // Halfway between the two ends, and there halfway between the floor and the ceiling.
