@@ -13,3 +13,8 @@ test "a position is a point only if both coordinates are whole" (point: Point) {
   expect Position { x: over(point.x, 1), y: over(1, 2) }.to_point() is none
   expect Position { x: over(1, 2), y: over(point.y, 1) }.to_point() is none
 }
+
+test "a fraction whose parts are too long for an Int or a float still gives the nearest float" {
+  long = Integer.from_int(10).pow(each(30, 400))
+  expect Fraction(long.mul_int(-3).add_int(1), long.mul_int(2)).to_float() == -1.5
+}
