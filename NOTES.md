@@ -7,6 +7,15 @@
 - **May several lamps share the job of covering one triangle?** We say no, since every triangle has
   to be wholly visible from its one assigned lamp. A lamp is removed only if each of its triangles
   is wholly visible from some other lamp.
+- **Is a third of the corners "a few" when walls are curved?** We follow the spec's method, and remove
+  only a lamp whose triangles others see whole. Curves make thin triangles that few corners see
+  whole, so the count can be far from the least: a wavy corridor of 10,000 corners gets 6 lamps, or
+  1,180 with x and y swapped, and an hourglass keeps all 3,333. The alternative is to cut the
+  triangles to suit the lamps, or to try several triangulations and keep the best.
+- **How large a room has to be quick?** The spec gives no size. We let `place` be quadratic, which is
+  about a second at 10,000 corners and up to a minute at 100,000. Trying the lamps in a shuffled
+  order would cure some rooms that keep few lamps, but it changes which lamps rooms get, sometimes
+  for the worse. Rooms that keep very many would need a faster way to find what a lamp sees.
 
 ## Rules that must always hold
 1. No part of a triangle is hidden from the lamp that it's assigned to.
