@@ -1,23 +1,15 @@
 // Runs large rooms of awkward shapes through the package, checks the lamps with slow and obvious
-// geometry, and prints how long each took. An argument sets the number of corners. The checks on
-// sight cover everything up to the usual size, and an even sample beyond it.
+// geometry, and prints how long each took. An argument sets the number of corners.
 
-import lamps { Lamp, Point, Room, Triangle }
-import math { tau }
+import lamps { Point, Room }
 import random
+import ./checks { check_lamps, lights, position_of, twice_area }
+import ./shapes { at, on_circle, orientations }
 
 const usual_size = 9_000
 
 // At this size, work that grows with the square of the corners takes many seconds.
 const timed_size = 400_000
-
-fn at(x: Int, y: Int) -> Point { Point { x, y } }
-
-fn on_circle(radius: Int, part: F64) -> Point {
-  x = (F64(radius) * (tau * part).cos()).to_int() else panic("the radius fits")
-  y = (F64(radius) * (tau * part).sin()).to_int() else panic("the radius fits")
-  at(x, y)
-}
 
 // Every wall bounds the region for a single lamp.
 fn bowl(size: Size) -> List<Point> { List.filled_by(size, i => at(i, i * i)) }
@@ -108,72 +100,6 @@ fn saw(size: Size) -> List<Point> {
   outline + [at(size, -2 * teeth), at(size * size, -teeth)]
 }
 
-fn twice_area(a: Point, b: Point, c: Point) -> i128 {
-  i128(b.x - a.x) * (c.y - a.y) - i128(b.y - a.y) * (c.x - a.x)
-}
-
-// Whether a line from a corner toward a point starts into the room, or along a wall.
-fn leads_inward(corners: [Point], number: Int, toward: Point) -> Bool {
-  before = corners[(number + corners.size - 1) % corners.size]
-  corner = corners[number]
-  after = corners[(number + 1) % corners.size]
-  is_inside_before = twice_area(before, corner, toward) >= 0
-  is_inside_after = twice_area(corner, after, toward) >= 0
-  if twice_area(before, corner, after) > 0 {
-    is_inside_before and is_inside_after
-  } else {
-    is_inside_before or is_inside_after
-  }
-}
-
-// Whether the line to a corner stays in the room. To leave, it has to cross a wall, or slip out at
-// a corner that it touches. This only looks at the walls, and not at the triangles.
-fn sees(corners: [Point], from: Point, to: Point) -> Bool {
-  (left, right) = (min(from.x, to.x), max(from.x, to.x))
-  (bottom, top) = (min(from.y, to.y), max(from.y, to.y))
-  for number, corner in corners {
-    next = corners[if number + 1 == corners.size { 0 } else { number + 1 }]
-    if max(corner.x, next.x) < left or min(corner.x, next.x) > right { continue }
-    if max(corner.y, next.y) < bottom or min(corner.y, next.y) > top { continue }
-
-    side = twice_area(from, to, corner).sign()
-    if side == 0 and left <= corner.x <= right and bottom <= corner.y <= top {
-      if not (leads_inward(corners, number, from) and leads_inward(corners, number, to)) {
-        return false
-      }
-    } else if side * twice_area(from, to, next).sign() < 0
-        and twice_area(corner, next, from).sign() * twice_area(corner, next, to).sign() < 0 {
-      return false
-    }
-  }
-
-  true
-}
-
-// A place that sees three corners of a triangle sees all of it, since a room has no holes.
-fn lights(room: Room, lamp: Point, triangle: Triangle) -> Bool {
-  [triangle.a, triangle.b, triangle.c].all(corner => sees(room.corners, lamp, corner))
-}
-
-fn position_of(lamp: Lamp) -> Point {
-  lamp.position.to_point() else panic("these rooms' lamps have whole coordinates")
-}
-
-fn check_sight(room: Room, placed: [Lamp]) {
-  stride = room.corners.size.ceil_div(usual_size).pow(2)
-  var count = 0
-  for lamp in placed {
-    position = position_of(lamp)
-    for triangle in lamp.triangles {
-      if count % stride == 0 and not lights(room, position, triangle) {
-        panic("a triangle is hidden from its lamp")
-      }
-
-      count += 1
-    }
-  }
-}
-
 // This tries every other lamp on a lamp's triangles, so it's for smaller rooms.
 fn check_none_is_needless(outline: [Point]) {
   room = Room(outline)
@@ -210,14 +136,6 @@ fn time_to_accept(outline: [Point]) -> Duration {
   Clock.monotonic() - start
 }
 
-// The outline as it is, and turned and mirrored in the seven other ways.
-fn orientations(outline: [Point]) -> List<List<Point>> {
-  [(1, 1), (1, -1), (-1, 1), (-1, -1)].flat_map(((x_sign, y_sign)) => {
-    mirrored = outline.map(corner => at(corner.x * x_sign, corner.y * y_sign))
-    [mirrored, mirrored.map(corner => at(corner.y, corner.x))]
-  })
-}
-
 // Whatever its shape, and whichever way it faces, a room takes about as long to accept as a convex
 // one. That sets the limit by this machine's speed, and the extra second allows for a busy one.
 fn check_times_to_accept() {
@@ -243,20 +161,11 @@ fn try_room(name: Str, outline: [Point], needs_one_lamp: Bool) {
     "{name}: {outline.size} corners, {placed.size} lamps in {placed_at - start}, a region with {region_size} corners in {Clock.monotonic() - placed_at}"
   )
 
-  var unlit: i128 = 0
-  for wall in room.walls() { unlit += twice_area(outline[0], wall.from, wall.to) }
-  for lamp in placed {
-    for triangle in lamp.triangles { unlit -= twice_area(triangle.a, triangle.b, triangle.c) }
-  }
-
-  if unlit != 0 { panic("the triangles' area isn't the room's") }
-  if placed.sum(lamp => lamp.triangles.size) != outline.size - 2 { panic("a triangle is missing") }
-  if 3 * placed.size > outline.size { panic("there are too many lamps") }
   if (placed.size == 1) != needs_one_lamp or (region_size > 0) != needs_one_lamp {
     panic("the verdict on a single lamp is wrong")
   }
 
-  check_sight(room, placed)
+  check_lamps(room, placed)
   check_refusal(outline)
 }
 

@@ -1,0 +1,86 @@
+// Slow and obvious checks on the lamps of a large room, for the scripts.
+
+import lamps { Lamp, Point, Room, Triangle }
+
+// Every line of sight is checked up to this many corners, and an even sample beyond it.
+const fully_checked_size = 10_000
+
+pub fn twice_area(a: Point, b: Point, c: Point) -> i128 {
+  i128(b.x - a.x) * (c.y - a.y) - i128(b.y - a.y) * (c.x - a.x)
+}
+
+// Whether a line from a corner toward a point starts into the room, or along a wall.
+fn leads_inward(corners: [Point], number: Int, toward: Point) -> Bool {
+  before = corners[(number + corners.size - 1) % corners.size]
+  corner = corners[number]
+  after = corners[(number + 1) % corners.size]
+  is_inside_before = twice_area(before, corner, toward) >= 0
+  is_inside_after = twice_area(corner, after, toward) >= 0
+  if twice_area(before, corner, after) > 0 {
+    is_inside_before and is_inside_after
+  } else {
+    is_inside_before or is_inside_after
+  }
+}
+
+// Whether the line to a corner stays in the room. To leave, it has to cross a wall, or slip out at
+// a corner that it touches. This only looks at the walls, and not at the triangles.
+fn sees(corners: [Point], from: Point, to: Point) -> Bool {
+  (left, right) = (min(from.x, to.x), max(from.x, to.x))
+  (bottom, top) = (min(from.y, to.y), max(from.y, to.y))
+  for number, corner in corners {
+    next = corners[if number + 1 == corners.size { 0 } else { number + 1 }]
+    if max(corner.x, next.x) < left or min(corner.x, next.x) > right { continue }
+    if max(corner.y, next.y) < bottom or min(corner.y, next.y) > top { continue }
+
+    side = twice_area(from, to, corner).sign()
+    if side == 0 and left <= corner.x <= right and bottom <= corner.y <= top {
+      if not (leads_inward(corners, number, from) and leads_inward(corners, number, to)) {
+        return false
+      }
+    } else if side * twice_area(from, to, next).sign() < 0
+        and twice_area(corner, next, from).sign() * twice_area(corner, next, to).sign() < 0 {
+      return false
+    }
+  }
+
+  true
+}
+
+// A place that sees three corners of a triangle sees all of it, since a room has no holes.
+pub fn lights(room: Room, lamp: Point, triangle: Triangle) -> Bool {
+  [triangle.a, triangle.b, triangle.c].all(corner => sees(room.corners, lamp, corner))
+}
+
+pub fn position_of(lamp: Lamp) -> Point {
+  lamp.position.to_point() else panic("these rooms' lamps have whole coordinates")
+}
+
+fn check_sight(room: Room, placed: [Lamp]) {
+  stride = room.corners.size.ceil_div(fully_checked_size).pow(2)
+  var count = 0
+  for lamp in placed {
+    position = position_of(lamp)
+    for triangle in lamp.triangles {
+      if count % stride == 0 and not lights(room, position, triangle) {
+        panic("a triangle is hidden from its lamp")
+      }
+
+      count += 1
+    }
+  }
+}
+
+pub fn check_lamps(room: Room, placed: [Lamp]) {
+  outline = room.corners[..]
+  var unlit: i128 = 0
+  for wall in room.walls() { unlit += twice_area(outline[0], wall.from, wall.to) }
+  for lamp in placed {
+    for triangle in lamp.triangles { unlit -= twice_area(triangle.a, triangle.b, triangle.c) }
+  }
+
+  if unlit != 0 { panic("the triangles' area isn't the room's") }
+  if placed.sum(lamp => lamp.triangles.size) != outline.size - 2 { panic("a triangle is missing") }
+  if 3 * placed.size > outline.size { panic("there are too many lamps") }
+  check_sight(room, placed)
+}
