@@ -18,3 +18,39 @@ pub fn orientations(outline: [Point]) -> List<List<Point>> {
     [mirrored, mirrored.map(corner => at(corner.y, corner.x))]
   })
 }
+
+// A hall that two parabolas pinch in the middle. It has 4 * size + 2 corners.
+pub fn hourglass(size: Size) -> List<Point> {
+  roof = List.filled_by(2 * size + 1, step => {
+    i = step - size
+    at(10 * size * i, size * size + 5 * i * i)
+  })
+
+  roof.map(corner => at(corner.x, -corner.y)) + roof.reversed()
+}
+
+// A corridor that follows six parabolas, up and down in turn. It has 12 * size + 2 corners.
+pub fn wave(size: Size) -> List<Point> {
+  floor = List.filled_by(6 * size + 1, i => {
+    height = 12 * (i % size) * (size - i % size)
+    at(10 * size * i, if (i / size) % 2 == 0 { height } else { -height })
+  })
+
+  floor + floor.reversed().map(corner => at(corner.x, corner.y + 4 * size * size))
+}
+
+// A corridor between two half circles, each drawn as this many walls.
+pub fn bend(walls: Size) -> List<Point> {
+  half_circle(10_000, walls) + half_circle(7_000, walls).reversed()
+}
+
+fn half_circle(radius: F64, walls: Size) -> List<Point> {
+  List.filled_by(walls + 1, i => {
+    angle = tau / 2.0 * F64(i) / F64(walls)
+    nearest(radius * angle.cos(), radius * angle.sin())
+  })
+}
+
+pub fn nearest(x: F64, y: F64) -> Point {
+  at(x.round().to_int() else panic("x fits"), y.round().to_int() else panic("y fits"))
+}

@@ -11,7 +11,7 @@ fn stands_at_corner(lamp: Lamp, triangle: Triangle) -> Bool {
   lamp.position.to_point() is some(point) and [triangle.a, triangle.b, triangle.c].has(point)
 }
 
-fn expect_good_lamps(outline: [Point]) {
+pub fn expect_good_lamps(outline: [Point]) {
   placed = place(Room(outline))
   expect placed.all(lamp => lamp.triangles.all(triangle => lights(outline, lamp, triangle)))
   expect plain.cover_exactly(outline, placed.flat_map(lamp => lamp.triangles))
@@ -91,6 +91,18 @@ test "a comb gets a lamp for each tooth, which is a third of its corners" {
   expect comb(teeth).size == 3 * teeth
   expect place(Room(comb(teeth))).size == teeth
   expect_good_lamps(comb(teeth))
+}
+
+test "a U gets two lamps" {
+  outline = points([(0, 0), (6, 0), (6, 6), (4, 6), (4, 2), (2, 2), (2, 6), (0, 6)])
+  expect place(Room(outline)).size == 2
+  expect_good_lamps(outline)
+}
+
+test "an L gets one lamp, with all four triangles" {
+  outline = points([(0, 0), (6, 0), (6, 2), (2, 2), (2, 6), (0, 6)])
+  expect positions(outline) == "(0, 0)"
+  expect place(Room(outline))[0].triangles.size == 4
 }
 
 test "a U with 80 corners keeps only a few lamps" {

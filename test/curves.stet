@@ -1,0 +1,29 @@
+// Finely drawn curves have to get a few lamps, in good time, whichever way they face.
+
+import lamps { Point, Room }
+import ./checks { check_lamps }
+import ./shapes { bend, hourglass, orientations, wave }
+
+const time_limit = 10s
+
+fn try_room(name: Str, outline: [Point], most: Int) {
+  start = Clock.monotonic()
+  room = Room(outline)
+  placed = lamps.place(room)
+  taken = Clock.monotonic() - start
+  Console.print("{name}: {outline.size} corners, {placed.size} lamps in {taken}")
+  if placed.size > most {
+    panic("the room got {placed.size} lamps, which is over {most}")
+  }
+
+  if taken > time_limit { panic("the room took {taken}, which is over {time_limit}") }
+  check_lamps(room, placed)
+}
+
+fn main() {
+  for facing in orientations(hourglass(2_000)) { try_room("hourglass", facing, 6) }
+  for facing in orientations(wave(800)) { try_room("wave", facing, 8) }
+
+  // Its walls are so short that rounding makes them jagged.
+  try_room("bend", bend(4_900), 5)
+}
