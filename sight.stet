@@ -1,5 +1,6 @@
-// Finds the triangles that a corner sees whole, by following its light from each into the next.
+// Finds what a corner sees, by following its light from each triangle into the next.
 
+import bitset { BitSet }
 import ./geometry { Point, turn }
 import ./mesh { Cell, Mesh, has_side }
 import ./proofs/beams {
@@ -41,7 +42,46 @@ pub fn cells_seen_from(mesh: Mesh, lamp: Int) -> List<Int> {
   claim every cell in result { sees_cell(mesh, lamp, cell) }
   claim every cell in mesh.fans[lamp] { sees_cell(mesh, lamp, cell) }
 
-  var seen = copy mesh.fans[lamp], beams = List<Beam>()
+  var seen = copy mesh.fans[lamp], beams = first_beams(mesh, lamp)
+  while beams.pop() is some(beam) {
+    invariant every waiting in beams { waiting.is_clear(mesh, lamp) }
+    invariant every cell in seen { sees_cell(mesh, lamp, cell) }
+
+    if pass_through(mesh, lamp, beam, edit beams) == :whole { seen.push(beam.cell) }
+  }
+
+  seen
+}
+
+// The corners that a lamp lights, and its own. One that only a single ray could reach, between two
+// other corners, is left out.
+pub data View { lamp: Int, corners: BitSet }
+
+// Also returns how many cells the light reached, which is what the time depends on.
+pub fn view_from(mesh: Mesh, lamp: Int) -> (View, Int) {
+  var corners = BitSet(), beams = first_beams(mesh, lamp), reached = mesh.fans[lamp].size
+  for cell in mesh.fans[lamp] {
+    for corner in mesh.cells[cell].corners { corners.add(corner) }
+  }
+
+  while beams.pop() is some(beam) {
+    invariant every waiting in beams { waiting.is_clear(mesh, lamp) }
+
+    reached += 1
+    if pass_through(mesh, lamp, beam, edit beams) != :part {
+      corners.add(mesh.cells[beam.cell].corners[(beam.side + 2) % 3])
+    }
+  }
+
+  (View { lamp, corners }, reached)
+}
+
+// The light that leaves the cells at the lamp's own corner.
+fn first_beams(mesh: Mesh, lamp: Int) -> List<Beam> {
+  claim every beam in result { beam.is_clear(mesh, lamp) }
+  claim every cell in mesh.fans[lamp] { sees_cell(mesh, lamp, cell) }
+
+  var beams = List<Beam>()
   for done, number in mesh.fans[lamp] {
     invariant every i in 0..done { sees_cell(mesh, lamp, mesh.fans[lamp][i]) }
 
@@ -54,22 +94,18 @@ pub fn cells_seen_from(mesh: Mesh, lamp: Int) -> List<Int> {
     shine_out(mesh, cell, (at + 1) % 3, right, left, edit beams)
   }
 
-  while beams.pop() is some(beam) {
-    invariant every waiting in beams { waiting.is_clear(mesh, lamp) }
-    invariant every cell in seen { sees_cell(mesh, lamp, cell) }
-
-    if pass_through(mesh, lamp, beam, edit beams) { seen.push(beam.cell) }
-  }
-
-  seen
+  beams
 }
 
-// Splits a beam at the cell's far corner, and returns whether it lit all of the cell.
-inline fn pass_through(mesh: Mesh, lamp: Int, beam: Beam, edit beams: List<Beam>) -> Bool {
+// What a beam lights of a cell: all of it, a part that has the far corner, or another part.
+type Lit = whole | far_corner | part
+
+// Splits a beam at the cell's far corner.
+inline fn pass_through(mesh: Mesh, lamp: Int, beam: Beam, edit beams: List<Beam>) -> Lit {
   proved require beam.is_clear(mesh, lamp)
   proved require every waiting in beams { waiting.is_clear(mesh, lamp) }
   claim every waiting in beams { waiting.is_clear(mesh, lamp) }
-  claim if result { sees_cell(mesh, lamp, beam.cell) }
+  claim if result == :whole { sees_cell(mesh, lamp, beam.cell) }
 
   cell = mesh.cells[beam.cell]
   right_side = (beam.side + 1) % 3
@@ -103,13 +139,11 @@ inline fn pass_through(mesh: Mesh, lamp: Int, beam: Beam, edit beams: List<Beam>
     shine_out(mesh, cell, left_side, right, beam.left, edit beams)
   }
 
+  if from_right == :right or from_left == :left { return :part }
   fills_entrance = beam.left == cell.corners[beam.side] and beam.right == cell.corners[right_side]
-  is_filled = fills_entrance and from_right != :right and from_left != :left
-  prove if is_filled { sees_whole(mesh.triangles, light.lamp.place(), tile) } by {
-    filling(mesh.triangles, tile, light.lamp)
-  }
-
-  is_filled
+  if not fills_entrance { return :far_corner }
+  proof filling(mesh.triangles, tile, light.lamp)
+  :whole
 }
 
 // Sends light out through a side of a cell, unless that's a wall.
