@@ -5,10 +5,11 @@
 // off all that it can see of both chains, as in building a convex hull.
 
 import ./geometry { Point, turn }
+import ./part { Part }
 import ./room { Room, previous, wall }
 
 // For each corner, how many triangles have it as their highest-numbered one. That's enough to
-// describe the whole triangulation, and `Mesh.new` builds it from there.
+// describe the whole triangulation, and mesh.stet builds it from there.
 pub fn count_ears(room: Room) -> List<Int> {
   corners = room.corners[..]
   var ear_counts = List.filled(corners.size, 0)
@@ -26,6 +27,18 @@ pub fn count_ears(room: Room) -> List<Int> {
     if stop.above is some(number) and not is_floor(corners, number) {
       extend(corners, number, stop.corner, edit chains[number], edit ear_counts)
     }
+  }
+
+  ear_counts
+}
+
+// The same, for triangles that each lie within one of these parts, which make up the room.
+pub fn count_ears_by_part(room: Room, parts: [Part]) -> List<Int> {
+  var ear_counts = List.filled(room.corners.size, 0)
+  for part in parts {
+    outline = part.corners.map(corner => room.corners[corner])
+    small = Room(outline) catch _ { panic("a part is a simple polygon") }
+    for place, count in count_ears(small) { ear_counts[part.corners[place]] += count }
   }
 
   ear_counts

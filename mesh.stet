@@ -1,8 +1,9 @@
 // A room's triangles, and which of them are neighbors.
 
 import ./cover { closing_up, cover_exactly, cutting_off, fill_between, is_proper }
-import ./ears { count_ears }
+import ./ears { count_ears, count_ears_by_part }
 import ./geometry { Point, Triangle, turn }
+import ./part { Part }
 import ./room { Room }
 
 // A triangle by its corners' numbers, which run counterclockwise. Side i leads from corner i to the
@@ -57,14 +58,21 @@ pub spec fn are_fans(fans: [List<Int>], cells: [Cell]) -> Bool {
 // A corner that's not yet cut off, and the cell behind the side that leads to it.
 data Step { corner: Int, point: Point, behind: Int? }
 
-// Walks along the walls, and on reaching each corner cuts off as many ears as the sweep counted.
+// The triangles that one sweep across the room gives.
+pub fn Mesh.new(room: Room) -> Mesh { cut_off_ears(room, count_ears(room)) }
+
+// Triangles that each lie within one of these parts, which make up the room.
+pub fn Mesh.of_parts(room: Room, parts: [Part]) -> Mesh {
+  cut_off_ears(room, count_ears_by_part(room, parts))
+}
+
+// Walks along the walls, and on reaching each corner cuts off as many ears as were counted for it.
 // Whatever those counts are, this either covers the room exactly or panics.
-pub fn Mesh.new(room: Room) -> Mesh {
+fn cut_off_ears(room: Room, ear_counts: [Int]) -> Mesh {
   claim result.corners == room.corners
   claim cover_exactly(result.triangles, room.corners)
 
   corners = room.corners[..]
-  ear_counts = count_ears(room)
   var cells = List<Cell>(), triangles = List<Triangle>()
   var path: List<Step> = [Step { corner: 0, point: corners[0], behind: none }]
   for corner in 1..corners.size {

@@ -35,7 +35,8 @@ fn cut_up(mesh: Mesh, lamps: [Int]) -> List<Part> {
 }
 
 fn expect_clean_cuts(outline: [Point], edit rng: random.Rng) {
-  mesh = Mesh(Room(outline))
+  room = Room(outline)
+  mesh = Mesh(room)
   whole = Part.whole_room(mesh.corners.size)
   var lamps = copy whole.corners
   rng.shuffle(edit lamps)
@@ -43,6 +44,13 @@ fn expect_clean_cuts(outline: [Point], edit rng: random.Rng) {
   for piece in pieces {
     expect plain.is_simple(piece.outline(mesh)) and plain.outline_area(piece.outline(mesh)) > 0
   }
+
+  // The pieces' triangles cover the room, and none crosses a doorway.
+  tiled = Mesh.of_parts(room, pieces)
+  expect plain.cover_exactly(outline, tiled.triangles)
+  expect tiled.cells.all(
+    cell => pieces.any(piece => cell.corners.all(corner => piece.corners.has(corner)))
+  )
 
   // Each doorway is a side of two pieces, and a wall is none.
   doorways = pieces.flat_map(piece => piece.doorways(mesh.corners.size))
