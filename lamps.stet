@@ -26,11 +26,14 @@ pub fn place(room: Room) -> List<Lamp> {
   // There are never more lamps than a third of the corners.
   claim 3 * result.size <= room.corners.size
 
+  // Nor are there more than the method in SPEC.md takes.
+  claim result.size == 1 or result.size <= lighting.choose_by_coloring(Mesh(room)).corners.size
+
   // Their triangles leave no gap, don't overlap, and stay within the walls.
   claim cover_exactly(lighting.all_triangles(result), room.corners)
 
   // They're the triangles that `triangulate` gives, and each goes to just one lamp.
-  claim is_permutation(lighting.all_triangles(result), triangulate(room))
+  claim if triangulate(room) returns triangles { lighting.all_triangles(result) == triangles }
 
   // No straight line from a lamp to any part of one of its triangles leaves the room.
   claim every lamp in result {
@@ -54,11 +57,13 @@ pub fn place(room: Room) -> List<Lamp> {
   lighting.place_lamps(room)
 }
 
-// Cuts the room into triangles whose corners are its own. These are the ones that lamps are given.
+// Cuts the room into triangles whose corners are its own. These are the ones that lamps are given,
+// so this takes as long as `place`.
 pub fn triangulate(room: Room) -> List<Triangle> {
   claim cover_exactly(result, room.corners)
+  claim result == lighting.all_triangles(lighting.place_lamps(room))
 
-  Mesh(room).triangles
+  lighting.place_lamps(room).flat_map(lamp => lamp.triangles)
 }
 
 // The positions from which one lamp lights the whole room, or none if there aren't any.

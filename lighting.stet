@@ -8,7 +8,8 @@ import ./position { Position }
 import ./proofs/star { seeing_everything }
 import ./region { find_region }
 import ./room { Room }
-import ./thinning { thin_out }
+import ./search { find_plan }
+import ./thinning { Choice, is_fit, thin_out, thin_out_all }
 import ./visibility { reordering, sees_whole }
 
 // All of each triangle is visible from the position.
@@ -32,7 +33,7 @@ pub spec fn stand_at_corners(lamps: [Lamp], corners: [Point]) -> Bool {
 pub fn place_lamps(room: Room) -> List<Lamp> {
   claim 3 * result.size <= room.corners.size
   claim cover_exactly(all_triangles(result), room.corners)
-  claim is_permutation(all_triangles(result), Mesh(room).triangles)
+  claim result.size == 1 or result.size <= choose_by_coloring(Mesh(room)).corners.size
   claim see_their_triangles(result, all_triangles(result))
   claim result.size == 1 or stand_at_corners(result, room.corners)
   claim (result.size == 1) == any place: Place { is_within(room.walls(), place) }
@@ -43,20 +44,49 @@ pub fn place_lamps(room: Room) -> List<Lamp> {
   }
 
   mesh = Mesh(room)
-  region = find_region(room.walls()) else return lamps_at_corners(mesh)
+  region = find_region(room.walls()) else return lamps_at_corners(room, mesh)
   position = region.lamp_position(room)
   proof seeing_everything(mesh.triangles, room.corners, position.place())
   [Lamp { position, triangles: mesh.triangles }]
 }
 
-// For a room that has no region.
-fn lamps_at_corners(mesh: Mesh) -> List<Lamp> {
-  claim result.size > 1 and 3 * result.size <= mesh.corners.size
+// The method in SPEC.md. It never takes more than a third of the corners, but along a curve the
+// sweep's triangles are slivers that few corners see whole, and then it may take nearly that many.
+pub fn choose_by_coloring(mesh: Mesh) -> Choice {
+  claim 3 * result.corners.size <= mesh.corners.size
+  claim is_fit(mesh, result)
+
+  thin_out(mesh, smallest_class(mesh))
+}
+
+// For a room that has no region. The search's plan is used only if it beats the coloring.
+fn lamps_at_corners(room: Room, swept: Mesh) -> List<Lamp> {
+  proved require swept.corners == room.corners and cover_exactly(swept.triangles, room.corners)
+  claim 1 < result.size <= choose_by_coloring(swept).corners.size
+  claim cover_exactly(all_triangles(result), room.corners)
+  claim see_their_triangles(result, all_triangles(result))
+  claim stand_at_corners(result, room.corners)
+
+  colored = choose_by_coloring(swept)
+
+  // Such a room can't do with fewer than two.
+  if colored.corners.size > 2
+      and find_plan(swept) is some(plan)
+      and plan.size < colored.corners.size {
+    tailored = Mesh.of_parts(room, plan.values().join([]))
+    return hand_out(tailored, thin_out_all(tailored, plan.keys()))
+  }
+
+  hand_out(swept, colored)
+}
+
+fn hand_out(mesh: Mesh, choice: Choice) -> List<Lamp> {
+  proved require is_fit(mesh, choice)
+  claim result.size > 1 and result.size == choice.corners.size
   claim is_permutation(all_triangles(result), mesh.triangles)
   claim see_their_triangles(result, all_triangles(result))
   claim stand_at_corners(result, mesh.corners)
 
-  choice = thin_out(mesh, smallest_class(mesh))
   if choice.corners.size <= 1 { panic("a corner that sees everything is in the region") }
   var lamps = choice.corners.map(corner => Lamp {
     position: Position.of(mesh.corners[corner]),

@@ -12,6 +12,12 @@ pub spec fn is_fit_owner(mesh: Mesh, corners: [Int], owner: Int, cell: Int) -> B
   0 <= owner < corners.size and sees_cell(mesh, corners[owner], cell)
 }
 
+// Every cell has a lamp that sees all of it.
+pub spec fn is_fit(mesh: Mesh, choice: Choice) -> Bool {
+  choice.owners.size == mesh.cells.size
+    and every cell, owner in choice.owners { is_fit_owner(mesh, choice.corners, owner, cell) }
+}
+
 spec fn are_fit_owners(mesh: Mesh, corners: [Int], owners: [Int?]) -> Bool {
   every cell, given in owners {
     if given is some(owner) { is_fit_owner(mesh, corners, owner, cell) }
@@ -22,8 +28,7 @@ spec fn are_fit_owners(mesh: Mesh, corners: [Int], owners: [Int?]) -> Bool {
 // other one sees whole.
 pub fn thin_out(mesh: Mesh, take candidates: List<Int>) -> Choice {
   claim result.corners.size <= (old candidates).size
-  claim result.owners.size == mesh.cells.size
-  claim every cell, owner in result.owners { is_fit_owner(mesh, result.corners, owner, cell) }
+  claim is_fit(mesh, result)
 
   // Lamps with many cells of their own get the first chance. One whose cells are all lit by then is
   // dropped without working out what it sees, which is what keeps a large open room quick.
@@ -35,6 +40,27 @@ pub fn thin_out(mesh: Mesh, take candidates: List<Int>) -> Choice {
     for cell in cells_seen_from(mesh, corner) { lamp_counts[cell] += 1 }
     switched_on.push(corner)
   }
+
+  drop_needless(mesh, switched_on, lamp_counts)
+}
+
+// The same, for lamps that see every cell between them, though perhaps not from its corners.
+pub fn thin_out_all(mesh: Mesh, lamps: [Int]) -> Choice {
+  claim result.corners.size <= lamps.size
+  claim is_fit(mesh, result)
+
+  var lamp_counts = List.filled(mesh.cells.size, 0)
+  for corner in lamps {
+    for cell in cells_seen_from(mesh, corner) { lamp_counts[cell] += 1 }
+  }
+
+  drop_needless(mesh, lamps, lamp_counts)
+}
+
+// `lamp_counts` says how many of the lamps see each cell.
+fn drop_needless(mesh: Mesh, switched_on: [Int], take lamp_counts: List<Int>) -> Choice {
+  claim result.corners.size <= switched_on.size
+  claim is_fit(mesh, result)
 
   // Later lamps may have made an earlier one needless. A lamp that's needed stays so as others go,
   // so one pass is enough.
@@ -50,7 +76,7 @@ pub fn thin_out(mesh: Mesh, take candidates: List<Int>) -> Choice {
 
     for cell in seen { owners[cell] = owners[cell] else corners.size }
 
-    // A lamp keeps its own cells.
+    // A lamp keeps its own cells, unless another lamp at one of their corners takes them.
     for cell in mesh.fans[corner] {
       invariant are_fit_owners(mesh, corners + [corner], owners)
 

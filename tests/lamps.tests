@@ -31,11 +31,11 @@ pub fn expect_good_lamps(outline: [Point]) {
     )
   }
 
-  // A triangle with a lamp at one of its corners belongs to that lamp.
+  // A triangle with a lamp at one of its corners belongs to that lamp, or to another such.
   for lamp in placed {
     for triangle in lamp.triangles {
       at_corners = placed.filter(other => stands_at_corner(other, triangle))
-      expect at_corners.all(other => other == lamp)
+      expect at_corners.is_empty() or at_corners.has(lamp)
     }
   }
 

@@ -1,0 +1,154 @@
+// Looks for a few lamps, by choosing them first and cutting the room to suit them. Each new lamp
+// stands where it lights the most of what's still dark.
+//
+// This only proposes. The triangles are checked by the mesh, and what each lamp sees is worked out
+// again when they're handed out.
+
+import random
+import ./mesh { Mesh }
+import ./part { Part, Side }
+import ./survey { Survey }
+
+// For each lamp's corner, some parts that it sees whole. Together they make up the room.
+pub type Plan = Map<Int, List<Part>>
+
+// When the budget is spent, a room of up to this many corners is finished in a hurry, and a larger
+// one is given up.
+const most_corners_always_finished = 10_000
+
+// How many evenly spaced corners are tried for a lamp, before closing in on the best of them.
+const sample_size = 8
+
+type Search { survey: Survey, rng: random.Rng }
+
+// A part of the room, and a lamp that sees all of it.
+data Piece { lamp: Int, part: Part }
+
+// Returns none if the room is too large to finish.
+pub fn find_plan(mesh: Mesh) -> Plan? {
+  // The seed is fixed, so that a room always gets the same answer.
+  var search = Search { survey: Survey(mesh), rng: random.new(1) }
+  var plan = Plan()
+  add_pieces(edit plan, try search.light([Part.whole_room(mesh.corners.size)], []))
+  plan
+}
+
+fn add_pieces(edit plan: Plan, take pieces: List<Piece>) {
+  for piece in take pieces { plan.get_or_insert(piece.lamp, []).push(piece.part) }
+}
+
+// Cuts the parts into pieces, and adds a lamp whenever those that it has can't cut any more.
+fn Search.light(edit self, take parts: List<Part>, take lamps: List<Int>) -> List<Piece>? {
+  var pieces = List<Piece>()
+  var dark = @cut_with(lamps, parts, edit pieces)
+  while not dark.is_empty() {
+    if @survey.is_spent() and @survey.corner_count() > most_corners_always_finished { return none }
+    lamp = @choose_lamp(dark)
+    lamps.push(lamp)
+
+    // The other lamps can only do more in a part that the new one changes.
+    var changing = List<Part>()
+    for part in take replace(edit dark, []) {
+      if @survey.gain(lamp, part) > 0 { changing.push(part) } else { dark.push(part) }
+    }
+
+    dark.append(@cut_with(lamps, changing, edit pieces))
+  }
+
+  pieces
+}
+
+// Cuts all that these lamps can out of the parts, and returns what's left.
+fn Search.cut_with(
+  edit self,
+  lamps: [Int],
+  take parts: List<Part>,
+  edit pieces: List<Piece>,
+) -> List<Part> {
+  var dark = List<Part>()
+  while parts.pop() is some(part) {
+    @survey.spend(50 + 3 * part.corners.size)
+    place = lamps.find_where(lamp => @survey.gain(lamp, part) > 0) else {
+      dark.push(part)
+      continue
+    }
+
+    (lit, left) = part.split(@survey.view(lamps[place]))
+    pieces.push(Piece { lamp: lamps[place], part: lit })
+    parts.append(left)
+  }
+
+  dark
+}
+
+// Chooses a corner that can cut something out of the largest dark part. The small ones are left
+// until last, since a jagged wall leaves many, and the lamps that come later see most of those.
+fn Search.choose_lamp(edit self, dark: [Part]) -> Int {
+  largest = dark.max_by(part => part.corners.size) else panic("something is dark")
+
+  // Going on from a doorway leaves no gap between the new lamp's piece and the last.
+  side = if @rng.below(4) > 0 { @pick_doorway(largest) } else { @pick_side(largest) }
+  candidates = @corners_that_see(side)
+
+  // The side's own ends can always cut something out.
+  var best = Trial { place: 0, gain: 0 }
+  for end in [side.from, side.to] {
+    place = candidates.find(end) else panic("a side's ends see each other")
+    @consider(candidates, place, largest, dark, edit best)
+  }
+
+  if @survey.is_spent() { return candidates[best.place] }
+
+  // Along a curve, neighboring corners see nearly the same, so few of them have to be tried.
+  var stride = candidates.size.ceil_div(sample_size)
+  for place in @rng.below(stride)..candidates.size by stride {
+    @consider(candidates, place, largest, dark, edit best)
+  }
+
+  while stride > 1 {
+    stride = stride.ceil_div(2)
+    for place in [best.place - stride, best.place + stride] {
+      @consider(candidates, place, largest, dark, edit best)
+    }
+  }
+
+  candidates[best.place]
+}
+
+// A place among the candidates, and how many triangles a lamp there could cut out of the dark
+// parts.
+data Trial { place: Int, gain: Int }
+
+// Keeps the candidate at this place, if there is one, and it's the best so far that helps with
+// `target`.
+fn Search.consider(
+  edit self,
+  candidates: [Int],
+  place: Int,
+  target: Part,
+  dark: [Part],
+  edit best: Trial,
+) {
+  lamp = candidates.get(place) else return
+  @survey.look_from(lamp)
+  if @survey.gain(lamp, target) == 0 { return }
+  gain = dark.sum(part => @survey.gain(lamp, part))
+  if gain > best.gain { best = Trial { place, gain } }
+}
+
+fn Search.corners_that_see(edit self, side: Side) -> List<Int> {
+  @survey.look_from(side.from)
+  @survey.look_from(side.to)
+  var both = copy @survey.view(side.from).corners
+  both.retain_all(@survey.view(side.to).corners)
+  @survey.spend(both.count() + @survey.corner_count() / 32)
+  both.list()
+}
+
+fn Search.pick_side(edit self, part: Part) -> Side { part.side_to(@rng.below(part.corners.size)) }
+
+// The whole room has no doorway, so for that it picks a wall.
+fn Search.pick_doorway(edit self, part: Part) -> Side {
+  @survey.spend(part.corners.size)
+  @rng.choice(part.doorways(@survey.corner_count())) else @pick_side(part)
+}
