@@ -1,12 +1,13 @@
 // Looks for a few lamps, by choosing them first and cutting the room to suit them. Each new lamp
-// stands where it lights the most of what's still dark.
+// stands where it lights the most of what's still dark. Then it takes out a few neighboring lamps
+// at a time, and lights their parts again with as many or fewer.
 //
 // This only proposes. The triangles are checked by the mesh, and what each lamp sees is worked out
 // again when they're handed out.
 
 import random
 import ./mesh { Mesh }
-import ./part { Part, Side }
+import ./part { Part, Side, join }
 import ./survey { Survey }
 
 // For each lamp's corner, some parts that it sees whole. Together they make up the room.
@@ -19,6 +20,12 @@ const most_corners_always_finished = 10_000
 // How many evenly spaced corners are tried for a lamp, before closing in on the best of them.
 const sample_size = 8
 
+// How many neighboring lamps are taken out at once, at most.
+const largest_group = 6
+
+// The search ends when this many groups for each lamp have been tried since it last saved one.
+const patience = 20
+
 type Search { survey: Survey, rng: random.Rng }
 
 // A part of the room, and a lamp that sees all of it.
@@ -29,8 +36,46 @@ pub fn find_plan(mesh: Mesh) -> Plan? {
   // The seed is fixed, so that a room always gets the same answer.
   var search = Search { survey: Survey(mesh), rng: random.new(1) }
   var plan = Plan()
-  add_pieces(edit plan, try search.light([Part.whole_room(mesh.corners.size)], []))
+  whole = Part.whole_room(mesh.corners.size)
+  add_pieces(edit plan, try search.light([whole], [], most: mesh.corners.size))
+
+  var fruitless = 0
+  while plan.size > 2 and fruitless < patience * plan.size and not search.survey.is_spent() {
+    before = plan.size
+    search.replace_group(edit plan)
+    fruitless = if plan.size < before { 0 } else { fruitless + 1 }
+  }
+
   plan
+}
+
+// A new group of the same size is accepted too, since moving lamps about may open a way to save
+// one.
+fn Search.replace_group(edit self, edit plan: Plan) {
+  var others = plan.keys(), group = List<Int>(), parts = List<Part>()
+  for _ in 0..@rng.between(2, min(largest_group, plan.size)) {
+    place = if group.is_empty() { @rng.below(others.size) } else { @pick_neighbor(others, parts) }
+    lamp = others.swap_remove(place)
+    group.push(lamp)
+    parts.extend(plan.get(lamp) else panic("the lamp is in the plan"))
+    @survey.spend(4 * plan.size + parts.sum(part => 50 + 4 * part.corners.size))
+    parts = join(parts)
+  }
+
+  pieces = @light(parts, others, most: plan.size) else return
+  for lamp in group { plan.swap_remove(lamp) }
+  add_pieces(edit plan, pieces)
+}
+
+// The place among `lamps` of one that sees a doorway of these parts.
+fn Search.pick_neighbor(edit self, lamps: [Int], parts: [Part]) -> Int {
+  doorway = @pick_doorway(parts[@rng.below(parts.size)])
+  var places = List<Int>()
+  for place, lamp in lamps {
+    if doorway.is_in(@survey.view(lamp)) { places.push(place) }
+  }
+
+  @rng.choice(places) else panic("the piece beyond a doorway has a lamp")
 }
 
 fn add_pieces(edit plan: Plan, take pieces: List<Piece>) {
@@ -38,10 +83,17 @@ fn add_pieces(edit plan: Plan, take pieces: List<Piece>) {
 }
 
 // Cuts the parts into pieces, and adds a lamp whenever those that it has can't cut any more.
-fn Search.light(edit self, take parts: List<Part>, take lamps: List<Int>) -> List<Piece>? {
+// Returns none if that takes more than `most` lamps in all, or the room is given up.
+fn Search.light(
+  edit self,
+  take parts: List<Part>,
+  take lamps: List<Int>,
+  most: Int,
+) -> List<Piece>? {
   var pieces = List<Piece>()
   var dark = @cut_with(lamps, parts, edit pieces)
   while not dark.is_empty() {
+    if lamps.size == most { return none }
     if @survey.is_spent() and @survey.corner_count() > most_corners_always_finished { return none }
     lamp = @choose_lamp(dark)
     lamps.push(lamp)

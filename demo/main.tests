@@ -19,8 +19,8 @@ test "a triangle gets one lamp" {
 }
 
 test "the picture of the gallery shows each lamp that the list has" {
-  expect run("").1.count("A lamp at") == 4
-  expect run("--svg").1.count("<circle") == 4
+  expect run("").1.count("A lamp at") == 3
+  expect run("--svg").1.count("<circle") == 3
 }
 
 test "a room that's far from the origin is drawn in its own shape" {

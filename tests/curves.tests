@@ -18,6 +18,9 @@ test "a wavy corridor gets at most 8 lamps" { expect_few_lamps(wave(16), 8) }
 
 test "a bent corridor gets at most 5 lamps" { expect_few_lamps(bend(48), 5) }
 
+// Placing lamps one after another takes more in some facings, so these need the later rounds.
+test "lamps are moved until a bent corridor has just two" { expect_few_lamps(bend(48), 2) }
+
 // A passage that winds, swells and narrows smoothly from each of its stations to the next, while it
 // goes part of the way round a circle. Each stretch between stations is 1 long.
 data Passage { stations: List<Station>, radius: F64 }
