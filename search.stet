@@ -13,8 +13,8 @@ import ./survey { Survey }
 // For each lamp's corner, some parts that it sees whole. Together they make up the room.
 pub type Plan = Map<Int, List<Part>>
 
-// When the budget is spent, a room of up to this many corners is finished in a hurry, and a larger
-// one is given up.
+// A room of up to this many corners gets its first plan whatever the budget says, since even the
+// views from all its corners take only seconds. A larger one is given up when the budget is spent.
 const most_corners_always_finished = 10_000
 
 // How many evenly spaced corners are tried for a lamp, before closing in on the best of them.
@@ -148,8 +148,6 @@ fn Search.choose_lamp(edit self, dark: [Part]) -> Int {
     place = candidates.find(end) else panic("a side's ends see each other")
     @consider(candidates, place, largest, dark, edit best)
   }
-
-  if @survey.is_spent() { return candidates[best.place] }
 
   // Along a curve, neighboring corners see nearly the same, so few of them have to be tried.
   var stride = candidates.size.ceil_div(sample_size)

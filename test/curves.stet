@@ -26,4 +26,7 @@ fn main() {
 
   // Its walls are so short that rounding makes them jagged.
   try_room("bend", bend(4_900), 5)
+
+  // A room with more than 10,000 corners is still searched, as far as the budget goes.
+  try_room("finer wave", wave(2_000), 8)
 }

@@ -6,7 +6,10 @@ import random
 import ./checks { check_lamps, lights, position_of, twice_area }
 import ./shapes { at, on_circle, orientations }
 
-const usual_size = 9_000
+const usual_size = 10_000
+
+// For a room of up to 10,000 corners, and for the long cave, which the search has to give up on.
+const time_limit = 10s
 
 // At this size, work that grows with the square of the corners takes many seconds.
 const timed_size = 400_000
@@ -53,6 +56,20 @@ fn hall(size: Size) -> List<Point> {
     outline.push(on_circle(1 << 50, F64(i) / F64(count)))
     outline.push(on_circle((1 << 50) + (1 << 50) / count, (F64(i) + 0.9) / F64(count)))
     outline.push(on_circle(1 << 50, (F64(i) + 0.5) / F64(count)))
+  }
+
+  outline
+}
+
+// A round hall with so many spikes, which lean so far, that the search looks from nearly every
+// corner. That's its slowest case.
+fn sawblade(size: Size) -> List<Point> {
+  count = size / 3
+  var outline = List<Point>()
+  for i in 0..count {
+    outline.push(on_circle(1 << 50, F64(i) / F64(count)))
+    outline.push(on_circle((1 << 50) + (1 << 50) / count, (F64(i) + 8.0) / F64(count)))
+    outline.push(on_circle(1 << 50, (F64(i) + 0.3) / F64(count)))
   }
 
   outline
@@ -151,7 +168,7 @@ fn check_times_to_accept() {
   }
 }
 
-fn try_room(name: Str, outline: [Point], needs_one_lamp: Bool) {
+fn try_room(name: Str, outline: [Point], needs_one_lamp: Bool) -> Duration {
   start = Clock.monotonic()
   room = Room(outline)
   placed = lamps.place(room)
@@ -167,6 +184,7 @@ fn try_room(name: Str, outline: [Point], needs_one_lamp: Bool) {
 
   check_lamps(room, placed)
   check_refusal(outline)
+  placed_at - start
 }
 
 fn main() {
@@ -175,14 +193,23 @@ fn main() {
     else => usual_size
   }
 
-  try_room("bowl", bowl(size), true)
-  try_room("star", star(size), true)
-  try_room("comb", comb(size), false)
-  try_room("comb on its side", comb_on_its_side(size), false)
-  try_room("cave", cave(size), false)
-  try_room("hall", hall(size), false)
-  try_room("maze", maze(size), false)
-  try_room("saw", saw(size), true)
+  times = [
+    try_room("bowl", bowl(size), true),
+    try_room("star", star(size), true),
+    try_room("comb", comb(size), false),
+    try_room("comb on its side", comb_on_its_side(size), false),
+    try_room("cave", cave(size), false),
+    try_room("hall", hall(size), false),
+    try_room("maze", maze(size), false),
+    try_room("saw", saw(size), true),
+    try_room("sawblade", sawblade(size), false),
+  ]
+
+  if size <= 10_000 and times.any(taken => taken > time_limit) { panic("a room took too long") }
+  if try_room("long cave", cave(timed_size), false) > time_limit {
+    panic("the search didn't give up")
+  }
+
   for outline in [comb(900), comb_on_its_side(900), cave(900), hall(900), maze(900)] {
     check_none_is_needless(outline)
   }
