@@ -16,6 +16,7 @@ pub fn expect_good_lamps(outline: [Point]) {
   expect placed.all(lamp => lamp.triangles.all(triangle => lights(outline, lamp, triangle)))
   expect plain.cover_exactly(outline, placed.flat_map(lamp => lamp.triangles))
   expect Set.of(placed.flat_map(lamp => lamp.triangles)) == Set.of(triangulate(Room(outline)))
+  expect place(Room(outline)) == placed
   expect 3 * placed.size <= outline.size
   expect (placed.size == 1) == (plain.region_corners(outline).size > 0)
 
