@@ -59,10 +59,18 @@ pub spec fn are_fans(fans: [List<Int>], cells: [Cell]) -> Bool {
 data Step { corner: Int, point: Point, behind: Int? }
 
 // The triangles that one sweep across the room gives.
-pub fn Mesh.new(room: Room) -> Mesh { cut_off_ears(room, count_ears(room)) }
+pub fn Mesh.new(room: Room) -> Mesh {
+  claim result.corners == room.corners
+  claim cover_exactly(result.triangles, room.corners)
+
+  cut_off_ears(room, count_ears(room))
+}
 
 // Triangles that each lie within one of these parts, which make up the room.
 pub fn Mesh.of_parts(room: Room, parts: [Part]) -> Mesh {
+  claim result.corners == room.corners
+  claim cover_exactly(result.triangles, room.corners)
+
   cut_off_ears(room, count_ears_by_part(room, parts))
 }
 
