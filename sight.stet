@@ -82,9 +82,7 @@ fn first_beams(mesh: Mesh, lamp: Int) -> List<Beam> {
   claim every cell in mesh.fans[lamp] { sees_cell(mesh, lamp, cell) }
 
   var beams = List<Beam>()
-  for done, number in mesh.fans[lamp] {
-    invariant every i in 0..done { sees_cell(mesh, lamp, mesh.fans[lamp][i]) }
-
+  for number in mesh.fans[lamp] {
     cell = mesh.cells[number]
     at = place_in(cell, lamp)
     proof turning(mesh.triangles, number, at, mesh.corners[lamp].place())
