@@ -4,25 +4,31 @@
 None.
 
 ## Rules that must always hold
-1. No part of a triangle is hidden from the lamp that it's assigned to. One lamp has to see all
-   of it, and lamps don't share one.
-2. The triangles cover the room exactly: no gap, no overlap, and nothing outside the walls.
-3. I never get more lamps than the method in SPEC.md takes on the sweep's triangles, and so never
-   more than a third of the corners.
-4. If one position can light everything, I get exactly one lamp.
+1. No part of a triangle is hidden from the lamp that it's assigned to, by a wall or by a pillar.
+   One lamp has to see all of it, and lamps don't share one.
+2. The triangles cover the floor exactly: no gap, no overlap, and nothing outside the outline or
+   inside a pillar.
+3. Without pillars, I never get more lamps than the method in SPEC.md takes on the sweep's
+   triangles, and so never more than a third of the corners. With n corners in all and h pillars, I
+   never get more than (n + 2h) / 3, rounded down.
+4. If one position can light everything, I get exactly one lamp. With a pillar, none can.
 5. The region for a single lamp has every position that lights the whole room, and no other.
 6. No lamp is left whose triangles the others could cover.
-7. Every simple polygon gets an answer, and an outline that touches or crosses itself is refused.
+7. Every simple polygon gets an answer, with any pillars that stand apart on its floor. Walls that
+   touch or cross are refused, whoever's they are, and so is a pillar that's outside the outline or
+   inside another pillar.
 
 ## Other rules
-- A third of the corners is only a ceiling. A curved room gets a few lamps: the count follows its
-  shape, and not how finely it's drawn or which way it faces.
-- A room of up to 10,000 corners is answered within 10 seconds. Larger ones may take quadratic time,
-  but those in README.md's table take at most about twice as long as SPEC.md's method alone.
+- Rule 3 is only a ceiling. A room with curved walls or round pillars gets a few lamps: the count
+  follows its shape, and not how finely it's drawn or which way it faces.
+- A room of up to 10,000 corners in all, with up to 500 pillars, is answered within 10 seconds.
+  Larger ones may take quadratic time, but those without pillars in README.md's table take at most
+  about twice as long as SPEC.md's method alone.
 - The single lamp goes to the first of `room.corners` that will do. If none will, it goes to the
   middle of the region: halfway from left to right, and there halfway up. That's rounded to whole
   coordinates, with ties to even, when the rounded point is in the region too.
 - A lamp keeps the triangles at its own corner. Where several lamps stand at corners of one
   triangle, any one of those may have it. Any other triangle goes to some lamp that sees all of it,
   which needn't be the nearest.
-- If an outline meets itself in several places, the refusal names just one pair of walls.
+- If walls meet in several places, the refusal names just one pair of them.
+- A pillar that's inside another is out of place even if that other one surrounds the whole outline.
