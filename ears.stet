@@ -4,31 +4,38 @@
 // chain of corners from each wall's left end to the latest corner between them. A new corner cuts
 // off all that it can see of both chains, as in building a convex hull.
 
-import ./geometry { Point, turn }
+import ./boundary { Boundary }
+import ./geometry { turn }
 import ./part { Part }
-import ./room { Room, previous, wall }
+import ./room { Room }
+
+// Calls `visit` with the numbers of each triangle's corners, counterclockwise.
+pub fn each_triangle(room: Room, visit: fn([Int; 3])) {
+  boundary = room.boundary
+
+  // Each is empty until the sweep reaches its wall.
+  var chains = List.filled(boundary.corners.size, List<Int>())
+  for stop in room.stops {
+    for number in [boundary.previous(stop.corner), stop.corner] {
+      extend(boundary, number, stop.corner, edit chains[number], visit)
+    }
+
+    // These walls matter only if they face the corner, with the room's inside in between.
+    if stop.below is some(number) and boundary.is_floor(number) {
+      extend(boundary, number, stop.corner, edit chains[number], visit)
+    }
+
+    if stop.above is some(number) and not boundary.is_floor(number) {
+      extend(boundary, number, stop.corner, edit chains[number], visit)
+    }
+  }
+}
 
 // For each corner, how many triangles have it as their highest-numbered one. That's enough to
 // describe the whole triangulation, and mesh.stet builds it from there.
 pub fn count_ears(room: Room) -> List<Int> {
-  corners = room.corners[..]
-  var ear_counts = List.filled(corners.size, 0)
-  var chains = List.filled(corners.size, List<Int>())  // Empty until the sweep reaches the wall.
-  for stop in room.stops {
-    for number in [previous(corners, stop.corner), stop.corner] {
-      extend(corners, number, stop.corner, edit chains[number], edit ear_counts)
-    }
-
-    // These walls matter only if they face the corner, with the room's inside in between.
-    if stop.below is some(number) and is_floor(corners, number) {
-      extend(corners, number, stop.corner, edit chains[number], edit ear_counts)
-    }
-
-    if stop.above is some(number) and not is_floor(corners, number) {
-      extend(corners, number, stop.corner, edit chains[number], edit ear_counts)
-    }
-  }
-
+  var ear_counts = List.filled(room.corners.size, 0)
+  each_triangle(room, ([a, b, c]) => { ear_counts[max(max(a, b), c)] += 1 })
   ear_counts
 }
 
@@ -44,26 +51,21 @@ pub fn count_ears_by_part(room: Room, parts: [Part]) -> List<Int> {
   ear_counts
 }
 
-// Whether the room is above this wall.
-fn is_floor(corners: [Point], number: Int) -> Bool {
-  found = wall(corners, number)
-  found.from < found.to
-}
-
-// Adds a corner to a wall's chain, and counts the triangles that this cuts off.
+// Adds a corner to a wall's chain, and visits the triangles that this cuts off.
 fn extend(
-  corners: [Point],
+  boundary: Boundary,
   number: Int,
   corner: Int,
   edit chain: List<Int>,
-  edit ear_counts: [Int],
+  visit: fn([Int; 3]),
 ) {
+  corners = boundary.corners[..]
   while chain.size >= 2 {
     older = chain[chain.size - 2]
     newer = chain[chain.size - 1]
     bend = turn(corners[older], corners[newer], corners[corner])
-    if bend != (if is_floor(corners, number) { :right } else { :left }) { break }
-    ear_counts[max(max(older, newer), corner)] += 1
+    if bend != (if boundary.is_floor(number) { :right } else { :left }) { break }
+    visit(if bend == :left { [older, newer, corner] } else { [newer, older, corner] })
     chain.pop()
   }
 

@@ -1,5 +1,6 @@
 // Checks that an outline is a simple polygon, by sweeping across it from left to right.
 
+import ./boundary { Boundary }
 import ./geometry { Point, Wall, turn }
 import ./lineup { Lineup }
 import ./shape { enclose_the_same, tidying_keeps_the_shape, without_repeats }
@@ -21,7 +22,8 @@ Problem is Shown {
 
 // A simple polygon. Wall number i leads from corner number i to the next.
 pub type Room {
-  pub readonly corners: List<Point>,    // Counterclockwise, so the inside is left of each wall.
+  pub readonly corners: List<Point>,  // Counterclockwise, so the inside is left of each wall.
+  internal readonly boundary: Boundary,
   internal readonly stops: List<Stop>,  // One for each corner, from left to right.
 } where corners.size >= 3
 
@@ -49,9 +51,10 @@ pub fn Room.new(outline: [Point]) -> Room fails Problem {
 
   is_reversed = is_clockwise(corners)
   if is_reversed { corners.reverse() }
-  stops = sweep(corners) catch clash {
+  boundary = Boundary(corners)
+  stops = sweep(boundary) catch clash {
     as_given = clash.walls.map(number => {
-      found = wall(corners, number)
+      found = boundary.wall(number)
       if is_reversed { Wall { from: found.to, to: found.from } } else { found }
     })
 
@@ -59,7 +62,7 @@ pub fn Room.new(outline: [Point]) -> Room fails Problem {
   }
 
   proof tidying_keeps_the_shape(outline)
-  Room { corners, stops }
+  Room { corners, boundary, stops }
 }
 
 pub fn Room.walls(self) -> List<Wall> {
@@ -68,26 +71,21 @@ pub fn Room.walls(self) -> List<Wall> {
     found.from == @corners[i] and found.to == @corners[(i + 1) % @corners.size]
   }
 
-  List.filled_by(@corners.size, number => wall(@corners, number))
+  walls_of(@corners)
 }
 
-internal fn previous(corners: [Point], corner: Int) -> Int {
-  if corner == 0 { corners.size - 1 } else { corner - 1 }
-}
-
-internal fn next(corners: [Point], corner: Int) -> Int {
-  if corner == corners.size - 1 { 0 } else { corner + 1 }
-}
-
-internal fn wall(corners: [Point], number: Int) -> Wall {
-  Wall { from: corners[number], to: corners[next(corners, number)] }
+fn walls_of(ring: [Point]) -> List<Wall> {
+  List.filled_by(ring.size, i => Wall {
+    from: ring[i],
+    to: ring[if i + 1 == ring.size { 0 } else { i + 1 }],
+  })
 }
 
 // A simple polygon's leftmost corner is convex, so it turns the way that the whole outline does.
 fn is_clockwise(corners: [Point]) -> Bool {
   leftmost = corners.find_min_by(corner => corner) else panic("an outline has corners")
-  before = corners[previous(corners, leftmost)]
-  turn(before, corners[leftmost], corners[next(corners, leftmost)]) == :right
+  before = corners[(leftmost + corners.size - 1) % corners.size]
+  turn(before, corners[leftmost], corners[(leftmost + 1) % corners.size]) == :right
 }
 
 // Two walls that meet where they shouldn't.
@@ -95,7 +93,8 @@ type Clash { walls: [Int; 2] }
 
 // Shamos and Hoey's sweep. Corners with the same x are taken from the bottom up, as if the sweep
 // line leaned a little, so an upright wall is no special case.
-fn sweep(corners: [Point]) -> List<Stop> fails Clash {
+fn sweep(boundary: Boundary) -> List<Stop> fails Clash {
+  corners = boundary.corners[..]
   var order = List.filled_by(corners.size, corner => corner)
   order.sort_by(corner => corners[corner])
 
@@ -106,18 +105,18 @@ fn sweep(corners: [Point]) -> List<Stop> fails Clash {
       fail Clash { walls: [corner, twin] }
     }
 
-    stops.push(pass_corner(corners, corner, edit crossed))
+    stops.push(pass_corner(boundary, corner, edit crossed))
   }
 
   stops
 }
 
 // Replaces the walls that end at a corner with those that start there.
-fn pass_corner(corners: [Point], corner: Int, edit crossed: Lineup) -> Stop fails Clash {
-  point = corners[corner]
-  crossed.move_above(number => side(corners, number, point) == :above)
-  while crossed.above() is some(number) and side(corners, number, point) == :on {
-    if number != corner and number != previous(corners, corner) {
+fn pass_corner(boundary: Boundary, corner: Int, edit crossed: Lineup) -> Stop fails Clash {
+  point = boundary.corners[corner]
+  crossed.move_above(number => side(boundary, number, point) == :above)
+  while crossed.above() is some(number) and side(boundary, number, point) == :on {
+    if number != corner and number != boundary.previous(corner) {
       fail Clash { walls: [number, corner] }
     }
 
@@ -125,14 +124,14 @@ fn pass_corner(corners: [Point], corner: Int, edit crossed: Lineup) -> Stop fail
   }
 
   stop = Stop { corner, below: crossed.below(), above: crossed.above() }
-  starting = walls_starting_at(corners, corner)
+  starting = walls_starting_at(boundary, corner)
   for number in starting { crossed.insert_below(number) }
 
   // Two walls are always neighbors on the sweep line before it reaches their crossing.
   for pair in [(stop.below, starting.first()), (crossed.below(), stop.above)] {
     if pair is (some(lower), some(upper))
-        and straddles(corners, lower, upper)
-        and straddles(corners, upper, lower) {
+        and straddles(boundary, lower, upper)
+        and straddles(boundary, upper, lower) {
       fail Clash { walls: [lower, upper] }
     }
   }
@@ -141,15 +140,16 @@ fn pass_corner(corners: [Point], corner: Int, edit crossed: Lineup) -> Stop fail
 }
 
 // The walls whose left end is this corner, from the bottom up.
-fn walls_starting_at(corners: [Point], corner: Int) -> List<Int> fails Clash {
-  before = previous(corners, corner)
+fn walls_starting_at(boundary: Boundary, corner: Int) -> List<Int> fails Clash {
+  corners = boundary.corners[..]
+  before = boundary.previous(corner)
   point = corners[corner]
-  after = corners[next(corners, corner)]
+  after = corners[boundary.next(corner)]
   match (corners[before] > point, after > point) {
     (false, false) => []
     (true, false) => [before]
     (false, true) => [corner]
-    (true, true) => match side(corners, before, after) {
+    (true, true) => match side(boundary, before, after) {
       :above => [before, corner]
       :below => [corner, before]
       :on => fail Clash { walls: [before, corner] }
@@ -160,8 +160,8 @@ fn walls_starting_at(corners: [Point], corner: Int) -> List<Int> fails Clash {
 type Side = above | on | below
 
 // Which side of a wall's line a point is on.
-fn side(corners: [Point], number: Int, point: Point) -> Side {
-  Wall { from, to } = wall(corners, number)
+fn side(boundary: Boundary, number: Int, point: Point) -> Side {
+  Wall { from, to } = boundary.wall(number)
   match if from < to { turn(from, to, point) } else { turn(to, from, point) } {
     :left => :above
     :straight => :on
@@ -170,7 +170,7 @@ fn side(corners: [Point], number: Int, point: Point) -> Side {
 }
 
 // Whether one wall has an end on each side of another wall's line.
-fn straddles(corners: [Point], number: Int, other: Int) -> Bool {
-  Wall { from, to } = wall(corners, number)
-  (side(corners, other, from), side(corners, other, to)) is (:above, :below) | (:below, :above)
+fn straddles(boundary: Boundary, number: Int, other: Int) -> Bool {
+  Wall { from, to } = boundary.wall(number)
+  (side(boundary, other, from), side(boundary, other, to)) is (:above, :below) | (:below, :above)
 }

@@ -1,0 +1,44 @@
+// Closed rings of walls, whose corners are numbered straight through from one ring to the next.
+
+import ./geometry { Point, Wall }
+
+// Wall number i leads from corner number i to the next of its ring, and has the floor on its left.
+pub type Boundary {
+  pub readonly corners: List<Point> = [],
+  links: List<Link> = [],  // One for each corner.
+}
+
+data Link { previous: Int, next: Int }
+
+pub fn Boundary.new(outline: [Point]) -> Boundary {
+  var boundary = Boundary {}
+  boundary.add_ring(outline)
+  boundary
+}
+
+pub fn Boundary.add_ring(edit self, ring: [Point]) {
+  first = @corners.size
+  last = first + ring.size - 1
+  @corners.extend(ring)
+  @links.append(List.filled_by(ring.size, i => Link {
+    previous: first + i - 1,
+    next: first + i + 1,
+  }))
+
+  @links[first].previous = last
+  @links[last].next = first
+}
+
+pub fn Boundary.previous(self, corner: Int) -> Int { @links[corner].previous }
+
+pub fn Boundary.next(self, corner: Int) -> Int { @links[corner].next }
+
+pub fn Boundary.wall(self, number: Int) -> Wall {
+  Wall { from: @corners[number], to: @corners[@next(number)] }
+}
+
+// Whether the room is above this wall.
+pub fn Boundary.is_floor(self, number: Int) -> Bool {
+  found = @wall(number)
+  found.from < found.to
+}
