@@ -6,15 +6,12 @@ import ./geometry { Point, Wall }
 pub type Boundary {
   pub readonly corners: List<Point> = [],
   links: List<Link> = [],  // One for each corner.
+  firsts: List<Int> = [],  // Each ring's first corner.
 }
 
 data Link { previous: Int, next: Int }
 
-pub fn Boundary.new(outline: [Point]) -> Boundary {
-  var boundary = Boundary {}
-  boundary.add_ring(outline)
-  boundary
-}
+pub fn Boundary.new() -> Boundary { Boundary {} }
 
 pub fn Boundary.add_ring(edit self, ring: [Point]) {
   first = @corners.size
@@ -27,6 +24,12 @@ pub fn Boundary.add_ring(edit self, ring: [Point]) {
 
   @links[first].previous = last
   @links[last].next = first
+  @firsts.push(first)
+}
+
+// The number of the ring that has this corner or wall.
+pub fn Boundary.ring_of(self, number: Int) -> Int {
+  @firsts.partition_point(first => first <= number) - 1
 }
 
 pub fn Boundary.previous(self, corner: Int) -> Int { @links[corner].previous }

@@ -1,4 +1,5 @@
-// Places lamps that together light all of a room, which is a simple polygon with integer corners.
+// Places lamps that together light all of a room, which is a simple polygon with integer corners,
+// less any pillars.
 
 pub module
 
@@ -20,6 +21,7 @@ pub type Region = region.Region
 pub type Lamp = lighting.Lamp
 pub type Room = room.Room
 pub type Problem = room.Problem
+pub type PillarProblem = room.PillarProblem
 
 // Chooses lamps that light the whole room, and gives each of the room's triangles to one of them.
 pub fn place(room: Room) -> List<Lamp> {

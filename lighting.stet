@@ -43,6 +43,7 @@ pub fn place_lamps(room: Room) -> List<Lamp> {
     }
   }
 
+  if not room.pillars.is_empty() { panic("a room with pillars can't be lit yet") }
   mesh = Mesh(room)
   region = find_region(room.walls()) else return lamps_at_corners(room, mesh)
   position = region.lamp_position(room)

@@ -1,7 +1,8 @@
-// Checks that an outline is a simple polygon, by sweeping across it from left to right.
+// Checks that an outline is a simple polygon, and that any pillars stand apart on its floor, by
+// sweeping across them from left to right.
 
 import ./boundary { Boundary }
-import ./geometry { Point, Wall, turn }
+import ./geometry { Point, Turn, Wall, turn }
 import ./lineup { Lineup }
 import ./shape { enclose_the_same, tidying_keeps_the_shape, without_repeats }
 
@@ -20,11 +21,40 @@ Problem is Shown {
   }
 }
 
-// A simple polygon. Wall number i leads from corner number i to the next.
+// Why a pillar can't be in a room, with its index in the caller's list. These aren't cases of
+// Problem, since a caller of `Room.new` would then have to match them too.
+pub type PillarProblem =
+  | pillar_has_too_few_corners(Int)
+  // It's outside the outline, or inside another pillar.
+  | pillar_out_of_place(Int)
+
+PillarProblem is Shown {
+  fn text(self) -> Text {
+    match self {
+      :pillar_has_too_few_corners(index) =>
+        "the {ordinal(index + 1)} pillar needs at least three different corners"
+      :pillar_out_of_place(index) =>
+        "the {ordinal(index + 1)} pillar is outside the outline or inside another pillar"
+    }
+  }
+}
+
+fn ordinal(number: Int) -> Text {
+  if number % 100 is 11..=13 { return "{number}th" }
+  match number % 10 {
+    1 => "{number}st"
+    2 => "{number}nd"
+    3 => "{number}rd"
+    else => "{number}th"
+  }
+}
+
+// A simple polygon, less any pillars. The floor is on the left of every wall.
 pub type Room {
-  pub readonly corners: List<Point>,  // Counterclockwise, so the inside is left of each wall.
-  internal readonly boundary: Boundary,
-  internal readonly stops: List<Stop>,  // One for each corner, from left to right.
+  pub readonly corners: List<Point>,        // The outline's, counterclockwise.
+  pub readonly pillars: List<List<Point>>,  // Each one's corners, clockwise.
+  internal readonly boundary: Boundary,     // Ring 0 is the outline, and the pillars follow.
+  internal readonly stops: List<Stop>,      // One for each of its corners, from left to right.
 } where corners.size >= 3
 
 // A corner that the sweep came to, and the nearest walls straight below and above it.
@@ -44,34 +74,92 @@ pub fn Room.new(outline: [Point]) -> Room fails Problem {
   claim if succeeds { result.corners.size <= outline.size }
   claim (fails :too_few_corners) == (given.size < 3)
 
-  var corners = copy outline
+  outer = Ring.of(outline, :left) else fail Problem.too_few_corners
+  Room.of_rings([outer])
+}
+
+// Each pillar is solid, and is given just like the outline.
+pub fn Room.with_pillars(outline: [Point], pillars: [List<Point>]) -> Room
+    fails Problem | PillarProblem {
+  var rings: List<Ring> = [Ring.of(outline, :left) else fail Problem.too_few_corners]
+  for index, pillar in pillars {
+    rings.push(Ring.of(pillar, :right) else fail PillarProblem.pillar_has_too_few_corners(index))
+  }
+
+  room = Room.of_rings(rings)
+  if room.first_pillar_out_of_place() is some(index) {
+    fail PillarProblem.pillar_out_of_place(index)
+  }
+
+  room
+}
+
+// An outline's or a pillar's corners, and whether they were given in the opposite order.
+data Ring { corners: List<Point>, is_reversed: Bool }
+
+// Drops the repeats, and has the corners go round the given way. Returns none if too few are left.
+fn Ring.of(given: [Point], way_round: Turn) -> Ring? {
+  var corners = copy given
   corners.dedup()
   if corners.size > 1 and corners[0] == corners[corners.size - 1] { corners.pop() }
-  if corners.size < 3 { fail :too_few_corners }
+  if corners.size < 3 { return none }
 
-  is_reversed = is_clockwise(corners)
+  is_reversed = is_clockwise(corners) != (way_round == :right)
   if is_reversed { corners.reverse() }
-  boundary = Boundary(corners)
+  proof tidying_keeps_the_shape(given)
+  Ring { corners, is_reversed }
+}
+
+// The first ring is the outline. This only checks that no walls meet.
+fn Room.of_rings(rings: [Ring]) -> Room fails Problem {
+  var boundary = Boundary()
+  for ring in rings { boundary.add_ring(ring.corners) }
   stops = sweep(boundary) catch clash {
     as_given = clash.walls.map(number => {
       found = boundary.wall(number)
-      if is_reversed { Wall { from: found.to, to: found.from } } else { found }
+      if rings[boundary.ring_of(number)].is_reversed {
+        Wall { from: found.to, to: found.from }
+      } else {
+        found
+      }
     })
 
     fail :walls_meet(as_given[0], as_given[1])
   }
 
-  proof tidying_keeps_the_shape(outline)
-  Room { corners, boundary, stops }
+  Room { corners: rings[0].corners, pillars: rings[1..].map(ring => ring.corners), boundary, stops }
 }
 
+// Counts how many times the walls wind round each place: 1 for the outline, and -1 for each pillar.
+// So it's 1 on the floor and less anywhere else, and it's 1 more on a wall's left than on its
+// right.
+fn Room.first_pillar_out_of_place(self) -> Int? {
+  var on_the_left = List<Int?>.filled(1 + @pillars.size, none)
+  for stop in @stops {
+    ring = @boundary.ring_of(stop.corner)
+    if on_the_left[ring] is not none { continue }
+
+    // This is the ring's leftmost corner, so what's just below it is outside the ring.
+    var outside = 0
+    if stop.below is some(wall) {
+      outside = on_the_left[@boundary.ring_of(wall)] else panic("the sweep has met that ring")
+      if not @boundary.is_floor(wall) { outside -= 1 }
+    }
+
+    on_the_left[ring] = if ring == 0 { outside + 1 } else { outside }
+  }
+
+  on_the_left[1..].find_where(winding => winding != 1)
+}
+
+// The outline's walls, and then each pillar's. Each has the floor on its left.
 pub fn Room.walls(self) -> List<Wall> {
-  claim result.size == @corners.size
-  claim every i, found in result {
+  claim if @pillars.is_empty() { result.size == @corners.size }
+  claim result.size >= @corners.size and every i, found in result[..@corners.size] {
     found.from == @corners[i] and found.to == @corners[(i + 1) % @corners.size]
   }
 
-  walls_of(@corners)
+  walls_of(@corners) + @pillars.flat_map(pillar => walls_of(pillar))
 }
 
 fn walls_of(ring: [Point]) -> List<Wall> {

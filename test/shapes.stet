@@ -54,3 +54,7 @@ fn half_circle(radius: F64, walls: Size) -> List<Point> {
 pub fn nearest(x: F64, y: F64) -> Point {
   at(x.round().to_int() else panic("x fits"), y.round().to_int() else panic("y fits"))
 }
+
+pub fn box(x: Int, y: Int, width: Int, height: Int) -> List<Point> {
+  [at(x, y), at(x + width, y), at(x + width, y + height), at(x, y + height)]
+}

@@ -50,6 +50,19 @@ fn fits(outline: [Point], corner: Int) -> Bool {
   true
 }
 
+// A simple polygon of up to 8 corners, in either direction, within a square of this width.
+pub fn random_pillar(edit rng: random.Rng, lowest: Point, width: Int) -> List<Point> {
+  loop {
+    pillar = List.filled_by(
+      3 + rng.below(6),
+      _ => at(lowest.x + rng.below(width + 1), lowest.y + rng.below(width + 1)),
+    )
+    if plain.walls(pillar).all(wall => wall.from != wall.to) and plain.is_simple(pillar) {
+      return pillar
+    }
+  }
+}
+
 // A simple polygon whose corners go once round a point. In half of them one is then nudged,
 // so the region for a single lamp is often tiny, or only just gone.
 pub fn random_star(edit rng: random.Rng) -> List<Point> {

@@ -26,7 +26,7 @@ fn cross_each_other(a: Wall, b: Wall) -> Bool {
     and area(b.from, b.to, a.from).sign() * area(b.from, b.to, a.to).sign() < 0
 }
 
-fn share_a_point(a: Wall, b: Wall) -> Bool {
+pub fn share_a_point(a: Wall, b: Wall) -> Bool {
   cross_each_other(a, b) or is_on(a, b.from) or is_on(a, b.to) or is_on(b, a.from) or is_on(b, a.to)
 }
 
@@ -50,6 +50,14 @@ pub fn is_simple(outline: [Point]) -> Bool {
 
   all.size >= 3
 }
+
+// Whether two outlines have a point in common.
+pub fn touch(one: [Point], other: [Point]) -> Bool {
+  walls(one).any(a => walls(other).any(b => share_a_point(a, b)))
+}
+
+// For outlines that don't touch.
+pub fn encloses(outer: [Point], inner: [Point]) -> Bool { contains(walls(outer), inner[0]) }
 
 pub fn scaled(outline: [Point], factor: Int) -> List<Point> {
   outline.map(point => Point { x: point.x * factor, y: point.y * factor })
