@@ -10,7 +10,7 @@ import ./part { Part }
 import ./room { Room }
 
 // Calls `visit` with the numbers of each triangle's corners, counterclockwise.
-pub fn each_triangle(room: Room, visit: fn([Int; 3])) {
+fn each_triangle(room: Room, visit: fn([Int; 3])) {
   boundary = room.boundary
 
   // Each is empty until the sweep reaches its wall.
@@ -31,8 +31,14 @@ pub fn each_triangle(room: Room, visit: fn([Int; 3])) {
   }
 }
 
+pub fn list_triangles(room: Room) -> List<[Int; 3]> {
+  var triangles = List<[Int; 3]>()
+  each_triangle(room, corners => triangles.push(corners))
+  triangles
+}
+
 // For each corner, how many triangles have it as their highest-numbered one. That's enough to
-// describe the whole triangulation, and mesh.stet builds it from there.
+// describe the whole triangulation of a room without pillars, and mesh.stet builds it from there.
 pub fn count_ears(room: Room) -> List<Int> {
   var ear_counts = List.filled(room.corners.size, 0)
   each_triangle(room, ([a, b, c]) => { ear_counts[max(max(a, b), c)] += 1 })

@@ -75,8 +75,14 @@ internal fn Wall.run(self) -> Integer { Integer.from_int(@to.x).sub_int(@from.x)
 
 internal fn Wall.rise(self) -> Integer { Integer.from_int(@to.y).sub_int(@from.y) }
 
+internal fn Wall.backward(self) -> Wall { Wall { from: @to, to: @from } }
+
 // Its corners run counterclockwise.
 pub data Triangle { a: Point, b: Point, c: Point }
+
+internal fn Triangle.sides(self) -> List<Wall> {
+  [Wall { from: @a, to: @b }, Wall { from: @b, to: @c }, Wall { from: @c, to: @a }]
+}
 
 // For claims: any position with rational coordinates, (x / scale, y / scale), if `scale` is
 // positive.

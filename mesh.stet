@@ -2,15 +2,16 @@
 
 import ./cover { closing_up, cover_exactly, cutting_off, fill_between, is_proper }
 import ./ears { count_ears, count_ears_by_part }
-import ./geometry { Point, Triangle, turn }
-import ./part { Part }
+import ./geometry { Point, Triangle, Wall, turn }
+import ./part { Part, Side }
 import ./room { Room }
 
 // A triangle by its corners' numbers, which run counterclockwise. Side i leads from corner i to the
 // next, and `neighbors[i]` is the cell beyond it, or none at a wall.
 pub data Cell { corners: [Int; 3], neighbors: [Int?; 3] }
 
-// Each cell comes before its neighbor beyond side 2, and only the last has none there.
+// Unless it's made by `of_cells`, each cell comes before its neighbor beyond side 2, and only the
+// last has none there.
 pub type Mesh {
   pub readonly corners: List<Point>,
   pub readonly cells: List<Cell>,
@@ -58,7 +59,7 @@ pub spec fn are_fans(fans: [List<Int>], cells: [Cell]) -> Bool {
 // A corner that's not yet cut off, and the cell behind the side that leads to it.
 data Step { corner: Int, point: Point, behind: Int? }
 
-// The triangles that one sweep across the room gives.
+// The triangles that one sweep across a room without pillars gives.
 pub fn Mesh.new(room: Room) -> Mesh {
   claim result.corners == room.corners
   claim cover_exactly(result.triangles, room.corners)
@@ -72,6 +73,47 @@ pub fn Mesh.of_parts(room: Room, parts: [Part]) -> Mesh {
   claim cover_exactly(result.triangles, room.corners)
 
   cut_off_ears(room, count_ears_by_part(room, parts))
+}
+
+// For a room with pillars, which has no ears to cut off. Whatever triangles are proposed, this
+// either covers the floor exactly or panics.
+pub fn Mesh.of_cells(room: Room, proposed: [[Int; 3]]) -> Mesh {
+  corners = room.all_corners()
+  var triangles = List<Triangle>()
+  for [a, b, c] in proposed {
+    if turn(corners[a], corners[b], corners[c]) != :left { panic("a cell runs counterclockwise") }
+    triangles.push(Triangle { a: corners[a], b: corners[b], c: corners[c] })
+  }
+
+  if not do_sides_pair_up(triangles, room.walls()) { panic("the cells cover the floor") }
+  cells = link(proposed)
+  Mesh { fans: fans_of(cells, corners.size), corners, cells, triangles }
+}
+
+// Whether each side is either a wall or another triangle's side backward, and each wall is used
+// once.
+fn do_sides_pair_up(triangles: [Triangle], walls: [Wall]) -> Bool {
+  sides = triangles.flat_map(triangle => triangle.sides()) + walls.map(wall => wall.backward())
+  sides.sorted_by(side => (side.from, side.to))
+    == sides.map(side => side.backward()).sorted_by(side => (side.from, side.to))
+}
+
+fn link(proposed: [[Int; 3]]) -> List<Cell> {
+  var beyond = Map<Side, Int>()
+  for number, [a, b, c] in proposed {
+    beyond[Side { from: b, to: a }] = number
+    beyond[Side { from: c, to: b }] = number
+    beyond[Side { from: a, to: c }] = number
+  }
+
+  proposed.map(([a, b, c]) => Cell {
+    corners: [a, b, c],
+    neighbors: [
+      beyond.get(Side { from: a, to: b }),
+      beyond.get(Side { from: b, to: c }),
+      beyond.get(Side { from: c, to: a }),
+    ],
+  })
 }
 
 // Walks along the walls, and on reaching each corner cuts off as many ears as were counted for it.

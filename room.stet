@@ -117,11 +117,7 @@ fn Room.of_rings(rings: [Ring]) -> Room fails Problem {
   stops = sweep(boundary) catch clash {
     as_given = clash.walls.map(number => {
       found = boundary.wall(number)
-      if rings[boundary.ring_of(number)].is_reversed {
-        Wall { from: found.to, to: found.from }
-      } else {
-        found
-      }
+      if rings[boundary.ring_of(number)].is_reversed { found.backward() } else { found }
     })
 
     fail :walls_meet(as_given[0], as_given[1])
@@ -151,6 +147,9 @@ fn Room.first_pillar_out_of_place(self) -> Int? {
 
   on_the_left[1..].find_where(winding => winding != 1)
 }
+
+// The outline's corners, and then each pillar's, as the boundary numbers them.
+internal fn Room.all_corners(self) -> List<Point> { @corners + @pillars.flat_map(pillar => pillar) }
 
 // The outline's walls, and then each pillar's. Each has the floor on its left.
 pub fn Room.walls(self) -> List<Wall> {

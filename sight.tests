@@ -1,8 +1,10 @@
 import random
-import ./geometry { Point }
+import ./ears { list_triangles }
+import ./geometry { Point, Triangle }
 import ./room { Room }
-import ./tests/outlines { at, each_tiny_outline, random_outline }
-import ./tests/plain { Place }
+import ./test/shapes { box }
+import ./tests/outlines { at, each_tiny_outline, random_floor, random_outline }
+import ./tests/plain { Floor, Place }
 
 fn expect_right_sight(outline: [Point]) {
   mesh = Mesh(Room(outline))
@@ -36,4 +38,45 @@ test "each corner of every tiny room sees the right triangles and corners" {
 test "each corner of a random room sees the right triangles and corners" (seed: Int) {
   var rng = random.new(seed)
   expect_right_sight(random_outline(edit rng))
+}
+
+fn swept(floor: Floor) -> Mesh {
+  room = Room.with_pillars(floor.outline, floor.pillars)
+  Mesh.of_cells(room, list_triangles(room))
+}
+
+test "each corner of a room with pillars sees the right triangles" (seed: Int) {
+  var rng = random.new(seed)
+  floor = random_floor(edit rng)
+  mesh = swept(floor)
+  expect floor.is_covered_by(mesh.triangles)
+  for _ in 0..8 {
+    lamp = rng.below(mesh.corners.size)
+    expected = List
+      .filled_by(mesh.cells.size, cell => cell)
+      .filter(cell => floor.lights(mesh.corners[lamp], mesh.triangles[cell]))
+    expect cells_seen_from(mesh, lamp).sorted() == expected
+  }
+}
+
+test "a pillar's shadow hides a triangle, even if its three corners are lit" {
+  floor = Floor { outline: box(0, 0, 100, 100), pillars: [box(60, 28, 2, 2)] }
+  shaded = Triangle { a: at(100, 0), b: at(100, 100), c: at(62, 28) }
+  expect [shaded.a, shaded.b, shaded.c].all(corner => floor.sees(at(0, 0), corner))
+  expect not floor.lights(at(0, 0), shaded)
+
+  // The pillar's corners are numbers 4 to 7, from (60, 30) clockwise.
+  room = Room.with_pillars(floor.outline, floor.pillars)
+  mesh = Mesh.of_cells(room, [
+    [1, 2, 6],
+    [6, 2, 5],
+    [5, 2, 3],
+    [5, 3, 4],
+    [4, 3, 0],
+    [4, 0, 7],
+    [7, 0, 6],
+    [0, 1, 6],
+  ])
+  expect mesh.triangles[0] == shaded
+  expect cells_seen_from(mesh, 0).sorted() == [4, 5, 6, 7]
 }

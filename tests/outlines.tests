@@ -2,7 +2,8 @@
 
 import lamps { Point }
 import random
-import ./plain
+import ../test/shapes { box }
+import ./plain { Floor }
 
 pub fn at(x: Int, y: Int) -> Point { Point { x, y } }
 
@@ -61,6 +62,35 @@ pub fn random_pillar(edit rng: random.Rng, lowest: Point, width: Int) -> List<Po
       return pillar
     }
   }
+}
+
+// A room with up to 8 pillars, and at least one. Its grid is often so small that many corners are
+// in line.
+pub fn random_floor(edit rng: random.Rng) -> Floor {
+  loop {
+    outline = if rng.below(3) == 0 {
+      box(0, 0, 4 + rng.below(16), 4 + rng.below(16))
+    } else {
+      plain.scaled(random_outline(edit rng), 1 + rng.below(4))
+    }
+
+    width = outline.map(corner => max(corner.x, corner.y)).max() else panic("it has corners")
+    wanted = 1 + rng.below(8)
+    var pillars = List<List<Point>>()
+    for _ in 0..30 * wanted {
+      lowest = at(rng.below(width), rng.below(width))
+      pillar = random_pillar(edit rng, lowest, 1 + rng.below(1 + rng.below(width)))
+      fits_in = plain.encloses(outline, pillar) and not plain.touch(outline, pillar)
+      if fits_in and pillars.all(other => are_apart(pillar, other)) { pillars.push(pillar) }
+      if pillars.size == wanted { break }
+    }
+
+    if not pillars.is_empty() { return Floor { outline, pillars } }
+  }
+}
+
+fn are_apart(one: [Point], other: [Point]) -> Bool {
+  not (plain.touch(one, other) or plain.encloses(one, other) or plain.encloses(other, one))
 }
 
 // A simple polygon whose corners go once round a point. In half of them one is then nudged,

@@ -73,20 +73,44 @@ fn contains(all: [Wall], point: Point) -> Bool {
   crossings % 2 == 1 or all.any(wall => is_on(wall, point))
 }
 
-// Whether the straight line between two points never leaves the room.
-pub fn sees(outline: [Point], from: Point, to: Point) -> Bool {
+// An outline, and the pillars on its floor.
+pub data Floor { outline: List<Point>, pillars: List<List<Point>> = [] }
+
+pub fn Floor.corners(self) -> List<Point> { @outline + @pillars.flat_map(pillar => pillar) }
+
+pub fn Floor.walls(self) -> List<Wall> {
+  walls(@outline) + @pillars.flat_map(pillar => walls(pillar))
+}
+
+// Whether the straight line between two points never leaves the floor.
+pub fn Floor.sees(self, from: Point, to: Point) -> Bool {
   line = Wall { from, to }
-  if walls(outline).any(wall => cross_each_other(wall, line)) { return false }
+  if @walls().any(wall => cross_each_other(wall, line)) { return false }
 
   // It can only leave at a corner, so the middle of each stretch between those speaks for the rest.
-  stops = (outline.filter(corner => is_on(line, corner)) + [from, to]).sorted_by(p => (p.x, p.y))
-  doubled = walls(scaled(outline, 2))
+  stops = (@corners().filter(corner => is_on(line, corner)) + [from, to]).sorted_by(p => (p.x, p.y))
+  doubled = Floor {
+    outline: scaled(@outline, 2),
+    pillars: @pillars.map(pillar => scaled(pillar, 2)),
+  }.walls()
+
   for i in 1..stops.size {
     middle = Point { x: stops[i - 1].x + stops[i].x, y: stops[i - 1].y + stops[i].y }
     if not contains(doubled, middle) { return false }
   }
 
   true
+}
+
+// Whether some pillar is wholly within the triangle that these three points span.
+fn Floor.has_pillar_within(self, a: Point, b: Point, c: Point) -> Bool {
+  @pillars.any(pillar => pillar.all(corner => contains(walls([a, b, c]), corner)))
+}
+
+// The lines to the triangle's corners have to be clear, and no pillar may stand between those.
+pub fn Floor.lights(self, lamp: Point, triangle: Triangle) -> Bool {
+  walls([triangle.a, triangle.b, triangle.c])
+    .all(side => @sees(lamp, side.from) and not @has_pillar_within(lamp, side.from, side.to))
 }
 
 // Whether one of `near`'s sides has all of `far` beyond it.
@@ -96,20 +120,22 @@ fn fences_off(near: Triangle, far: Triangle) -> Bool {
   })
 }
 
-// Whether the triangles are in the room, don't overlap, and have the room's area between them.
 pub fn cover_exactly(outline: [Point], triangles: [Triangle]) -> Bool {
-  for i, one in triangles {
-    if area(one.a, one.b, one.c) <= 0 { return false }
-    if not walls([one.a, one.b, one.c]).all(side => sees(outline, side.from, side.to)) {
-      return false
-    }
+  Floor { outline }.is_covered_by(triangles)
+}
 
+// Whether the triangles are on the floor, don't overlap, and have its area between them.
+pub fn Floor.is_covered_by(self, triangles: [Triangle]) -> Bool {
+  for i, one in triangles {
+    if area(one.a, one.b, one.c) <= 0 or @has_pillar_within(one.a, one.b, one.c) { return false }
+    if not walls([one.a, one.b, one.c]).all(side => @sees(side.from, side.to)) { return false }
     if not triangles[..i].all(other => fences_off(one, other) or fences_off(other, one)) {
       return false
     }
   }
 
-  triangles.sum(one => area(one.a, one.b, one.c)) == outline_area(outline).abs()
+  triangles.sum(one => area(one.a, one.b, one.c))
+    == outline_area(@outline).abs() - @pillars.sum(pillar => outline_area(pillar).abs())
 }
 
 // The place (x / scale, y / scale), in lowest terms.
@@ -205,8 +231,8 @@ fn halfway(a: Place, b: Place) -> Place {
   place(a.x * to_a + b.x * to_b, a.y * to_a + b.y * to_b, 2 * scale)
 }
 
-// A place that sees three corners of a triangle sees all of it, since a room has no holes.
+// A place that sees three corners of a triangle sees all of it, if the room has no pillars.
 pub fn sees_all(outline: [Point], spot: Place, corners: [Point]) -> Bool {
-  room = scaled(outline, spot.scale)
-  scaled(corners, spot.scale).all(corner => sees(room, Point { x: spot.x, y: spot.y }, corner))
+  room = Floor { outline: scaled(outline, spot.scale) }
+  scaled(corners, spot.scale).all(corner => room.sees(Point { x: spot.x, y: spot.y }, corner))
 }
