@@ -49,6 +49,39 @@ fn color_corners(mesh: Mesh) -> List<Color> {
   colors
 }
 
+// The same for a room with pillars. Colors spread from each cell to its neighbors, and needn't
+// agree where they meet again behind a pillar. So a corner may have several, but each cell after
+// the first adds just one corner to one class.
+pub fn smallest_class_round_pillars(mesh: Mesh) -> List<Int> {
+  var classes = List.filled(3, List<Int>())
+  for color, corner in mesh.cells[0].corners { classes[color].push(corner) }
+
+  // For each cell that's been reached, its corners in the order of their colors.
+  var by_color = List<[Int; 3]?>.filled(mesh.cells.size, none), waiting: List<Int> = [0]
+  by_color[0] = mesh.cells[0].corners
+  while waiting.pop() is some(cell) {
+    for neighbor in mesh.cells[cell].neighbors {
+      beyond = neighbor else continue
+      if by_color[beyond] is not none { continue }
+
+      // The new corner takes the color of the one that's left behind.
+      var corners = by_color[cell] else panic("the cell was reached")
+      color = place_of_unshared(corners, mesh.cells[beyond].corners)
+      corners[color] =
+        mesh.cells[beyond].corners[place_of_unshared(mesh.cells[beyond].corners, corners)]
+      classes[color].push(corners[color])
+      by_color[beyond] = corners
+      waiting.push(beyond)
+    }
+  }
+
+  classes.min_by(class => class.size) else panic("there are three classes")
+}
+
+fn place_of_unshared(corners: [Int; 3], others: [Int; 3]) -> Int {
+  corners.find_where(corner => not others.has(corner)) else panic("neighbors share just one side")
+}
+
 fn third(one: Color, other: Color) -> Color {
   require one != other
   claim result != one and result != other

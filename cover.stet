@@ -63,6 +63,19 @@ pub spec fn cover_exactly(triangles: [Triangle], corners: [Point]) -> Bool {
   }
 }
 
+// The same, for the floor. Pillars run clockwise, so each takes 1 from the winding inside it.
+pub spec fn cover_floor(triangles: [Triangle], corners: [Point], pillars: [List<Point>]) -> Bool {
+  triangles.all(is_proper) and every place: Place {
+    if place.scale > 0 {
+      is_covered(
+        place,
+        triangles,
+        winding(corners, place) + pillars.sum(pillar => winding(pillar, place)),
+      )
+    }
+  }
+}
+
 // The triangles cover just what lies between the walls and a shortcut, which both lead to `end`.
 pub spec fn fill_between(
   triangles: [Triangle],

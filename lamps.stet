@@ -3,7 +3,7 @@
 
 pub module
 
-import ./cover { cover_exactly }
+import ./cover { cover_exactly, cover_floor }
 import ./geometry { Place, is_within }
 import ./lighting
 import ./mesh { Mesh }
@@ -25,19 +25,24 @@ pub type PillarProblem = room.PillarProblem
 
 // Chooses lamps that light the whole room, and gives each of the room's triangles to one of them.
 pub fn place(room: Room) -> List<Lamp> {
-  // There are never more lamps than a third of the corners.
-  claim 3 * result.size <= room.corners.size
+  // With n corners in all and h pillars, there are never more lamps than (n + 2h) / 3.
+  claim 3 * result.size <= room.corners.size + room.pillars.sum(pillar => pillar.size + 2)
 
-  // Nor are there more than the method in SPEC.md takes.
-  claim result.size == 1 or result.size <= lighting.choose_by_coloring(Mesh(room)).corners.size
+  // Without pillars, that's a third of the corners. Nor are there more than the method in SPEC.md
+  // takes.
+  claim if room.pillars.is_empty() {
+    result.size == 1 or result.size <= lighting.choose_by_coloring(Mesh(room)).corners.size
+  }
 
-  // Their triangles leave no gap, don't overlap, and stay within the walls.
-  claim cover_exactly(lighting.all_triangles(result), room.corners)
+  // Their triangles leave no gap, don't overlap, and stay within the outline and out of the
+  // pillars.
+  claim cover_floor(lighting.all_triangles(result), room.corners, room.pillars)
+  claim if room.pillars.is_empty() { cover_exactly(lighting.all_triangles(result), room.corners) }
 
   // They're the triangles that `triangulate` gives, and each goes to just one lamp.
   claim if triangulate(room) returns triangles { lighting.all_triangles(result) == triangles }
 
-  // No straight line from a lamp to any part of one of its triangles leaves the room.
+  // No straight line from a lamp to any part of one of its triangles leaves the floor.
   claim every lamp in result {
     every triangle in lamp.triangles {
       sees_whole(lighting.all_triangles(result), lamp.position.place(), triangle)
@@ -53,8 +58,11 @@ pub fn place(room: Room) -> List<Lamp> {
     }
   }
 
+  // With a pillar, there are always several.
+  claim room.pillars.is_empty() or result.size > 1
+
   // Several lamps all stand at corners.
-  claim result.size == 1 or lighting.stand_at_corners(result, room.corners)
+  claim result.size == 1 or lighting.stand_at_corners(result, room.all_corners())
 
   lighting.place_lamps(room)
 }
@@ -62,7 +70,8 @@ pub fn place(room: Room) -> List<Lamp> {
 // Cuts the room into triangles whose corners are its own. These are the ones that lamps are given,
 // so this takes as long as `place`.
 pub fn triangulate(room: Room) -> List<Triangle> {
-  claim cover_exactly(result, room.corners)
+  claim cover_floor(result, room.corners, room.pillars)
+  claim if room.pillars.is_empty() { cover_exactly(result, room.corners) }
   claim result == lighting.all_triangles(lighting.place_lamps(room))
 
   lighting.place_lamps(room).flat_map(lamp => lamp.triangles)

@@ -1,7 +1,8 @@
 // Chooses the lamps, and hands each its triangles.
 
-import ./coloring { smallest_class }
-import ./cover { cover_exactly }
+import ./coloring { smallest_class, smallest_class_round_pillars }
+import ./cover { cover_exactly, cover_floor }
+import ./ears { list_triangles }
 import ./geometry { Place, Point, Triangle, is_within }
 import ./mesh { Mesh }
 import ./position { Position }
@@ -31,11 +32,15 @@ pub spec fn stand_at_corners(lamps: [Lamp], corners: [Point]) -> Bool {
 }
 
 pub fn place_lamps(room: Room) -> List<Lamp> {
-  claim 3 * result.size <= room.corners.size
-  claim cover_exactly(all_triangles(result), room.corners)
-  claim result.size == 1 or result.size <= choose_by_coloring(Mesh(room)).corners.size
+  claim 3 * result.size <= room.corners.size + room.pillars.sum(pillar => pillar.size + 2)
+  claim cover_floor(all_triangles(result), room.corners, room.pillars)
+  claim if room.pillars.is_empty() {
+    result.size == 1 or result.size <= choose_by_coloring(Mesh(room)).corners.size
+  }
+
+  claim room.pillars.is_empty() or result.size > 1
   claim see_their_triangles(result, all_triangles(result))
-  claim result.size == 1 or stand_at_corners(result, room.corners)
+  claim result.size == 1 or stand_at_corners(result, room.all_corners())
   claim (result.size == 1) == any place: Place { is_within(room.walls(), place) }
   claim every place: Place {
     if is_within(room.walls(), place) {
@@ -43,7 +48,11 @@ pub fn place_lamps(room: Room) -> List<Lamp> {
     }
   }
 
-  if not room.pillars.is_empty() { panic("a room with pillars can't be lit yet") }
+  if not room.pillars.is_empty() {
+    if find_region(room.walls()) is not none { panic("a pillar always casts a shadow") }
+    return lamps_among_pillars(room)
+  }
+
   mesh = Mesh(room)
   region = find_region(room.walls()) else return lamps_at_corners(room, mesh)
   position = region.lamp_position(room)
@@ -79,6 +88,13 @@ fn lamps_at_corners(room: Room, swept: Mesh) -> List<Lamp> {
   }
 
   hand_out(swept, colored)
+}
+
+fn lamps_among_pillars(room: Room) -> List<Lamp> {
+  mesh = Mesh.of_cells(room, list_triangles(room))
+  choice = thin_out(mesh, smallest_class_round_pillars(mesh))
+  if choice.corners.size > room.most_lamps() { panic("the rarest color is under the ceiling") }
+  hand_out(mesh, choice)
 }
 
 fn hand_out(mesh: Mesh, choice: Choice) -> List<Lamp> {

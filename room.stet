@@ -151,6 +151,11 @@ fn Room.first_pillar_out_of_place(self) -> Int? {
 // The outline's corners, and then each pillar's, as the boundary numbers them.
 internal fn Room.all_corners(self) -> List<Point> { @corners + @pillars.flat_map(pillar => pillar) }
 
+// With n corners in all and h pillars, it's (n + 2h) / 3.
+internal fn Room.most_lamps(self) -> Int {
+  (@corners.size + @pillars.sum(pillar => pillar.size) + 2 * @pillars.size) / 3
+}
+
 // The outline's walls, and then each pillar's. Each has the floor on its left.
 pub fn Room.walls(self) -> List<Wall> {
   claim if @pillars.is_empty() { result.size == @corners.size }

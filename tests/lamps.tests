@@ -7,7 +7,7 @@ fn lights(outline: [Point], lamp: Lamp, triangle: Triangle) -> Bool {
   plain.sees_all(outline, plain.place_of(lamp.position), [triangle.a, triangle.b, triangle.c])
 }
 
-fn stands_at_corner(lamp: Lamp, triangle: Triangle) -> Bool {
+pub fn stands_at_corner(lamp: Lamp, triangle: Triangle) -> Bool {
   lamp.position.to_point() is some(point) and [triangle.a, triangle.b, triangle.c].has(point)
 }
 

@@ -1,0 +1,113 @@
+// Lighting a room that has pillars.
+
+import lamps { Lamp, Point, Room, Triangle, place, single_lamp_region, triangulate }
+import random
+import ../test/shapes { box, orientations }
+import ./lamps as lit { stands_at_corner }
+import ./outlines { at, each_tiny_outline, points, random_floor, random_outline, random_star }
+import ./plain { Floor }
+
+fn lights(floor: Floor, lamp: Lamp, triangle: Triangle) -> Bool {
+  lamp.position.to_point() is some(point) and floor.lights(point, triangle)
+}
+
+pub fn expect_good_lamps(floor: Floor, placed: [Lamp]) {
+  corners = floor.corners()
+  triangles = placed.flat_map(lamp => lamp.triangles)
+  expect floor.is_covered_by(triangles)
+  expect triangles.size == corners.size + 2 * floor.pillars.size - 2
+  expect triangles.all(one => corners.has(one.a) and corners.has(one.b) and corners.has(one.c))
+  expect 2 <= placed.size <= (corners.size + 2 * floor.pillars.size) / 3
+
+  for lamp in placed {
+    expect lamp.position.to_point() is some(point) and corners.has(point)
+    for triangle in lamp.triangles {
+      expect lights(floor, lamp, triangle)
+
+      // A triangle with a lamp at one of its corners belongs to that lamp, or to another such.
+      at_corners = placed.filter(other => stands_at_corner(other, triangle))
+      expect at_corners.is_empty() or at_corners.has(lamp)
+    }
+
+    // No lamp could be removed.
+    others = placed.filter(other => other != lamp)
+    expect lamp.triangles.any(triangle => not others.any(other => lights(floor, other, triangle)))
+  }
+}
+
+// Returns the lamps, once they've been checked.
+fn light(floor: Floor) -> List<Lamp> {
+  room = Room.with_pillars(floor.outline, floor.pillars)
+  placed = place(room)
+  expect_good_lamps(floor, placed)
+  expect single_lamp_region(room) is none
+  placed
+}
+
+fn facing(floor: Floor, way: Int) -> Floor {
+  Floor {
+    outline: orientations(floor.outline)[way],
+    pillars: floor.pillars.map(pillar => orientations(pillar)[way]),
+  }
+}
+
+test "a triangle in a triangle gets 2 lamps, which is its ceiling" {
+  floor = Floor {
+    outline: points([(0, 0), (12, 0), (0, 12)]),
+    pillars: [points([(2, 2), (5, 2), (2, 5)])],
+  }
+
+  expect light(facing(floor, each(0..8))).size == 2
+}
+
+test "a room with a pillar may need more than a third of its corners" {
+  floor = Floor {
+    outline: points([(2, 18), (6, 14), (13, 18), (9, 0), (0, 3)]),
+    pillars: [points([(3, 13), (10, 14), (5, 6)])],
+  }
+
+  expect light(facing(floor, each(0..8))).size == 3
+}
+
+test "a lamp gets no triangle that's in a small pillar's shadow" {
+  way = each(0..8)
+  placed = light(facing(Floor { outline: box(0, 0, 100, 100), pillars: [box(60, 28, 2, 2)] }, way))
+  shaded = orientations([at(90, 43)])[way][0]
+  for lamp in placed.filter(lamp => lamp.position.to_point() == at(0, 0)) {
+    expect lamp.triangles.all(
+      one => plain.walls([one.a, one.b, one.c])
+        .any(side => plain.area(side.from, side.to, shaded) < 0)
+    )
+  }
+}
+
+test "every tiny pillar is lit round" {
+  each_tiny_outline([at(each(0..3), each(0..3))], pillar => {
+    // Each pillar is tried once, from its lowest corner and clockwise.
+    if pillar.min() == pillar[0] and plain.outline_area(pillar) < 0 and plain.is_simple(pillar) {
+      _ = light(Floor { outline: box(-1, -1, 4, 4), pillars: [pillar] })
+    }
+  })
+}
+
+test "a random room with pillars is lit, and always in the same way" (seed: Int) {
+  var rng = random.new(seed)
+  floor = random_floor(edit rng)
+  placed = light(floor)
+  expect triangulate(Room.with_pillars(floor.outline, floor.pillars))
+    == placed.flat_map(lamp => lamp.triangles)
+}
+
+test "an L with an empty list of pillars still gets one lamp, and its region" {
+  room = Room.with_pillars(points([(0, 0), (6, 0), (6, 2), (2, 2), (2, 6), (0, 6)]), [])
+  expect place(room).map(lamp => ("{lamp.position}", lamp.triangles.size)) == [("(0, 0)", 4)]
+  expect single_lamp_region(room).map(region => "{region.corners()}")
+    == "[(0, 0), (2, 0), (2, 2), (0, 2)]"
+}
+
+test "an empty list of pillars changes nothing" (seed: Int) {
+  var rng = random.new(seed)
+  for outline in [random_outline(edit rng), random_star(edit rng)] {
+    expect place(Room.with_pillars(outline, [])) == place(Room(outline))
+  }
+}
