@@ -1,5 +1,6 @@
-// Lights a room whose corners are the arguments, each written as X,Y. With none, it lights a
-// gallery. It lists the lamps, or with --svg as the first argument, draws them.
+// Lights a room whose corners are the arguments, each written as X,Y. The word `pillar` comes
+// before each pillar's corners, after the outline's. With no corners, it lights a gallery. It lists
+// the lamps, or with --svg as the first argument, draws them.
 
 import lamps { Lamp, Point, Region, Room }
 import ./picture
@@ -31,17 +32,22 @@ fn main() -> u8 {
   if wants_picture { words.remove(0) }
   if words.is_empty() { words = gallery.words().map(word => "{word}") }
 
-  var outline = List<Point>()
+  var rings: List<List<Point>> = [[]]  // The outline, and then each pillar.
   for word in words {
+    if word == "pillar" {
+      rings.push([])
+      continue
+    }
+
     corner = parse_corner(word) else {
       Log.line("{word} isn't a corner, such as 3,-4")
       return 2
     }
 
-    outline.push(corner)
+    rings[rings.size - 1].push(corner)
   }
 
-  room = Room.new(outline) catch problem {
+  room = Room.with_pillars(rings[0], rings[1..]) catch problem {
     Log.line("that isn't a room: {problem}")
     return 1
   }

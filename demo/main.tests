@@ -52,3 +52,36 @@ test "what isn't a room is refused" {
   expect run("0,0 4,4 4,0 0,4") == (1, "")
   expect run("0,0 4 0,4") == (2, "")
 }
+
+const square_round_a_pillar = "0,0 10,0 10,10 0,10 pillar 4,4 6,4 6,6 4,6"
+
+test "a room with a pillar lists its 8 triangles, and has no place for a single lamp" {
+  (code, listed) = run(square_round_a_pillar)
+  expect code == 0 and listed.count("\n  (") == 8
+  expect listed.ends_with("No single lamp would do.\n")
+}
+
+test "the picture shows each pillar as solid" {
+  (_, drawn) = run("--svg {square_round_a_pillar} pillar 1,1 1,2 2,1")
+  expect drawn.contains(
+    `<path d='M326.0,326.0 474.0,326.0 474.0,474.0 326.0,474.0Z' fill='white'/>`
+  )
+  expect drawn.contains(`<path d='M104.0,696.0 104.0,622.0 178.0,696.0Z' fill='white'/>`)
+}
+
+test "a pillar's refusal is reported like any other" {
+  (pillar, reason) = each(
+    ("", "the 2nd pillar needs at least three different corners"),
+    ("20,20 22,20 20,22", "the 2nd pillar is outside the outline or inside another pillar"),
+    ("10,5 8,6 8,4", "the wall from (10, 0) to (10, 10) meets the wall from (8, 4) to (10, 5)"),
+  )
+
+  var log = FakeLog.new()
+  env = FakeEnv {
+    arguments: "{square_round_a_pillar} pillar {pillar}".words().map(word => "{word}"),
+  }
+
+  code = with Console = FakeStdout.new(), Log = edit log, Env = env { main() }
+  expect code == 1
+  expect log.lines == ["that isn't a room: \"{reason}\""]
+}

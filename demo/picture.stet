@@ -1,4 +1,4 @@
-// Draws a lit room as an SVG, with each lamp's triangles in that lamp's color.
+// Draws a lit room as an SVG, with each lamp's triangles in that lamp's color, and solid pillars.
 
 import lamps { Fraction, Lamp, Point, Position, Region, Room }
 import markup
@@ -62,12 +62,15 @@ pub fn draw(room: Room, placed: [Lamp], region: Region?) -> Html {
     floor.push("<path d='{path}' fill='white' fill-opacity='0.5' stroke='white' stroke-width='2'/>")
   }
 
+  pillars: List<Html> =
+    room.pillars.map(pillar => "<path d='{frame.outline(pillar)}' fill='white'/>")
+
   """
     <svg xmlns="http://www.w3.org/2000/svg" viewBox="0 0 {frame.width.round()} {frame.height.round()}">
     <rect width="100%" height="100%" fill="#161a26"/>
     <g stroke-linejoin="round">{floor}</g>
     <g stroke="white" stroke-width="3" stroke-linejoin="round">
-    <path d="{frame.outline(room.corners)}" fill="none"/>{bulbs}
+    <path d="{frame.outline(room.corners)}" fill="none"/>{pillars}{bulbs}
     </g>
     </svg>
     """
