@@ -1,0 +1,126 @@
+// A room's triangles while they're still being recut, and the lamp that each has so far.
+//
+// Cell number n has the sides 3n, 3n + 1 and 3n + 2, which run counterclockwise.
+
+import ./ears { list_triangles }
+import ./geometry { Point, turn }
+import ./part { Side }
+import ./room { Room }
+
+pub type Tiling {
+  pub readonly corners: [Point],
+  starts: List<Int>,  // For each side, the corner that it leads from.
+  twins: List<Int?>,  // For each side, the same one in the cell beyond, or none at a wall.
+  walls: List<Int>,   // For each corner, the side that's the wall which leads from it.
+  // For each cell, the corner of a lamp that sees all of it, or none if it's dark.
+  pub owners: List<Int?>,
+}
+
+// The sweep's triangles, all dark.
+pub fn Tiling.new(room: Room) -> Tiling {
+  triangles = list_triangles(room)
+  var tiling = Tiling {
+    corners: room.boundary.corners,
+    starts: triangles.flat_map(corners => copy corners[..]),
+    twins: List.filled(3 * triangles.size, none),
+    walls: List.filled(room.boundary.corners.size, 0),
+    owners: List.filled(triangles.size, none),
+  }
+
+  tiling.pair_up(List.filled_by(3 * triangles.size, side => side))
+  tiling
+}
+
+// The next side of the same cell.
+pub inline fn after(side: Int) -> Int {
+  if side % 3 == 2 { side - 2 } else { side + 1 }
+}
+
+pub inline fn before(side: Int) -> Int {
+  if side % 3 == 0 { side + 2 } else { side - 1 }
+}
+
+pub inline fn Tiling.start(self, side: Int) -> Int { @starts[side] }
+
+pub inline fn Tiling.end(self, side: Int) -> Int { @starts[after(side)] }
+
+// The corner of a side's cell that's opposite it.
+pub inline fn Tiling.far(self, side: Int) -> Int { @starts[before(side)] }
+
+pub inline fn Tiling.twin(self, side: Int) -> Int? { @twins[side] }
+
+pub inline fn Tiling.turn(self, a: Int, b: Int, c: Int) -> geometry.Turn {
+  turn(@corners[a], @corners[b], @corners[c])
+}
+
+pub fn Tiling.cell(self, number: Int) -> [Int; 3] {
+  [@starts[3 * number], @starts[3 * number + 1], @starts[3 * number + 2]]
+}
+
+pub fn Tiling.cells(self) -> List<[Int; 3]> {
+  List.filled_by(@owners.size, number => @cell(number))
+}
+
+// The sides that lead from a corner, counterclockwise from its wall. Each cell there has one.
+pub fn Tiling.sides_from(self, corner: Int) -> List<Int> {
+  var sides: List<Int> = [@walls[corner]]
+  while @twins[before(sides[sides.size - 1])] is some(side) { sides.push(side) }
+  sides
+}
+
+// Makes twins of the sides that run between the same corners, and walls of the rest.
+fn Tiling.pair_up(edit self, sides: [Int]) {
+  by_ends = Map.of(sides, side => (Side { from: @start(side), to: @end(side) }, side))
+  for side in sides {
+    @link(side, by_ends.get(Side { from: @end(side), to: @start(side) }))
+  }
+}
+
+fn Tiling.link(edit self, side: Int, twin: Int?) {
+  @twins[side] = twin
+  if twin is some(other) { @twins[other] = side } else { @walls[@starts[side]] = side }
+}
+
+// Swaps sides for shorter ones, starting with those of these cells, since a small, plump triangle
+// is the likeliest to keep out of every shadow. Two cells are only recut if they have the same
+// owner, which then sees both new ones. Returns how many sides it tried, which is at most `most`.
+pub fn Tiling.shorten(edit self, cells: [Int], most: Int) -> Int {
+  var waiting = Deque<Int>(), tried = 0
+  for cell in cells {
+    for side in 3 * cell..3 * cell + 3 { waiting.push_back(side) }
+  }
+
+  while tried < most and waiting.pop_front() is some(side) {
+    tried += 1
+    twin = @twins[side] else continue
+    if @owners[side / 3] != @owners[twin / 3] or not @has_shorter_swap(side, twin) { continue }
+    @swap(side, twin)
+    for outer in [side, after(side), twin, after(twin)] { waiting.push_back(outer) }
+  }
+
+  tried
+}
+
+fn Tiling.has_shorter_swap(self, side: Int, twin: Int) -> Bool {
+  (left, right) = (@far(side), @far(twin))
+  @squared_length(left, right) < @squared_length(@start(side), @end(side))
+    and @turn(left, @start(side), right) == :left
+    and @turn(right, @end(side), left) == :left
+}
+
+// Rounding does no harm, since this only chooses among sides that would all do.
+fn Tiling.squared_length(self, from: Int, to: Int) -> F64 {
+  run = F64(i128(@corners[to].x) - @corners[from].x)
+  rise = F64(i128(@corners[to].y) - @corners[from].y)
+  run * run + rise * rise
+}
+
+// Replaces the side between two cells with the one between their far corners.
+fn Tiling.swap(edit self, side: Int, twin: Int) {
+  (left, right) = (@far(side), @far(twin))
+  @starts[side] = right
+  @starts[twin] = left
+  @link(side, @twins[before(twin)])
+  @link(twin, @twins[before(side)])
+  @link(before(side), before(twin))
+}

@@ -1,0 +1,47 @@
+import random
+import ./mesh { Mesh }
+import ./test/shapes { box }
+import ./tests/outlines { random_floor }
+
+// A mesh checks that the cells cover the floor, and finds their neighbors by itself.
+fn expect_sound(room: Room, tiling: Tiling) {
+  mesh = Mesh.of_cells(room, tiling.cells())
+  for side in 0..3 * mesh.cells.size {
+    expect tiling.twin(side).map(twin => twin / 3) == mesh.cells[side / 3].neighbors[side % 3]
+    if tiling.twin(side) is some(twin) { expect tiling.twin(twin) == side }
+  }
+
+  for corner, fan in mesh.fans {
+    expect tiling.sides_from(corner).map(side => side / 3).sorted() == fan
+  }
+}
+
+fn Tiling.shorten_all(edit self) {
+  _ = @shorten(List.filled_by(@owners.size, cell => cell), Int.max_value())
+}
+
+test "shortening leaves a sound tiling, with no side that could be shorter" (seed: Int) {
+  var rng = random.new(seed)
+  floor = random_floor(edit rng)
+  room = Room.with_pillars(floor.outline, floor.pillars)
+  var tiling = Tiling(room)
+  expect_sound(room, tiling)
+  tiling.shorten_all()
+  expect_sound(room, tiling)
+  for side, twin in tiling.twins {
+    if twin is some(other) { expect not tiling.has_shorter_swap(side, other) }
+  }
+}
+
+test "cells with different owners aren't recut" {
+  room = Room.with_pillars(box(0, 0, 40, 40), [box(9, 9, 2, 2), box(9, 19, 2, 2), box(19, 9, 2, 2)])
+  var tiling = Tiling(room)
+  swept = tiling.cells()
+  for cell in 0..swept.size { tiling.owners[cell] = cell }
+  tiling.shorten_all()
+  expect tiling.cells() == swept
+
+  tiling.owners.fill(none)
+  tiling.shorten_all()
+  expect tiling.cells() != swept
+}
