@@ -4,8 +4,7 @@
 // chain of corners from each wall's left end to the latest corner between them. A new corner cuts
 // off all that it can see of both chains, as in building a convex hull.
 
-import ./boundary { Boundary }
-import ./geometry { turn }
+import ./geometry { Point, Turn, turn }
 import ./part { Part }
 import ./room { Room }
 
@@ -17,16 +16,17 @@ fn each_triangle(room: Room, visit: fn([Int; 3])) {
   var chains = List.filled(boundary.corners.size, List<Int>())
   for stop in room.stops {
     for number in [boundary.previous(stop.corner), stop.corner] {
-      extend(boundary, number, stop.corner, edit chains[number], visit)
+      bend = if boundary.is_floor(number) { Turn.right } else { Turn.left }
+      extend_chain(boundary.corners, edit chains[number], stop.corner, bend, visit)
     }
 
     // These walls matter only if they face the corner, with the room's inside in between.
     if stop.below is some(number) and boundary.is_floor(number) {
-      extend(boundary, number, stop.corner, edit chains[number], visit)
+      extend_chain(boundary.corners, edit chains[number], stop.corner, :right, visit)
     }
 
     if stop.above is some(number) and not boundary.is_floor(number) {
-      extend(boundary, number, stop.corner, edit chains[number], visit)
+      extend_chain(boundary.corners, edit chains[number], stop.corner, :left, visit)
     }
   }
 }
@@ -57,20 +57,18 @@ pub fn count_ears_by_part(room: Room, parts: [Part]) -> List<Int> {
   ear_counts
 }
 
-// Adds a corner to a wall's chain, and visits the triangles that this cuts off.
-fn extend(
-  boundary: Boundary,
-  number: Int,
-  corner: Int,
+// Adds a corner to a chain, and cuts off the triangles at its end that bend the given way.
+pub fn extend_chain(
+  corners: [Point],
   edit chain: List<Int>,
+  corner: Int,
+  bend: Turn,
   visit: fn([Int; 3]),
 ) {
-  corners = boundary.corners[..]
   while chain.size >= 2 {
     older = chain[chain.size - 2]
     newer = chain[chain.size - 1]
-    bend = turn(corners[older], corners[newer], corners[corner])
-    if bend != (if boundary.is_floor(number) { :right } else { :left }) { break }
+    if turn(corners[older], corners[newer], corners[corner]) != bend { break }
     visit(if bend == :left { [older, newer, corner] } else { [newer, older, corner] })
     chain.pop()
   }

@@ -2,7 +2,7 @@
 //
 // Cell number n has the sides 3n, 3n + 1 and 3n + 2, which run counterclockwise.
 
-import ./ears { list_triangles }
+import ./ears { extend_chain, list_triangles }
 import ./geometry { Point, turn }
 import ./part { Side }
 import ./room { Room }
@@ -123,4 +123,53 @@ fn Tiling.swap(edit self, side: Int, twin: Int) {
   @link(side, @twins[before(twin)])
   @link(twin, @twins[before(side)])
   @link(before(side), before(twin))
+}
+
+// Recuts the cells that the line between two corners crosses, so that it becomes a side, and
+// returns them. They have to be dark, and the line mustn't leave the floor or touch another corner.
+pub fn Tiling.add_side(edit self, from: Int, to: Int) -> List<Int> {
+  sides = @sides_from(from)
+  if sides.any(side => @end(side) == to or @far(side) == to) { return [] }
+  first = sides.first_where(
+    side => @turn(from, @end(side), to) == :left and @turn(from, @far(side), to) == :right
+  ) else panic("the line leads onto the floor")
+
+  // The corners on each side of the line are cut off as they come, as in building a convex hull.
+  var cells: List<Int> = [first / 3], triangles = List<[Int; 3]>()
+  var right: List<Int> = [from, @end(first)], left: List<Int> = [from, @far(first)]
+  var crossed = after(first)
+  loop {
+    entrance = @twins[crossed] else panic("the line crosses no wall")
+    cells.push(entrance / 3)
+    corner = @far(entrance)
+    bend = @turn(from, to, corner)
+    if bend != :left {
+      extend_chain(@corners, edit right, corner, :left, cut => triangles.push(cut))
+    }
+
+    if bend != :right {
+      extend_chain(@corners, edit left, corner, :right, cut => triangles.push(cut))
+    }
+
+    if corner == to { break }
+    crossed = if bend == :left { after(entrance) } else { before(entrance) }
+  }
+
+  @replace_cells(cells, triangles)
+  cells
+}
+
+// The triangles have to cover just what the cells did.
+fn Tiling.replace_cells(edit self, cells: [Int], triangles: [[Int; 3]]) {
+  var sides = List<Int>()
+  for i, cell in cells {
+    for place, corner in triangles[i] {
+      side = 3 * cell + place
+      @starts[side] = corner
+      sides.push(side)
+      if @twins[side] is some(twin) { sides.push(twin) }
+    }
+  }
+
+  @pair_up(sides)
 }

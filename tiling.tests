@@ -2,6 +2,7 @@ import random
 import ./mesh { Mesh }
 import ./test/shapes { box }
 import ./tests/outlines { random_floor }
+import ./tests/plain
 
 // A mesh checks that the cells cover the floor, and finds their neighbors by itself.
 fn expect_sound(room: Room, tiling: Tiling) {
@@ -44,4 +45,26 @@ test "cells with different owners aren't recut" {
   tiling.owners.fill(none)
   tiling.shorten_all()
   expect tiling.cells() != swept
+}
+
+test "any clear line between two corners can become a side" (seed: Int) {
+  var rng = random.new(seed)
+  floor = random_floor(edit rng)
+  room = Room.with_pillars(floor.outline, floor.pillars)
+  corners = room.all_corners()
+  var tiling = Tiling(room)
+  for _ in 0..60 {
+    (from, to) = (rng.below(corners.size), rng.below(corners.size))
+    line = geometry.Wall { from: corners[from], to: corners[to] }
+    if corners.count(corner => plain.is_on(line, corner)) != 2
+        or not floor.sees(line.from, line.to) {
+      continue
+    }
+
+    earlier = tiling.cells()
+    recut = tiling.add_side(from, to)
+    expect_sound(room, tiling)
+    expect tiling.cells().any(cell => cell.has(from) and cell.has(to))
+    for number, cell in earlier { expect recut.has(number) or tiling.cell(number) == cell }
+  }
 }

@@ -15,7 +15,7 @@ pub fn outline_area(outline: [Point]) -> i128 {
   walls(outline).sum(wall => area(outline[0], wall.from, wall.to))
 }
 
-fn is_on(wall: Wall, point: Point) -> Bool {
+pub fn is_on(wall: Wall, point: Point) -> Bool {
   min(wall.from.x, wall.to.x) <= point.x <= max(wall.from.x, wall.to.x)
     and min(wall.from.y, wall.to.y) <= point.y <= max(wall.from.y, wall.to.y)
     and area(wall.from, wall.to, point) == 0
