@@ -1,0 +1,57 @@
+import random
+import ./geometry { Triangle }
+import ./mesh { Mesh }
+import ./room { Room }
+import ./test/shapes { box }
+import ./tests/outlines { random_floor }
+
+fn Tiling.triangle(self, cell: Int) -> Triangle {
+  [a, b, c] = @cell(cell)
+  Triangle { a: @corners[a], b: @corners[b], c: @corners[c] }
+}
+
+fn Tiling.dark_count(self) -> Int { @owners.count(owner => owner is none) }
+
+test "lamps in any order cut a room into triangles that they see" (seed: Int) {
+  var rng = random.new(seed)
+  floor = random_floor(edit rng)
+  room = Room.with_pillars(floor.outline, floor.pillars)
+  var tiling = Tiling(room), lamps = List.filled_by(room.all_corners().size, corner => corner)
+  rng.shuffle(edit lamps)
+  for lamp in lamps {
+    manner = Manner { toll: [0, 3, 16, 1000][rng.below(4)], reach: [0, 2, 1000][rng.below(3)] }
+    cut = Cut(tiling, lamp, manner)
+    expect (cut.worth > 0) == (cut.patches.size > 0)
+
+    dark = tiling.dark_count()
+    _ = tiling.shorten(cut.make(edit tiling), 100)
+    expect tiling.dark_count() <= dark - cut.patches.size
+    expect tiling.sides_from(lamp).all(side => tiling.owners[side / 3] is not none)
+  }
+
+  expect floor.is_covered_by(Mesh.of_cells(room, tiling.cells()).triangles)
+  for cell, owner in tiling.owners {
+    expect owner is some(lamp) and floor.lights(tiling.corners[lamp], tiling.triangle(cell))
+  }
+}
+
+test "with no toll a lamp gets a triangle for each corner that it sees, but two" {
+  room = Room.with_pillars(box(0, 0, 100, 100), [box(60, 28, 2, 2)])
+  var tiling = Tiling(room)
+
+  // It sees all the corners but the pillar's farthest.
+  _ = Cut(tiling, 0, Manner { toll: 0, reach: 0 }).make(edit tiling)
+  expect tiling.owners.count(owner => owner == 0) == 5
+}
+
+test "a high toll leaves the cells as they are" (seed: Int) {
+  var rng = random.new(seed)
+  floor = random_floor(edit rng)
+  room = Room.with_pillars(floor.outline, floor.pillars)
+  var tiling = Tiling(room)
+  lamp = rng.below(tiling.corners.size)
+  expect Cut(tiling, lamp, Manner { toll: 1_000_000, reach: 0 }).make(edit tiling).is_empty()
+  for cell, owner in tiling.owners {
+    expect (owner == lamp) == floor.lights(tiling.corners[lamp], tiling.triangle(cell))
+  }
+}
