@@ -15,7 +15,7 @@ pub data Manner {
   // The price of each side that a cut's edge crosses. A long, thin cut that lights little leaves
   // slivers on both sides, which few other lamps can see whole.
   toll: Int,
-  reach: Int,  // How many lit cells the light is followed through.
+  reach: Int = Int.max_value(),  // How many lit cells the light is followed through.
 }
 
 // One edge of a beam: the corner that it grazes, how many sides it's crossed since then, and
@@ -26,7 +26,8 @@ data Ray { corner: Int, crossings: Int = 0, is_in_the_dark: Bool = true }
 // many sides, and the patch on the near side of that, if there is one.
 data Base { crossings: Int = 0, patch: Int? = none }
 
-data Beam { entrance: Int, right: Ray, left: Ray, base: Base, reach: Int }
+// Light that's about to leave a cell by the side `exit`.
+data Beam { exit: Int, right: Ray, left: Ray, base: Base, reach: Int }
 
 // It lies in dark cells, and has the far corner of `cell`. Its two new edges cross `crossings`
 // sides.
@@ -36,8 +37,8 @@ fn Patch.is_its_cell(self) -> Bool { @crossings == 0 }
 
 // The patches that are worth cutting out, and how much work it took to find them.
 pub type Cut {
-  lamp: Int,
-  manner: Manner,
+  pub readonly lamp: Int,
+  pub readonly manner: Manner,
   patches: List<Patch>,
   pub readonly worth: Int,  // What's left after the tolls. It's positive if there are any patches.
   pub readonly cells_reached: Int,
@@ -101,7 +102,7 @@ fn find_patches(tiling: Tiling, lamp: Int, reach: Int) -> (List<Patch>, Int) {
   for side in tiling.sides_from(lamp) {
     cells_reached += 1
     var base = Base {}
-    if tiling.owners[side / 3] is none {
+    if tiling.is_dark(side / 3) {
       base.patch = patches.size
       patches.push(Patch {
         corners: tiling.cell(side / 3),
@@ -111,9 +112,8 @@ fn find_patches(tiling: Tiling, lamp: Int, reach: Int) -> (List<Patch>, Int) {
       })
     }
 
-    entrance = tiling.twin(after(side)) else continue
     beams.push(Beam {
-      entrance,
+      exit: after(side),
       right: Ray { corner: tiling.end(side) },
       left: Ray { corner: tiling.far(side) },
       base,
@@ -122,72 +122,63 @@ fn find_patches(tiling: Tiling, lamp: Int, reach: Int) -> (List<Patch>, Int) {
   }
 
   while beams.pop() is some(beam) {
-    cells_reached += 1
-    pass_through(tiling, lamp, beam, edit beams, edit patches)
+    cells_reached += follow(tiling, lamp, beam, edit beams, edit patches)
   }
 
   (patches, cells_reached)
 }
 
-// Splits a beam at the far corner of the cell that it enters.
-inline fn pass_through(
+// Follows a beam until it ends, or meets a corner and splits. Returns how many cells it reached.
+inline fn follow(
   tiling: Tiling,
   lamp: Int,
   beam: Beam,
   edit beams: List<Beam>,
   edit patches: List<Patch>,
-) {
-  Beam { entrance, right, left, .. } = beam
-  far = tiling.far(entrance)
-  from_right = tiling.turn(lamp, right.corner, far)
-  if from_right == :right { return shine_out(tiling, before(entrance), beam, edit beams) }
-  from_left = tiling.turn(lamp, left.corner, far)
-  if from_left == :left { return shine_out(tiling, after(entrance), beam, edit beams) }
+) -> Int {
+  var exit = beam.exit, right = beam.right, left = beam.left, reach = beam.reach, cells_reached = 0
+  while tiling.twin(exit) is some(entrance) {
+    was_dark = tiling.is_dark(exit / 3)
+    if not was_dark { reach -= 1 }
+    if reach < 0 { break }
+    cells_reached += 1
+    right = right.passing(tiling.start(exit), was_dark)
+    left = left.passing(tiling.end(exit), was_dark)
 
-  var patch: Int? = none
-  if right.is_in_the_dark and left.is_in_the_dark and tiling.owners[entrance / 3] is none {
-    patch = patches.size
-    patches.push(Patch {
-      corners: [right.corner, far, left.corner],
-      cell: entrance / 3,
-      base: beam.base,
-      crossings: right.crossings + left.crossings,
-    })
-  }
-
-  if from_right == :left {
-    part = Beam {
-      ..beam,
-      left: Ray { corner: far },
-      base: Base { crossings: right.crossings, patch },
+    far = tiling.far(entrance)
+    from_right = tiling.turn(lamp, right.corner, far)
+    from_left = tiling.turn(lamp, left.corner, far)
+    if from_right == :right or from_left == :left {
+      exit = if from_right == :right { before(entrance) } else { after(entrance) }
+      continue
     }
 
-    shine_out(tiling, after(entrance), part, edit beams)
-  }
-
-  if from_left == :right {
-    part = Beam {
-      ..beam,
-      right: Ray { corner: far },
-      base: Base { crossings: left.crossings, patch },
+    var patch: Int? = none
+    if right.is_in_the_dark and left.is_in_the_dark and tiling.is_dark(entrance / 3) {
+      patch = patches.size
+      patches.push(Patch {
+        corners: [right.corner, far, left.corner],
+        cell: entrance / 3,
+        base: beam.base,
+        crossings: right.crossings + left.crossings,
+      })
     }
 
-    shine_out(tiling, before(entrance), part, edit beams)
-  }
-}
+    middle = Ray { corner: far }
+    if from_right == :left {
+      base = Base { crossings: right.crossings, patch }
+      beams.push(Beam { exit: after(entrance), right, left: middle, base, reach })
+    }
 
-// Sends a beam out through a side of its cell, unless that's a wall or it's gone far enough.
-inline fn shine_out(tiling: Tiling, exit: Int, beam: Beam, edit beams: List<Beam>) {
-  entrance = tiling.twin(exit) else return
-  is_dark = tiling.owners[exit / 3] is none
-  if beam.reach == 0 and not is_dark { return }
-  beams.push(Beam {
-    entrance,
-    right: beam.right.passing(tiling.start(exit), is_dark),
-    left: beam.left.passing(tiling.end(exit), is_dark),
-    base: beam.base,
-    reach: if is_dark { beam.reach } else { beam.reach - 1 },
-  })
+    if from_left == :right {
+      base = Base { crossings: left.crossings, patch }
+      beams.push(Beam { exit: before(entrance), right: middle, left, base, reach })
+    }
+
+    break
+  }
+
+  cells_reached
 }
 
 // The ray as it leaves a cell by a side that has this end.

@@ -2,9 +2,9 @@
 
 import ./coloring { smallest_class, smallest_class_round_pillars }
 import ./cover { cover_exactly, cover_floor }
-import ./ears { list_triangles }
 import ./geometry { Place, Point, Triangle, is_within }
 import ./mesh { Mesh }
+import ./pillar_search { light_tiling }
 import ./position { Position }
 import ./proofs/star { seeing_everything }
 import ./region { find_region }
@@ -90,9 +90,20 @@ fn lamps_at_corners(room: Room, swept: Mesh) -> List<Lamp> {
   hand_out(swept, colored)
 }
 
+// The coloring keeps the count under the ceiling, and lights any cells that the search left dark.
 fn lamps_among_pillars(room: Room) -> List<Lamp> {
-  mesh = Mesh.of_cells(room, list_triangles(room))
-  choice = thin_out(mesh, smallest_class_round_pillars(mesh))
+  tiling = light_tiling(room)
+  mesh = Mesh.of_cells(room, tiling.cells())
+  class = Set.of(smallest_class_round_pillars(mesh))
+  colored = mesh.cells.map(
+    cell => cell.corners.first_where(corner => class.has(corner))
+      else panic("a cell has every color")
+  )
+  searched = List.filled_by(colored.size, cell => tiling.owners[cell] else colored[cell])
+  choice = thin_out_all(
+    mesh,
+    Set.of(if Set.of(searched).size <= class.size { searched } else { colored }).keys(),
+  )
   if choice.corners.size > room.most_lamps() { panic("the rarest color is under the ceiling") }
   hand_out(mesh, choice)
 }

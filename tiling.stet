@@ -8,7 +8,7 @@ import ./part { Side }
 import ./room { Room }
 
 pub type Tiling {
-  pub readonly corners: [Point],
+  pub readonly corners: Frozen<List<Point>>,
   starts: List<Int>,  // For each side, the corner that it leads from.
   twins: List<Int?>,  // For each side, the same one in the cell beyond, or none at a wall.
   walls: List<Int>,   // For each corner, the side that's the wall which leads from it.
@@ -20,7 +20,7 @@ pub type Tiling {
 pub fn Tiling.new(room: Room) -> Tiling {
   triangles = list_triangles(room)
   var tiling = Tiling {
-    corners: room.boundary.corners,
+    corners: Frozen.of(room.boundary.corners),
     starts: triangles.flat_map(corners => copy corners[..]),
     twins: List.filled(3 * triangles.size, none),
     walls: List.filled(room.boundary.corners.size, 0),
@@ -53,12 +53,21 @@ pub inline fn Tiling.turn(self, a: Int, b: Int, c: Int) -> geometry.Turn {
   turn(@corners[a], @corners[b], @corners[c])
 }
 
+pub inline fn Tiling.is_dark(self, cell: Int) -> Bool { @owners[cell] is none }
+
 pub fn Tiling.cell(self, number: Int) -> [Int; 3] {
   [@starts[3 * number], @starts[3 * number + 1], @starts[3 * number + 2]]
 }
 
 pub fn Tiling.cells(self) -> List<[Int; 3]> {
   List.filled_by(@owners.size, number => @cell(number))
+}
+
+// Takes a lamp's cells away from it, and returns them.
+pub fn Tiling.darken(edit self, lamp: Int) -> List<Int> {
+  cells = List.filled_by(@owners.size, cell => cell).filter(cell => @owners[cell] == lamp)
+  for cell in cells { @owners[cell] = none }
+  cells
 }
 
 // The sides that lead from a corner, counterclockwise from its wall. Each cell there has one.

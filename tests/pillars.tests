@@ -2,6 +2,7 @@
 
 import lamps { Lamp, Point, Room, Triangle, place, single_lamp_region, triangulate }
 import random
+import ../test/floors { Layout, car_park, ring, round_pillar }
 import ../test/shapes { box, orientations }
 import ./lamps as lit { stands_at_corner }
 import ./outlines { at, each_tiny_outline, points, random_floor, random_outline, random_star }
@@ -36,42 +37,64 @@ pub fn expect_good_lamps(floor: Floor, placed: [Lamp]) {
 }
 
 // Returns the lamps, once they've been checked.
-fn light(floor: Floor) -> List<Lamp> {
-  room = Room.with_pillars(floor.outline, floor.pillars)
+fn light(layout: Layout) -> List<Lamp> {
+  room = layout.room()
   placed = place(room)
-  expect_good_lamps(floor, placed)
+  expect_good_lamps(Floor { outline: layout.outline, pillars: layout.pillars }, placed)
   expect single_lamp_region(room) is none
   placed
 }
 
-fn facing(floor: Floor, way: Int) -> Floor {
-  Floor {
-    outline: orientations(floor.outline)[way],
-    pillars: floor.pillars.map(pillar => orientations(pillar)[way]),
-  }
+// Tries the room in every facing.
+fn count_lamps(layout: Layout) -> Int { light(layout.facings()[each(0..8)]).size }
+
+// A polygon as it is, the other way round, and with its first corner again at the end.
+fn ways_to_give(corners: [Point]) -> List<List<Point>> {
+  [copy corners, corners.reversed(), corners + [corners[0]]]
+}
+
+test "a square room with a square pillar gets 2 lamps" {
+  room = Room.with_pillars(ways_to_give(box(0, 0, 10, 10))[each(0..3)], [
+    ways_to_give(box(4, 4, 2, 2))[each(0..3)],
+  ])
+  placed = place(room)
+  expect_good_lamps(Floor { outline: box(0, 0, 10, 10), pillars: [box(4, 4, 2, 2)] }, placed)
+  expect placed.size == 2 and room.walls().size == 8 and single_lamp_region(room) is none
+  expect triangulate(room).size == 8
+  expect triangulate(room).sum(one => plain.area(one.a, one.b, one.c)) == 2 * 96
+}
+
+test "a hall with a round pillar gets at most 5 lamps" { expect count_lamps(round_pillar(32)) <= 5 }
+
+test "a ring corridor gets at most 6 lamps" { expect count_lamps(ring(48)) <= 6 }
+
+test "a car park gets 74 triangles, and at most 8 lamps" {
+  expect count_lamps(car_park(4, 3)) <= 8
+  expect triangulate(car_park(4, 3).room()).size == 74
 }
 
 test "a triangle in a triangle gets 2 lamps, which is its ceiling" {
-  floor = Floor {
+  layout = Layout {
     outline: points([(0, 0), (12, 0), (0, 12)]),
     pillars: [points([(2, 2), (5, 2), (2, 5)])],
   }
 
-  expect light(facing(floor, each(0..8))).size == 2
+  expect count_lamps(layout) == 2
 }
 
 test "a room with a pillar may need more than a third of its corners" {
-  floor = Floor {
+  layout = Layout {
     outline: points([(2, 18), (6, 14), (13, 18), (9, 0), (0, 3)]),
     pillars: [points([(3, 13), (10, 14), (5, 6)])],
   }
 
-  expect light(facing(floor, each(0..8))).size == 3
+  expect count_lamps(layout) == 3
 }
 
 test "a lamp gets no triangle that's in a small pillar's shadow" {
   way = each(0..8)
-  placed = light(facing(Floor { outline: box(0, 0, 100, 100), pillars: [box(60, 28, 2, 2)] }, way))
+  placed =
+    light(Layout { outline: box(0, 0, 100, 100), pillars: [box(60, 28, 2, 2)] }.facings()[way])
   shaded = orientations([at(90, 43)])[way][0]
   for lamp in placed.filter(lamp => lamp.position.to_point() == at(0, 0)) {
     expect lamp.triangles.all(
@@ -85,7 +108,7 @@ test "every tiny pillar is lit round" {
   each_tiny_outline([at(each(0..3), each(0..3))], pillar => {
     // Each pillar is tried once, from its lowest corner and clockwise.
     if pillar.min() == pillar[0] and plain.outline_area(pillar) < 0 and plain.is_simple(pillar) {
-      _ = light(Floor { outline: box(-1, -1, 4, 4), pillars: [pillar] })
+      _ = light(Layout { outline: box(-1, -1, 4, 4), pillars: [pillar] })
     }
   })
 }
@@ -93,7 +116,7 @@ test "every tiny pillar is lit round" {
 test "a random room with pillars is lit, and always in the same way" (seed: Int) {
   var rng = random.new(seed)
   floor = random_floor(edit rng)
-  placed = light(floor)
+  placed = light(Layout { outline: floor.outline, pillars: floor.pillars })
   expect triangulate(Room.with_pillars(floor.outline, floor.pillars))
     == placed.flat_map(lamp => lamp.triangles)
 }

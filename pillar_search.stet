@@ -1,0 +1,227 @@
+// Looks for a few lamps in a room with pillars. As in search.stet, each new lamp stands where it
+// lights the most of what's still dark, and then a few neighboring lamps at a time are taken out
+// and replaced with as many or fewer. But with pillars, seeing a part's corners isn't seeing all of
+// it, so this works on a tiling instead of parts.
+//
+// This only proposes. The triangles are checked by the mesh, and what each lamp sees is worked out
+// again when they're handed out.
+
+import bitset { BitSet }
+import random
+import ./cut { Cut, Manner, patch_worth }
+import ./mesh { Mesh }
+import ./room { Room }
+import ./survey { Survey }
+import ./tiling { Tiling }
+
+// Along a curve, a cut has to cross a side or two for each patch that it gains, which the low toll
+// allows. Among rows of square pillars, it's best to leave the cells nearly as they are.
+const low_toll = patch_worth / 4
+const high_toll = patch_worth
+const tolls: List<Int> = [0, 1, low_toll, high_toll]
+
+// How many evenly spaced corners are tried for a lamp, before closing in on the best of them.
+const sample_size = 4
+
+// How many neighboring lamps are taken out at once, at most.
+const largest_group = 6
+
+// A lamp that replaces them is chosen to see up to this many more of their dark corners.
+const most_sights = 8
+
+// The search ends when this many groups for each lamp have been tried since it last saved one.
+const patience = 30
+
+// If the budget runs out while cells are dark, it goes on in haste, for this many steps per corner.
+const hasty_steps = 20_000
+const hasty = Manner { toll: low_toll, reach: 20 }
+
+// Shortening can take quadratic time along a curve, so it gets this many tries for each cell.
+const first_tries = 300
+const later_tries = 6
+
+type Search { survey: Survey, rng: random.Rng }
+
+data Draft { tiling: Tiling, lamps: List<Int> = [] }
+
+data Attempt { toll: Int, most_lamps: Int, most_sights: Int = 0 }
+
+// Some cells are left dark if it would take too long to light them.
+pub fn light_tiling(room: Room) -> Tiling {
+  var tiling = Tiling(room)
+  cells = List.filled_by(tiling.owners.size, cell => cell)
+  _ = tiling.shorten(cells, first_tries * cells.size)
+  mesh = Mesh.of_cells(room, tiling.cells())
+
+  // The seed is fixed, so that a room always gets the same answer.
+  var search = Search { survey: Survey(mesh), rng: random.new(1) }
+  var best = Draft { tiling }, other = Draft { tiling }
+  if not search.light(edit best, cells, Attempt { toll: low_toll, most_lamps: mesh.corners.size }) {
+    search.light_hastily(edit best.tiling, cells)
+  } else if search.light(edit other, cells, Attempt {
+    toll: high_toll,
+    most_lamps: best.lamps.size,
+  }) {
+    best = other
+  }
+
+  var fruitless = 0
+  while best.lamps.size > 2
+      and fruitless < patience * best.lamps.size
+      and not search.survey.is_spent() {
+    before = best.lamps.size
+    if search.replace_group(best) is some(draft) { best = draft }
+    fruitless = if best.lamps.size < before { 0 } else { fruitless + 1 }
+  }
+
+  best.tiling
+}
+
+// A new group of the same size is accepted too, since moving lamps about may open a way to save
+// one.
+fn Search.replace_group(edit self, take draft: Draft) -> Draft? {
+  attempt = Attempt {
+    toll: tolls[@rng.below(tolls.size)],
+    most_lamps: draft.lamps.size,
+    most_sights,
+  }
+
+  var dark = List<Int>()
+  for _ in 0..@rng.between(1, min(largest_group, draft.lamps.size)) {
+    place = if dark.is_empty() { @rng.below(draft.lamps.size) } else { @pick_neighbor(draft, dark) }
+    dark.append(draft.tiling.darken(draft.lamps.swap_remove(place)))
+    @survey.spend(3 * draft.tiling.owners.size)
+  }
+
+  @shorten(edit draft.tiling, dark)
+
+  // The lamps that remain take what they can first.
+  var corners = BitSet()
+  for cell in dark {
+    for corner in draft.tiling.cell(cell) { corners.add(corner) }
+  }
+
+  @rng.shuffle(edit draft.lamps)
+  _ = @cut_with_lamps(edit draft, corners, attempt.toll)
+  if @light(edit draft, dark, attempt) { draft } else { none }
+}
+
+// The place of a lamp that sees a corner of these cells, or of any lamp if none does.
+fn Search.pick_neighbor(edit self, draft: Draft, cells: [Int]) -> Int {
+  corner = @pick_corner(draft.tiling, cells)
+  var places = List<Int>()
+  for place, lamp in draft.lamps {
+    if @survey.view(lamp).corners.has(corner) { places.push(place) }
+  }
+
+  @rng.choice(places) else @rng.below(draft.lamps.size)
+}
+
+fn Search.pick_corner(edit self, tiling: Tiling, cells: [Int]) -> Int {
+  tiling.cell(cells[@rng.below(cells.size)])[@rng.below(3)]
+}
+
+// Lights the dark cells, and adds a lamp whenever those that it has can't help with the next one.
+// Returns false if that takes too many lamps, or the budget runs out.
+fn Search.light(edit self, edit draft: Draft, take dark: List<Int>, attempt: Attempt) -> Bool {
+  loop {
+    @survey.spend(dark.size)
+    dark.retain(cell => draft.tiling.is_dark(cell))
+    target = draft.tiling.cell(@rng.choice(dark) else return true)
+    if @survey.is_spent() { return false }
+    if @cut_with_lamps(edit draft, BitSet.of(target.map(corner => Size(corner))), attempt.toll) {
+      continue
+    }
+
+    if draft.lamps.size == attempt.most_lamps { return false }
+
+    var sights: List<Int> = [target[1]]
+    for _ in 0..@rng.between(0, attempt.most_sights) {
+      sights.push(@pick_corner(draft.tiling, dark))
+    }
+
+    // The target's own corners can always cut something out.
+    own = @cut(draft.tiling, target[@rng.below(3)], Manner { toll: attempt.toll })
+    cut = @improve_on(own, draft.tiling, @corners_that_see(target[0], sights))
+    @make(cut, edit draft.tiling)
+    @survey.look_from(cut.lamp)
+    draft.lamps.push_unique(cut.lamp)
+  }
+}
+
+// Lets each lamp that sees three of these corners cut what it can. Returns whether any could.
+fn Search.cut_with_lamps(edit self, edit draft: Draft, corners: BitSet, toll: Int) -> Bool {
+  var has_cut = false
+  for lamp in draft.lamps {
+    @survey.spend(@survey.corner_count() / 64)
+    if @survey.view(lamp).corners.count_shared(corners) < 3 or @survey.is_spent() { continue }
+    cut = @cut(draft.tiling, lamp, Manner { toll })
+    @make(cut, edit draft.tiling)
+    if cut.worth > 0 { has_cut = true }
+  }
+
+  has_cut
+}
+
+// Those that see the first, and each of the others that some of them still can.
+fn Search.corners_that_see(edit self, first: Int, others: [Int]) -> List<Size> {
+  @survey.look_from(first)
+  var shared = copy @survey.view(first).corners
+  for corner in others {
+    @survey.look_from(corner)
+    view = @survey.view(corner)
+    if shared.has_any(view.corners) { shared.retain_all(view.corners) }
+  }
+
+  shared.list()
+}
+
+// Along a curve, neighboring corners see nearly the same, so few candidates have to be tried.
+fn Search.improve_on(edit self, take best: Cut, tiling: Tiling, candidates: [Size]) -> Cut {
+  var stride = candidates.size.ceil_div(sample_size), places = List<Int>()
+  for place in @rng.below(stride)..candidates.size by stride { places.push(place) }
+
+  var best_place = places[0]
+  loop {
+    for place in places {
+      cut = @cut(tiling, candidates.get(place) else continue, best.manner)
+      if cut.worth > best.worth {
+        best = cut
+        best_place = place
+      }
+    }
+
+    if stride == 1 { return best }
+    stride = stride.ceil_div(2)
+    places = [best_place - stride, best_place + stride]
+  }
+}
+
+// Gives each dark cell in turn a lamp at the best of its own corners.
+fn Search.light_hastily(edit self, edit tiling: Tiling, take cells: List<Int>) {
+  @rng.shuffle(edit cells)
+  for cell in cells {
+    while tiling.is_dark(cell) {
+      if @survey.overspent() > hasty_steps * @survey.corner_count() { return }
+      cuts = tiling.cell(cell).map(corner => @cut(tiling, corner, hasty))
+      @make(cuts.max_by(cut => cut.worth) else panic("a cell has corners"), edit tiling)
+    }
+  }
+}
+
+fn Search.cut(edit self, tiling: Tiling, lamp: Int, manner: Manner) -> Cut {
+  cut = Cut(tiling, lamp, manner)
+  @survey.spend(50 + 8 * cut.cells_reached)
+  cut
+}
+
+fn Search.make(edit self, cut: Cut, edit tiling: Tiling) {
+  recut = cut.make(edit tiling)
+  if recut.is_empty() { return }
+  @survey.spend(8 * cut.cells_reached + 50 * recut.size)
+  @shorten(edit tiling, recut)
+}
+
+fn Search.shorten(edit self, edit tiling: Tiling, cells: [Int]) {
+  @survey.spend(4 * tiling.shorten(cells, later_tries * cells.size))
+}
