@@ -10,7 +10,8 @@ import ./proofs/star { seeing_everything }
 import ./region { find_region }
 import ./room { Room }
 import ./search { find_plan }
-import ./thinning { Choice, is_fit, thin_out, thin_out_all }
+import ./thinning { Choice, is_fit, thin_out, thin_out_all, thin_out_by_cell }
+import ./tiling { Tiling }
 import ./visibility { reordering, sees_whole }
 
 // All of each triangle is visible from the position.
@@ -50,7 +51,7 @@ pub fn place_lamps(room: Room) -> List<Lamp> {
 
   if not room.pillars.is_empty() {
     if find_region(room.walls()) is not none { panic("a pillar always casts a shadow") }
-    return lamps_among_pillars(room)
+    return lamps_among_pillars(room, light_tiling(room))
   }
 
   mesh = Mesh(room)
@@ -91,8 +92,7 @@ fn lamps_at_corners(room: Room, swept: Mesh) -> List<Lamp> {
 }
 
 // The coloring keeps the count under the ceiling, and lights any cells that the search left dark.
-fn lamps_among_pillars(room: Room) -> List<Lamp> {
-  tiling = light_tiling(room)
+fn lamps_among_pillars(room: Room, tiling: Tiling) -> List<Lamp> {
   mesh = Mesh.of_cells(room, tiling.cells())
   class = Set.of(smallest_class_round_pillars(mesh))
   colored = mesh.cells.map(
@@ -100,10 +100,8 @@ fn lamps_among_pillars(room: Room) -> List<Lamp> {
       else panic("a cell has every color")
   )
   searched = List.filled_by(colored.size, cell => tiling.owners[cell] else colored[cell])
-  choice = thin_out_all(
-    mesh,
-    Set.of(if Set.of(searched).size <= class.size { searched } else { colored }).keys(),
-  )
+  proposed = if Set.of(searched).size <= class.size { searched } else { colored }
+  choice = thin_out_by_cell(mesh, proposed, room.pillars.size)
   if choice.corners.size > room.most_lamps() { panic("the rarest color is under the ceiling") }
   hand_out(mesh, choice)
 }

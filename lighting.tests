@@ -1,5 +1,6 @@
 import random
-import ./tests/outlines { random_outline }
+import ./tests/outlines { random_floor, random_outline }
+import ./tests/pillars { expect_good_lamps }
 
 // What these random rooms got when the coloring was the only method.
 const counts_by_coloring: List<Int> = [
@@ -19,4 +20,20 @@ test "the coloring takes as many lamps as it always has, and no room gets more" 
       expect choose_by_coloring(Mesh(room)).corners.size == recorded
     }
   }
+}
+
+// The search seldom leaves the coloring anything to do, so these tilings stand in for a poor one.
+test "the coloring makes up for a search that leaves cells dark, or takes too many lamps" (
+  seed: Int,
+) {
+  var rng = random.new(seed)
+  floor = random_floor(edit rng)
+  room = Room.with_pillars(floor.outline, floor.pillars)
+  var tiling = Tiling(room)
+  lit_share = [0.0, 0.05, 1.0][rng.below(3)]
+  for cell, corners in tiling.cells() {
+    if rng.chance(lit_share) { tiling.owners[cell] = corners[rng.below(3)] }
+  }
+
+  expect_good_lamps(floor, lamps_among_pillars(room, tiling))
 }

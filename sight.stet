@@ -1,7 +1,7 @@
 // Finds what a corner sees, by following its light from each triangle into the next.
 
 import bitset { BitSet }
-import ./geometry { Point, turn }
+import ./geometry { Point, Triangle, turn }
 import ./mesh { Cell, Mesh, has_side }
 import ./proofs/beams {
   Wedge, filling, leaving_on_the_left, leaving_on_the_right, starting_out, turned, turning,
@@ -51,6 +51,67 @@ pub fn cells_seen_from(mesh: Mesh, lamp: Int) -> List<Int> {
   }
 
   seen
+}
+
+// Whether the lamp sees all of a cell. This follows only the one beam that has the whole cell in
+// it.
+pub fn is_seen_from(mesh: Mesh, lamp: Int, cell: Int) -> Bool {
+  claim if result { sees_cell(mesh, lamp, cell) }
+
+  var beams = first_beams(mesh, lamp)
+  if mesh.fans[lamp].has(cell) { return true }
+  while beams.pop() is some(beam) {
+    invariant every waiting in beams { waiting.is_clear(mesh, lamp) }
+
+    if not mesh.cells[cell].corners.all(corner => beam.takes_in(mesh, lamp, corner)) { continue }
+    if pass_through(mesh, lamp, beam, edit beams) == :whole and beam.cell == cell { return true }
+  }
+
+  false
+}
+
+fn Beam.takes_in(self, mesh: Mesh, lamp: Int, corner: Int) -> Bool {
+  turn(mesh.corners[lamp], mesh.corners[@right], mesh.corners[corner]) != :right
+    and turn(mesh.corners[lamp], mesh.corners[@left], mesh.corners[corner]) != :left
+}
+
+// The same answer, found by going from the cell toward the lamp. It isn't proved, but it's much
+// quicker to say no, since what hides a cell from most lamps is usually close to it.
+pub fn has_clear_way(mesh: Mesh, cell: Int, lamp: Int) -> Bool {
+  var here = mesh.cells[cell]
+  if here.corners.has(lamp) { return true }
+
+  // If two sides face the lamp, the walls at the corner between them shade one.
+  source = mesh.corners[lamp]
+  Triangle { a, b, c } = mesh.triangles[cell]
+  var side = match (
+    turn(a, b, source) == :right,
+    turn(b, c, source) == :right,
+    turn(c, a, source) == :right,
+  ) {
+    (true, false, false) => 0
+    (false, true, false) => 1
+    (false, false, true) => 2
+    else => return false
+  }
+
+  left = mesh.corners[here.corners[side]]
+  right = mesh.corners[here.corners[(side + 1) % 3]]
+  while here.neighbors[side] is some(nearer) {
+    entrance = place_in(mesh.cells[nearer], here.corners[(side + 1) % 3])
+    here = mesh.cells[nearer]
+    far = here.corners[(entrance + 2) % 3]
+    if far == lamp { return true }
+    if turn(source, right, mesh.corners[far]) != :left {
+      side = (entrance + 1) % 3
+    } else if turn(source, left, mesh.corners[far]) != :right {
+      side = (entrance + 2) % 3
+    } else {
+      return false
+    }
+  }
+
+  false
 }
 
 // The corners that a lamp lights, and its own. One that only a single ray could reach, between two

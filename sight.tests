@@ -1,6 +1,6 @@
 import random
 import ./ears { list_triangles }
-import ./geometry { Point, Triangle }
+import ./geometry { Point }
 import ./room { Room }
 import ./test/shapes { box }
 import ./tests/outlines { at, each_tiny_outline, random_floor, random_outline }
@@ -56,6 +56,10 @@ test "each corner of a room with pillars sees the right triangles" (seed: Int) {
       .filled_by(mesh.cells.size, cell => cell)
       .filter(cell => floor.lights(mesh.corners[lamp], mesh.triangles[cell]))
     expect cells_seen_from(mesh, lamp).sorted() == expected
+    for cell in 0..mesh.cells.size {
+      expect is_seen_from(mesh, lamp, cell) == expected.has(cell)
+      expect has_clear_way(mesh, cell, lamp) == expected.has(cell)
+    }
   }
 }
 
@@ -79,4 +83,5 @@ test "a pillar's shadow hides a triangle, even if its three corners are lit" {
   ])
   expect mesh.triangles[0] == shaded
   expect cells_seen_from(mesh, 0).sorted() == [4, 5, 6, 7]
+  expect not is_seen_from(mesh, 0, 0) and not has_clear_way(mesh, 0, 0)
 }
