@@ -35,13 +35,13 @@ data Patch { corners: [Int; 3], cell: Int, base: Base, crossings: Int }
 
 fn Patch.is_its_cell(self) -> Bool { @crossings == 0 }
 
-// The patches that are worth cutting out, and how much work it took to find them.
+// The patches that are worth cutting out.
 pub type Cut {
   pub readonly lamp: Int,
   pub readonly manner: Manner,
   patches: List<Patch>,
   pub readonly worth: Int,  // What's left after the tolls. It's positive if there are any patches.
-  pub readonly cells_reached: Int,
+  pub readonly work: Int,  // How many cells the light reached, and patches it found.
 }
 
 // It always has the dark cells that the light shows whole, such as those at the lamp's own corner.
@@ -67,7 +67,7 @@ pub fn Cut.new(tiling: Tiling, lamp: Int, manner: Manner) -> Cut {
     }
   }
 
-  Cut { lamp, manner, patches: taken, worth, cells_reached }
+  Cut { lamp, manner, patches: taken, worth, work: cells_reached + patches.size }
 }
 
 // Recuts the tiling along the cut's edge, and gives the lamp the cells within. Returns the cells

@@ -33,7 +33,7 @@ const most_sights = 8
 const patience = 30
 
 // If the budget runs out while cells are dark, it goes on in haste, for this many steps per corner.
-const hasty_steps = 20_000
+const hasty_steps = 15_000
 const hasty = Manner { toll: low_toll, reach: 20 }
 
 // Shortening can take quadratic time along a curve, so it gets this many tries for each cell.
@@ -211,14 +211,14 @@ fn Search.light_hastily(edit self, edit tiling: Tiling, take cells: List<Int>) {
 
 fn Search.cut(edit self, tiling: Tiling, lamp: Int, manner: Manner) -> Cut {
   cut = Cut(tiling, lamp, manner)
-  @survey.spend(50 + 8 * cut.cells_reached)
+  @survey.spend(50 + 10 * cut.work)
   cut
 }
 
 fn Search.make(edit self, cut: Cut, edit tiling: Tiling) {
   recut = cut.make(edit tiling)
   if recut.is_empty() { return }
-  @survey.spend(8 * cut.cells_reached + 50 * recut.size)
+  @survey.spend(10 * cut.work + 50 * recut.size)
   @shorten(edit tiling, recut)
 }
 

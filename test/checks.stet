@@ -47,9 +47,25 @@ fn sees(corners: [Point], from: Point, to: Point) -> Bool {
   true
 }
 
-// A place that sees three corners of a triangle sees all of it, since a room has no holes.
+// Whether the pillar is wholly within the triangle that a side spans with the lamp.
+fn shades(pillar: [Point], lamp: Point, from: Point, to: Point) -> Bool {
+  twice_area(lamp, from, to) > 0 and pillar.all(corner => {
+    twice_area(lamp, from, corner) >= 0
+      and twice_area(from, to, corner) >= 0
+      and twice_area(to, lamp, corner) >= 0
+  })
+}
+
+// A place that sees three corners of a triangle sees all of it, unless a pillar stands between
+// those lines.
 pub fn lights(room: Room, lamp: Point, triangle: Triangle) -> Bool {
-  [triangle.a, triangle.b, triangle.c].all(corner => sees(room.corners, lamp, corner))
+  Triangle { a, b, c } = triangle
+  [(a, b), (b, c), (c, a)].all(((from, to)) => {
+    sees(room.corners, lamp, from)
+      and room.pillars.all(
+        pillar => sees(pillar, lamp, from) and not shades(pillar, lamp, from, to)
+      )
+  })
 }
 
 pub fn position_of(lamp: Lamp) -> Point {
@@ -57,7 +73,7 @@ pub fn position_of(lamp: Lamp) -> Point {
 }
 
 fn check_sight(room: Room, placed: [Lamp]) {
-  stride = room.corners.size.ceil_div(fully_checked_size).pow(2)
+  stride = room.walls().size.ceil_div(fully_checked_size).pow(2)
   var count = 0
   for lamp in placed {
     position = position_of(lamp)
@@ -80,7 +96,20 @@ pub fn check_lamps(room: Room, placed: [Lamp]) {
   }
 
   if unlit != 0 { panic("the triangles' area isn't the room's") }
-  if placed.sum(lamp => lamp.triangles.size) != outline.size - 2 { panic("a triangle is missing") }
-  if 3 * placed.size > outline.size { panic("there are too many lamps") }
+  size = room.walls().size + 2 * room.pillars.size
+  if placed.sum(lamp => lamp.triangles.size) != size - 2 { panic("a triangle is missing") }
+  if 3 * placed.size > size { panic("there are too many lamps") }
   check_sight(room, placed)
+}
+
+// This tries every other lamp on a lamp's triangles, so it's for smaller rooms.
+pub fn check_none_is_needless(room: Room) {
+  placed = lamps.place(room)
+  positions = placed.map(position_of)
+  for number, lamp in placed {
+    others = positions[..number] + positions[number + 1..]
+    if lamp.triangles.all(triangle => others.any(other => lights(room, other, triangle))) {
+      panic("a lamp could be removed")
+    }
+  }
 }

@@ -3,8 +3,8 @@
 
 import lamps { Point, Room }
 import random
-import ./checks { check_lamps, lights, position_of, twice_area }
-import ./shapes { at, on_circle, orientations }
+import ./checks { check_lamps, check_none_is_needless, twice_area }
+import ./shapes { at, on_circle, orientations, sawblade }
 
 const usual_size = 10_000
 
@@ -61,20 +61,6 @@ fn hall(size: Size) -> List<Point> {
   outline
 }
 
-// A round hall with so many spikes, which lean so far, that the search looks from nearly every
-// corner. That's its slowest case.
-fn sawblade(size: Size) -> List<Point> {
-  count = size / 3
-  var outline = List<Point>()
-  for i in 0..count {
-    outline.push(on_circle(1 << 50, F64(i) / F64(count)))
-    outline.push(on_circle((1 << 50) + (1 << 50) / count, (F64(i) + 8.0) / F64(count)))
-    outline.push(on_circle(1 << 50, (F64(i) + 0.3) / F64(count)))
-  }
-
-  outline
-}
-
 // Its passages are one square wide, with a corner at every step, so very many corners are in line.
 fn maze(size: Size) -> List<Point> {
   var rng = random.new(3), squares = Set<Point>()
@@ -115,19 +101,6 @@ fn saw(size: Size) -> List<Point> {
   }
 
   outline + [at(size, -2 * teeth), at(size * size, -teeth)]
-}
-
-// This tries every other lamp on a lamp's triangles, so it's for smaller rooms.
-fn check_none_is_needless(outline: [Point]) {
-  room = Room(outline)
-  placed = lamps.place(room)
-  positions = placed.map(position_of)
-  for number, lamp in placed {
-    others = positions[..number] + positions[number + 1..]
-    if lamp.triangles.all(triangle => others.any(other => lights(room, other, triangle))) {
-      panic("a lamp could be removed")
-    }
-  }
 }
 
 // Swapping two corners that are far apart has to get the outline refused.
@@ -211,7 +184,7 @@ fn main() {
   }
 
   for outline in [comb(900), comb_on_its_side(900), cave(900), hall(900), maze(900)] {
-    check_none_is_needless(outline)
+    check_none_is_needless(Room(outline))
   }
 
   check_times_to_accept()

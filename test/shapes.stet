@@ -51,6 +51,20 @@ fn half_circle(radius: F64, walls: Size) -> List<Point> {
   })
 }
 
+// A round hall with so many spikes, which lean so far, that the search looks from nearly every
+// corner. That's its slowest case.
+pub fn sawblade(size: Size) -> List<Point> {
+  count = size / 3
+  var outline = List<Point>()
+  for i in 0..count {
+    outline.push(on_circle(1 << 50, F64(i) / F64(count)))
+    outline.push(on_circle((1 << 50) + (1 << 50) / count, (F64(i) + 8.0) / F64(count)))
+    outline.push(on_circle(1 << 50, (F64(i) + 0.3) / F64(count)))
+  }
+
+  outline
+}
+
 pub fn nearest(x: F64, y: F64) -> Point {
   at(x.round().to_int() else panic("x fits"), y.round().to_int() else panic("y fits"))
 }

@@ -2,9 +2,10 @@
 // range has to get the same answers as a small one, which the other tests check.
 
 import big { Integer }
-import lamps { Fraction, Point, Room, Triangle, place, single_lamp_region }
+import lamps { Fraction, Lamp, Point, Position, Room, Triangle, place, single_lamp_region }
 import random
-import ./outlines { at, pinwheel, points, random_outline, random_star }
+import ./outlines { at, pinwheel, points, random_floor, random_outline, random_star }
+import ./pillars { expect_good_lamps }
 
 // Takes `low` to the least Int, and each further step as far as the room's size allows.
 data Stretch { low: Int, factor: Int }
@@ -20,6 +21,13 @@ fn Stretch.to_fill(outline: [Point]) -> Stretch {
 fn Stretch.point(self, point: Point) -> Point {
   [x, y] = [point.x, point.y].map(value => Int(i128(value - @low) * @factor + Int.min_value()))
     else panic("two in, two out")
+  at(x, y)
+}
+
+fn Stretch.undo(self, point: Point) -> Point {
+  [x, y] = [point.x, point.y].map(value => Int((i128(value) - Int.min_value()) / @factor) + @low)
+    else panic("two in, two out")
+  expect @point(at(x, y)) == point
   at(x, y)
 }
 
@@ -54,6 +62,26 @@ test "a room that fills Int's range gets the same answers as a small one" (seed:
   var rng = random.new(seed)
   expect_same_when_stretched(random_outline(edit rng))
   expect_same_when_stretched(random_star(edit rng))
+}
+
+// The search among pillars compares rounded lengths, so its answer needn't be the same.
+test "a room with pillars that fills Int's range is lit" (seed: Int) {
+  var rng = random.new(seed)
+  floor = random_floor(edit rng)
+  stretch = Stretch.to_fill(floor.outline)
+  large = Room.with_pillars(
+    floor.outline.map(corner => stretch.point(corner)),
+    floor.pillars.map(pillar => pillar.map(corner => stretch.point(corner))),
+  )
+  expect single_lamp_region(large) is none
+  expect_good_lamps(floor, place(large).map(lamp => Lamp {
+    position: Position.of(stretch.undo(lamp.position.to_point() else panic("it's at a corner"))),
+    triangles: lamp.triangles.map(one => Triangle {
+      a: stretch.undo(one.a),
+      b: stretch.undo(one.b),
+      c: stretch.undo(one.c),
+    }),
+  }))
 }
 
 test "a region of one point is found in a huge room, and lost if one corner moves by 1" {

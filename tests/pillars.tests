@@ -2,7 +2,7 @@
 
 import lamps { Lamp, Point, Room, Triangle, place, single_lamp_region, triangulate }
 import random
-import ../test/floors { Layout, car_park, ring, round_pillar }
+import ../test/floors { Layout, car_park, colonnade, ring, round_pillar }
 import ../test/shapes { box, orientations }
 import ./lamps as lit { stands_at_corner }
 import ./outlines { at, each_tiny_outline, points, random_floor, random_outline, random_star }
@@ -71,6 +71,10 @@ test "a ring corridor gets at most 6 lamps" { expect count_lamps(ring(48)) <= 6 
 test "a car park gets 74 triangles, and at most 8 lamps" {
   expect count_lamps(car_park(4, 3)) <= 8
   expect triangulate(car_park(4, 3).room()).size == 74
+}
+
+test "four round pillars get at most 7 lamps, however finely they're drawn" {
+  expect place(colonnade(2, 2, each(8, 40, 200)).facings()[each(0, 3)].room()).size <= 7
 }
 
 test "a triangle in a triangle gets 2 lamps, which is its ceiling" {

@@ -49,6 +49,19 @@ test "too few corners come first, then walls that meet, and then a pillar that's
   expect in_the_box([box(-5, -5, 2, 2), box(8, 4, 4, 2)]) fails :walls_meet(_, _)
 }
 
+test "a caller of Room.new still has only two refusals to match" {
+  _ = Room.new([]) catch problem {
+    expect match problem {
+      :too_few_corners => true
+      :walls_meet(_, _) => false
+    }
+
+    return
+  }
+
+  panic("an empty outline was accepted")
+}
+
 test "a refusal reads as a sentence" {
   expect sentence([box(20, 20, 2, 2)])
     == "the 1st pillar is outside the outline or inside another pillar"
