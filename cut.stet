@@ -15,7 +15,7 @@ pub data Manner {
   // The price of each side that a cut's edge crosses. A long, thin cut that lights little leaves
   // slivers on both sides, which few other lamps can see whole.
   toll: Int,
-  reach: Int = Int.max_value(),  // How many lit cells the light is followed through.
+  reach: Int = Int.max_value(),  // How many cells a beam is followed through without a patch.
 }
 
 // One edge of a beam: the corner that it grazes, how many sides it's crossed since then, and
@@ -41,7 +41,7 @@ pub type Cut {
   pub readonly manner: Manner,
   patches: List<Patch>,
   pub readonly worth: Int,  // What's left after the tolls. It's positive if there are any patches.
-  pub readonly work: Int,  // How many cells the light reached, and patches it found.
+  pub readonly work: Int,   // How many cells the light reached, and patches it found.
 }
 
 // It always has the dark cells that the light shows whole, such as those at the lamp's own corner.
@@ -70,25 +70,21 @@ pub fn Cut.new(tiling: Tiling, lamp: Int, manner: Manner) -> Cut {
   Cut { lamp, manner, patches: taken, worth, work: cells_reached + patches.size }
 }
 
+pub fn Cut.patch_count(self) -> Size { @patches.size }
+
 // Recuts the tiling along the cut's edge, and gives the lamp the cells within. Returns the cells
 // that were recut.
 pub fn Cut.make(self, edit tiling: Tiling) -> List<Int> {
-  var recut = List<Int>(), patches = copy @patches
-  if not patches.all(patch => patch.is_its_cell()) {
-    sides = Set.of(patches.flat_map(patch => sides_of(patch.corners)))
-    for side in sides {
-      if not sides.has(Side { from: side.to, to: side.from }) {
-        recut.append(tiling.add_side(side.from, side.to))
-      }
-    }
-
-    patches = find_patches(tiling, @lamp, @manner.reach).0
+  if @patches.all(patch => patch.is_its_cell()) {
+    for patch in @patches { tiling.owners[patch.cell] = @lamp }
+    return []
   }
 
-  for patch in patches {
-    if patch.is_its_cell() { tiling.owners[patch.cell] = @lamp }
-  }
-
+  sides = Set.of(@patches.flat_map(patch => sides_of(patch.corners)))
+  edge = sides.filter(side => not sides.has(Side { from: side.to, to: side.from }))
+  var recut = List<Int>()
+  for side in edge { recut.append(tiling.add_side(side.from, side.to)) }
+  tiling.fill(edge, @lamp)
   recut
 }
 
@@ -122,7 +118,7 @@ fn find_patches(tiling: Tiling, lamp: Int, reach: Int) -> (List<Patch>, Int) {
   }
 
   while beams.pop() is some(beam) {
-    cells_reached += follow(tiling, lamp, beam, edit beams, edit patches)
+    cells_reached += follow(tiling, lamp, reach, beam, edit beams, edit patches)
   }
 
   (patches, cells_reached)
@@ -132,16 +128,16 @@ fn find_patches(tiling: Tiling, lamp: Int, reach: Int) -> (List<Patch>, Int) {
 inline fn follow(
   tiling: Tiling,
   lamp: Int,
+  full_reach: Int,
   beam: Beam,
   edit beams: List<Beam>,
   edit patches: List<Patch>,
 ) -> Int {
-  var exit = beam.exit, right = beam.right, left = beam.left, reach = beam.reach, cells_reached = 0
+  var exit = beam.exit, right = beam.right, left = beam.left, cells_reached = 0
   while tiling.twin(exit) is some(entrance) {
-    was_dark = tiling.is_dark(exit / 3)
-    if not was_dark { reach -= 1 }
-    if reach < 0 { break }
+    if cells_reached == beam.reach { break }
     cells_reached += 1
+    was_dark = tiling.is_dark(exit / 3)
     right = right.passing(tiling.start(exit), was_dark)
     left = left.passing(tiling.end(exit), was_dark)
 
@@ -164,6 +160,7 @@ inline fn follow(
       })
     }
 
+    reach = if patch is none { beam.reach - cells_reached } else { full_reach }
     middle = Ray { corner: far }
     if from_right == :left {
       base = Base { crossings: right.crossings, patch }

@@ -25,7 +25,7 @@ test "lamps in any order cut a room into triangles that they see" (seed: Int) {
 
     dark = tiling.dark_count()
     _ = tiling.shorten(cut.make(edit tiling), 100)
-    expect tiling.dark_count() <= dark - cut.patches.size
+    expect tiling.dark_count() == dark - cut.patches.size
     expect tiling.sides_from(lamp).all(side => tiling.owners[side / 3] is not none)
   }
 
@@ -40,7 +40,7 @@ test "with no toll a lamp gets a triangle for each corner that it sees, but two"
   var tiling = Tiling(room)
 
   // It sees all the corners but the pillar's farthest.
-  _ = Cut(tiling, 0, Manner { toll: 0, reach: 0 }).make(edit tiling)
+  _ = Cut(tiling, 0, Manner { toll: 0 }).make(edit tiling)
   expect tiling.owners.count(owner => owner == 0) == 5
 }
 
@@ -50,7 +50,7 @@ test "a high toll leaves the cells as they are" (seed: Int) {
   room = Room.with_pillars(floor.outline, floor.pillars)
   var tiling = Tiling(room)
   lamp = rng.below(tiling.corners.size)
-  expect Cut(tiling, lamp, Manner { toll: 1_000_000, reach: 0 }).make(edit tiling).is_empty()
+  expect Cut(tiling, lamp, Manner { toll: 1_000_000 }).make(edit tiling).is_empty()
   for cell, owner in tiling.owners {
     expect (owner == lamp) == floor.lights(tiling.corners[lamp], tiling.triangle(cell))
   }

@@ -218,7 +218,7 @@ fn Search.cut(edit self, tiling: Tiling, lamp: Int, manner: Manner) -> Cut {
 fn Search.make(edit self, cut: Cut, edit tiling: Tiling) {
   recut = cut.make(edit tiling)
   if recut.is_empty() { return }
-  @survey.spend(10 * cut.work + 50 * recut.size)
+  @survey.spend(100 * cut.patch_count() + 50 * recut.size)
   @shorten(edit tiling, recut)
 }
 

@@ -63,6 +63,23 @@ pub fn Tiling.cells(self) -> List<[Int; 3]> {
   List.filled_by(@owners.size, number => @cell(number))
 }
 
+// Gives a lamp the dark cells within these sides, which have to run counterclockwise round them.
+pub fn Tiling.fill(edit self, edge: Set<Side>, lamp: Int) {
+  var waiting = edge.map(along => {
+    @sides_from(along.from).first_where(side => @end(side) == along.to)
+      else panic("the edge follows sides")
+  })
+
+  while waiting.pop() is some(entrance) {
+    if not @is_dark(entrance / 3) { continue }
+    @owners[entrance / 3] = lamp
+    for exit in [after(entrance), before(entrance)] {
+      if edge.has(Side { from: @start(exit), to: @end(exit) }) { continue }
+      waiting.push(@twins[exit] else panic("the edge is closed"))
+    }
+  }
+}
+
 // Takes a lamp's cells away from it, and returns them.
 pub fn Tiling.darken(edit self, lamp: Int) -> List<Int> {
   cells = List.filled_by(@owners.size, cell => cell).filter(cell => @owners[cell] == lamp)

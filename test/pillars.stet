@@ -31,7 +31,10 @@ fn double_comb(teeth: Size) -> Layout {
 
   Layout {
     outline: top + top.reversed().map(corner => at(corner.x, -corner.y)),
-    pillars: List.filled_by(500, i => speck(500 + i * (6_000 * (teeth - 1) / 500), i * 7_919 % 9_000)),
+    pillars: List.filled_by(
+      500,
+      i => speck(500 + i * (6_000 * (teeth - 1) / 500), i * 7_919 % 9_000),
+    ),
   }
 }
 
