@@ -184,6 +184,7 @@ fn Search.improve_on(edit self, take best: Cut, tiling: Tiling, candidates: [Siz
   var best_place = places[0]
   loop {
     for place in places {
+      if @survey.is_spent() { return best }
       cut = @cut(tiling, candidates.get(place) else continue, best.manner)
       if cut.worth > best.worth {
         best = cut

@@ -1,6 +1,7 @@
 // Finds what a corner sees, by following its light from each triangle into the next.
 
 import bitset { BitSet }
+import ./boundary { Boundary }
 import ./geometry { Point, Triangle, turn }
 import ./mesh { Cell, Mesh, has_side }
 import ./proofs/beams {
@@ -75,9 +76,12 @@ fn Beam.takes_in(self, mesh: Mesh, lamp: Int, corner: Int) -> Bool {
     and turn(mesh.corners[lamp], mesh.corners[@left], mesh.corners[corner]) != :left
 }
 
+// Most ways are blocked within this many cells.
+const short_way = 6
+
 // The same answer, found by going from the cell toward the lamp. It isn't proved, but it's much
 // quicker to say no, since what hides a cell from most lamps is usually close to it.
-pub fn has_clear_way(mesh: Mesh, cell: Int, lamp: Int) -> Bool {
+pub fn has_clear_way(boundary: Boundary, mesh: Mesh, cell: Int, lamp: Int) -> Bool {
   var here = mesh.cells[cell]
   if here.corners.has(lamp) { return true }
 
@@ -97,7 +101,14 @@ pub fn has_clear_way(mesh: Mesh, cell: Int, lamp: Int) -> Bool {
 
   left = mesh.corners[here.corners[side]]
   right = mesh.corners[here.corners[(side + 1) % 3]]
+  var steps = 0
   while here.neighbors[side] is some(nearer) {
+    // A lamp that faces away would only be found out at the end of the way, which may be long.
+    steps += 1
+    if steps == short_way and not (boundary.faces(lamp, left) and boundary.faces(lamp, right)) {
+      return false
+    }
+
     entrance = place_in(mesh.cells[nearer], here.corners[(side + 1) % 3])
     here = mesh.cells[nearer]
     far = here.corners[(entrance + 2) % 3]

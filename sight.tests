@@ -40,15 +40,11 @@ test "each corner of a random room sees the right triangles and corners" (seed: 
   expect_right_sight(random_outline(edit rng))
 }
 
-fn swept(floor: Floor) -> Mesh {
-  room = Room.with_pillars(floor.outline, floor.pillars)
-  Mesh.of_cells(room, list_triangles(room))
-}
-
 test "each corner of a room with pillars sees the right triangles" (seed: Int) {
   var rng = random.new(seed)
   floor = random_floor(edit rng)
-  mesh = swept(floor)
+  room = Room.with_pillars(floor.outline, floor.pillars)
+  mesh = Mesh.of_cells(room, list_triangles(room))
   expect floor.is_covered_by(mesh.triangles)
   for _ in 0..8 {
     lamp = rng.below(mesh.corners.size)
@@ -58,7 +54,7 @@ test "each corner of a room with pillars sees the right triangles" (seed: Int) {
     expect cells_seen_from(mesh, lamp).sorted() == expected
     for cell in 0..mesh.cells.size {
       expect is_seen_from(mesh, lamp, cell) == expected.has(cell)
-      expect has_clear_way(mesh, cell, lamp) == expected.has(cell)
+      expect has_clear_way(room.boundary, mesh, cell, lamp) == expected.has(cell)
     }
   }
 }
@@ -83,5 +79,5 @@ test "a pillar's shadow hides a triangle, even if its three corners are lit" {
   ])
   expect mesh.triangles[0] == shaded
   expect cells_seen_from(mesh, 0).sorted() == [4, 5, 6, 7]
-  expect not is_seen_from(mesh, 0, 0) and not has_clear_way(mesh, 0, 0)
+  expect not is_seen_from(mesh, 0, 0) and not has_clear_way(room.boundary, mesh, 0, 0)
 }

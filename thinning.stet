@@ -1,6 +1,8 @@
 // Removes the lamps whose triangles others can cover.
 
+import ./boundary { Boundary }
 import ./mesh { Mesh }
+import ./room { Room }
 import ./sight { cells_seen_from, has_clear_way, is_seen_from, sees_cell }
 
 pub data Choice {
@@ -92,14 +94,17 @@ fn drop_needless(mesh: Mesh, switched_on: [Int], take lamp_counts: List<Int>) ->
 // For a room with pillars, where `proposed` has the corner of a lamp for each cell. Pillars split a
 // lamp's light into many beams, each of which may cross most of the room, so working out all that
 // thousands of lamps see would take too long. This asks about one cell at a time instead.
-pub fn thin_out_by_cell(mesh: Mesh, proposed: [Int], pillar_count: Size) -> Choice {
+pub fn thin_out_by_cell(room: Room, mesh: Mesh, proposed: [Int]) -> Choice {
   claim is_fit(mesh, result)
 
   var corners = List<Int>(), owners = List<Int?>.filled(mesh.cells.size, none)
-  for share in pass_on_needless(mesh, proposed) {
+  for share in pass_on_needless(room.boundary, mesh, proposed) {
     invariant are_fit_owners(mesh, corners, owners)
 
-    if not sees_all(mesh, share, pillar_count) { panic("a lamp sees the cells proposed for it") }
+    if not sees_all(mesh, share, room.pillars.size) {
+      panic("a lamp sees the cells proposed for it")
+    }
+
     for cell in share.cells { owners[cell] = owners[cell] else corners.size }
     for cell in mesh.fans[share.lamp] { owners[cell] = corners.size }
     corners.push(share.lamp)
@@ -112,7 +117,7 @@ pub fn thin_out_by_cell(mesh: Mesh, proposed: [Int], pillar_count: Size) -> Choi
 data Share { lamp: Int, cells: List<Int> }
 
 // Each lamp that remains has a cell that no other one sees whole.
-fn pass_on_needless(mesh: Mesh, proposed: [Int]) -> List<Share> {
+fn pass_on_needless(boundary: Boundary, mesh: Mesh, proposed: [Int]) -> List<Share> {
   var by_lamp = Map<Int, List<Int>>()
   for cell, lamp in proposed { by_lamp.get_or_insert(lamp, []).push(cell) }
   var shares = by_lamp.map((lamp, cells) => Share { lamp, cells })
@@ -120,7 +125,7 @@ fn pass_on_needless(mesh: Mesh, proposed: [Int]) -> List<Share> {
   // Lamps with few cells are the first to go, and the last to be asked to take any.
   shares.sort_by_int(share => -share.cells.size)
   for place in reverse 0..shares.size {
-    heirs = find_heirs(mesh, shares, place) else continue
+    heirs = find_heirs(boundary, mesh, shares, place) else continue
     for i, heir in heirs { shares[heir].cells.push(shares[place].cells[i]) }
     shares.remove(place)
   }
@@ -130,12 +135,13 @@ fn pass_on_needless(mesh: Mesh, proposed: [Int]) -> List<Share> {
 
 // For each cell of the share at this place, the place of another whose lamp sees it, if they all
 // have one.
-fn find_heirs(mesh: Mesh, shares: [Share], place: Int) -> List<Int>? {
+fn find_heirs(boundary: Boundary, mesh: Mesh, shares: [Share], place: Int) -> List<Int>? {
   var heirs = List<Int>()
   for cell in shares[place].cells {
     heirs.push(
       try shares.find_where(
-        other => other.lamp != shares[place].lamp and has_clear_way(mesh, cell, other.lamp)
+        other => other.lamp != shares[place].lamp
+          and has_clear_way(boundary, mesh, cell, other.lamp)
       )
     )
   }
