@@ -76,6 +76,12 @@ pub spec fn cover_floor(triangles: [Triangle], corners: [Point], pillars: [List<
   }
 }
 
+// The walls from each corner to the next, and from the last back to the first.
+pub spec fn walls_round(ring: [Point]) -> [Wall] {
+  range_list(0, ring.size)
+    .map(i => Wall { from: ring[i], to: ring[if i + 1 == ring.size { 0 } else { i + 1 }] })
+}
+
 // The triangles cover just what lies between the walls and a shortcut, which both lead to `end`.
 pub spec fn fill_between(
   triangles: [Triangle],
@@ -130,7 +136,7 @@ pub proof fn closing_up(triangles: [Triangle], corners: [Point]) {
 }
 
 // Cutting the corner b off a path changes its crossings just for the places in that triangle.
-proof fn cutting_an_ear(ear: Triangle, place: Place) {
+pub proof fn cutting_an_ear(ear: Triangle, place: Place) {
   require place.scale > 0
   require is_proper(ear)
 

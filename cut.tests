@@ -16,7 +16,7 @@ test "lamps in any order cut a room into triangles that they see" (seed: Int) {
   var rng = random.new(seed)
   floor = random_floor(edit rng)
   room = Room.with_pillars(floor.outline, floor.pillars)
-  var tiling = Tiling(room), lamps = List.filled_by(room.all_corners().size, corner => corner)
+  var tiling = Tiling(room), lamps = List.filled_by(room.boundary.corners.size, corner => corner)
   rng.shuffle(edit lamps)
   for lamp in lamps {
     manner = Manner { toll: [0, 3, 16, 1000][rng.below(4)], reach: [0, 2, 1000][rng.below(3)] }

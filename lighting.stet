@@ -93,6 +93,12 @@ fn lamps_at_corners(room: Room, swept: Mesh) -> List<Lamp> {
 
 // The coloring keeps the count under the ceiling, and lights any cells that the search left dark.
 fn lamps_among_pillars(room: Room, tiling: Tiling) -> List<Lamp> {
+  claim result.size > 1
+  claim 3 * result.size <= room.corners.size + room.pillars.sum(pillar => pillar.size + 2)
+  claim cover_floor(all_triangles(result), room.corners, room.pillars)
+  claim see_their_triangles(result, all_triangles(result))
+  claim stand_at_corners(result, room.all_corners())
+
   mesh = Mesh.of_cells(room, tiling.cells())
   class = Set.of(smallest_class_round_pillars(mesh))
   colored = mesh.cells.map(

@@ -1,9 +1,10 @@
 // A room's triangles, and which of them are neighbors.
 
-import ./cover { closing_up, cover_exactly, cutting_off, fill_between, is_proper }
+import ./cover { closing_up, cover_exactly, cover_floor, cutting_off, fill_between, is_proper }
 import ./ears { count_ears, count_ears_by_part }
 import ./geometry { Point, Triangle, Wall, turn }
 import ./part { Part, Side }
+import ./proofs/sides { all_backward, balance, balancing, pairing_up, sides_of }
 import ./room { Room }
 
 // A triangle by its corners' numbers, which run counterclockwise. Side i leads from corner i to the
@@ -78,29 +79,54 @@ pub fn Mesh.of_parts(room: Room, parts: [Part]) -> Mesh {
 // For a room with pillars, which has no ears to cut off. Whatever triangles are proposed, this
 // either covers the floor exactly or panics.
 pub fn Mesh.of_cells(room: Room, proposed: [[Int; 3]]) -> Mesh {
-  corners = room.all_corners()
+  claim result.corners == room.all_corners()
+  claim cover_floor(result.triangles, room.corners, room.pillars)
+
+  corners = room.corners + room.pillars.flat_map(pillar => pillar)
+  cells = link(proposed)
   var triangles = List<Triangle>()
-  for [a, b, c] in proposed {
+  for number, cell in cells {
+    invariant are_drawn_as(cells[..number], corners, triangles) and triangles.all(is_proper)
+
+    [a, b, c] = cell.corners
     if turn(corners[a], corners[b], corners[c]) != :left { panic("a cell runs counterclockwise") }
     triangles.push(Triangle { a: corners[a], b: corners[b], c: corners[c] })
   }
 
   if not do_sides_pair_up(triangles, room.walls()) { panic("the cells cover the floor") }
-  cells = link(proposed)
+  proof balancing(triangles, room.corners, room.pillars)
   Mesh { fans: fans_of(cells, corners.size), corners, cells, triangles }
 }
 
 // Whether each side is either a wall or another triangle's side backward, and each wall is used
 // once.
 fn do_sides_pair_up(triangles: [Triangle], walls: [Wall]) -> Bool {
+  claim if result { balance(triangles, walls) }
+
   sides = triangles.flat_map(triangle => triangle.sides()) + walls.map(wall => wall.backward())
+  backward = sides.map(side => side.backward())
+  if in_order(sides) != in_order(backward) { return false }
+  prove sides == sides_of(triangles) + all_backward(walls) and backward == all_backward(sides)
+  prove is_permutation(sides, backward)
+  proof pairing_up(triangles, walls)
+  true
+}
+
+fn in_order(sides: [Wall]) -> List<Wall> {
+  claim is_permutation(result, sides)
+
   sides.sorted_by(side => (side.from, side.to))
-    == sides.map(side => side.backward()).sorted_by(side => (side.from, side.to))
 }
 
 fn link(proposed: [[Int; 3]]) -> List<Cell> {
+  claim are_linked(result)
+
+  cells = proposed.map(corners => Cell { corners, neighbors: [none, none, none] })
   var beyond = Map<Side, Int>()
-  for number, [a, b, c] in proposed {
+  for number, cell in cells {
+    invariant every side, found in beyond { has_side(cells, found, side.to, side.from) }
+
+    [a, b, c] = cell.corners
     beyond[Side { from: b, to: a }] = number
     beyond[Side { from: c, to: b }] = number
     beyond[Side { from: a, to: c }] = number

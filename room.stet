@@ -3,8 +3,9 @@
 
 import ./boundary { Boundary }
 import ./geometry { Point, Turn, Wall, turn }
+import ./cover { walls_round }
 import ./lineup { Lineup }
-import ./shape { enclose_the_same, tidying_keeps_the_shape, without_repeats }
+import ./shape { enclose_the_same, is_tidied, tidying_keeps_the_shape, without_repeats }
 
 // Why an outline isn't a room.
 pub type Problem =
@@ -71,7 +72,10 @@ pub fn Room.new(outline: [Point]) -> Room fails Problem {
   }
 
   claim if succeeds { enclose_the_same(result.corners, outline) }
-  claim if succeeds { result.corners.size <= outline.size }
+  claim if succeeds {
+    result.corners.size <= outline.size and result.pillars.is_empty()
+  }
+
   claim (fails :too_few_corners) == (given.size < 3)
 
   outer = Ring.of(outline, :left) else fail Problem.too_few_corners
@@ -81,8 +85,30 @@ pub fn Room.new(outline: [Point]) -> Room fails Problem {
 // Each pillar is solid, and is given just like the outline.
 pub fn Room.with_pillars(outline: [Point], pillars: [List<Point>]) -> Room
     fails Problem | PillarProblem {
+  // The room has the caller's outline, and the caller's pillars in the caller's order.
+  claim if succeeds { is_tidied(result.corners, outline) }
+  claim if succeeds {
+    result.pillars.size == pillars.size
+      and every i, pillar in pillars { is_tidied(result.pillars[i], pillar) }
+  }
+
+  // Too few corners are refused before anything else, and the first polygon with that fault is
+  // named.
+  claim (fails Problem.too_few_corners) == (without_repeats(outline).size < 3)
+  claim every index, pillar in pillars {
+    (fails PillarProblem.pillar_has_too_few_corners(index))
+      == (without_repeats(outline).size >= 3
+        and without_repeats(pillar).size < 3
+        and every earlier in pillars[..index] { without_repeats(earlier).size >= 3 })
+  }
+
   var rings: List<Ring> = [Ring.of(outline, :left) else fail Problem.too_few_corners]
   for index, pillar in pillars {
+    invariant rings.size == index + 1 and is_tidied(rings[0].corners, outline)
+    invariant every i in 0..index {
+      is_tidied(rings[i + 1].corners, pillars[i]) and without_repeats(pillars[i]).size >= 3
+    }
+
     rings.push(Ring.of(pillar, :right) else fail PillarProblem.pillar_has_too_few_corners(index))
   }
 
@@ -99,6 +125,9 @@ data Ring { corners: List<Point>, is_reversed: Bool }
 
 // Drops the repeats, and has the corners go round the given way. Returns none if too few are left.
 fn Ring.of(given: [Point], way_round: Turn) -> Ring? {
+  claim (result is none) == (without_repeats(given).size < 3)
+  claim if result is some(ring) { is_tidied(ring.corners, given) }
+
   var corners = copy given
   corners.dedup()
   if corners.size > 1 and corners[0] == corners[corners.size - 1] { corners.pop() }
@@ -112,6 +141,11 @@ fn Ring.of(given: [Point], way_round: Turn) -> Ring? {
 
 // The first ring is the outline. This only checks that no walls meet.
 fn Room.of_rings(rings: [Ring]) -> Room fails Problem {
+  claim never fails :too_few_corners
+  claim if succeeds {
+    result.corners == rings[0].corners and result.pillars == rings[1..].map(ring => ring.corners)
+  }
+
   var boundary = Boundary()
   for ring in rings { boundary.add_ring(ring.corners) }
   stops = sweep(boundary) catch clash {
@@ -149,15 +183,18 @@ fn Room.first_pillar_out_of_place(self) -> Int? {
 }
 
 // The outline's corners, and then each pillar's, as the boundary numbers them.
-internal fn Room.all_corners(self) -> List<Point> { @corners + @pillars.flat_map(pillar => pillar) }
+internal spec fn Room.all_corners(self) -> [Point] {
+  @corners + @pillars.flat_map(pillar => pillar)
+}
 
 // With n corners in all and h pillars, it's (n + 2h) / 3.
 internal fn Room.most_lamps(self) -> Int {
-  (@corners.size + @pillars.sum(pillar => pillar.size) + 2 * @pillars.size) / 3
+  (@corners.size + @pillars.sum(pillar => pillar.size + 2)) / 3
 }
 
 // The outline's walls, and then each pillar's. Each has the floor on its left.
 pub fn Room.walls(self) -> List<Wall> {
+  claim result == walls_round(@corners) + @pillars.flat_map(pillar => walls_round(pillar))
   claim if @pillars.is_empty() { result.size == @corners.size }
   claim result.size >= @corners.size and every i, found in result[..@corners.size] {
     found.from == @corners[i] and found.to == @corners[(i + 1) % @corners.size]
@@ -167,6 +204,8 @@ pub fn Room.walls(self) -> List<Wall> {
 }
 
 fn walls_of(ring: [Point]) -> List<Wall> {
+  claim result == walls_round(ring)
+
   List.filled_by(ring.size, i => Wall {
     from: ring[i],
     to: ring[if i + 1 == ring.size { 0 } else { i + 1 }],

@@ -16,6 +16,12 @@ pub spec fn enclose_the_same(corners: [Point], outline: [Point]) -> Bool {
   }
 }
 
+// The corners are those that were given, without repeats, and in that order or its reverse.
+pub spec fn is_tidied(corners: [Point], given: [Point]) -> Bool {
+  (corners == without_repeats(given) or corners == without_repeats(given).reversed())
+    and enclose_the_same(corners, given)
+}
+
 pub proof fn tidying_keeps_the_shape(outline: [Point]) {
   claim enclose_the_same(without_repeats(outline), outline)
   claim enclose_the_same(without_repeats(outline).reversed(), outline)
@@ -77,6 +83,6 @@ proof fn starting_earlier(start: Point, path: [Point], end: Point, place: Place)
   if path.last() is some(last) { starting_earlier(start, path[..path.size - 1], last, place) }
 }
 
-proof fn crossing_backward(from: Point, to: Point, place: Place) {
+pub proof fn crossing_backward(from: Point, to: Point, place: Place) {
   claim crossing(to, from, place) == -crossing(from, to, place)
 }

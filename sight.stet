@@ -58,6 +58,7 @@ pub fn cells_seen_from(mesh: Mesh, lamp: Int) -> List<Int> {
 // it.
 pub fn is_seen_from(mesh: Mesh, lamp: Int, cell: Int) -> Bool {
   claim if result { sees_cell(mesh, lamp, cell) }
+  claim every own in mesh.fans[lamp] { sees_cell(mesh, lamp, own) }
 
   var beams = first_beams(mesh, lamp)
   if mesh.fans[lamp].has(cell) { return true }

@@ -105,8 +105,19 @@ pub fn thin_out_by_cell(room: Room, mesh: Mesh, proposed: [Int]) -> Choice {
       panic("a lamp sees the cells proposed for it")
     }
 
-    for cell in share.cells { owners[cell] = owners[cell] else corners.size }
-    for cell in mesh.fans[share.lamp] { owners[cell] = corners.size }
+    for cell in share.cells {
+      invariant are_fit_owners(mesh, corners + [share.lamp], owners)
+
+      owners[cell] = owners[cell] else corners.size
+    }
+
+    // As above, a lamp keeps its own cells.
+    for cell in mesh.fans[share.lamp] {
+      invariant are_fit_owners(mesh, corners + [share.lamp], owners)
+
+      owners[cell] = corners.size
+    }
+
     corners.push(share.lamp)
   }
 
@@ -151,6 +162,15 @@ fn find_heirs(boundary: Boundary, mesh: Mesh, shares: [Share], place: Int) -> Li
 
 // It takes whichever is fewer: a beam for each cell, or all the beams that the pillars can make.
 fn sees_all(mesh: Mesh, share: Share, pillar_count: Size) -> Bool {
+  require not share.cells.is_empty()
+  claim if result {
+    every cell in share.cells { sees_cell(mesh, share.lamp, cell) }
+  }
+
+  claim if result {
+    every cell in mesh.fans[share.lamp] { sees_cell(mesh, share.lamp, cell) }
+  }
+
   if share.cells.size <= pillar_count {
     return share.cells.all(cell => is_seen_from(mesh, share.lamp, cell))
   }

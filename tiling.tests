@@ -51,7 +51,7 @@ test "any clear line between two corners can become a side" (seed: Int) {
   var rng = random.new(seed)
   floor = random_floor(edit rng)
   room = Room.with_pillars(floor.outline, floor.pillars)
-  corners = room.all_corners()
+  corners = room.boundary.corners
   var tiling = Tiling(room)
   for _ in 0..60 {
     (from, to) = (rng.below(corners.size), rng.below(corners.size))
