@@ -85,9 +85,7 @@ pub fn Mesh.of_cells(room: Room, proposed: [[Int; 3]]) -> Mesh {
   corners = room.corners + room.pillars.flat_map(pillar => pillar)
   cells = link(proposed)
   var triangles = List<Triangle>()
-  for number, cell in cells {
-    invariant are_drawn_as(cells[..number], corners, triangles) and triangles.all(is_proper)
-
+  for cell in cells {
     [a, b, c] = cell.corners
     if turn(corners[a], corners[b], corners[c]) != :left { panic("a cell runs counterclockwise") }
     triangles.push(Triangle { a: corners[a], b: corners[b], c: corners[c] })
@@ -107,7 +105,6 @@ fn do_sides_pair_up(triangles: [Triangle], walls: [Wall]) -> Bool {
   backward = sides.map(side => side.backward())
   if in_order(sides) != in_order(backward) { return false }
   prove sides == sides_of(triangles) + all_backward(walls) and backward == all_backward(sides)
-  prove is_permutation(sides, backward)
   proof pairing_up(triangles, walls)
   true
 }

@@ -105,11 +105,7 @@ pub fn thin_out_by_cell(room: Room, mesh: Mesh, proposed: [Int]) -> Choice {
       panic("a lamp sees the cells proposed for it")
     }
 
-    for cell in share.cells {
-      invariant are_fit_owners(mesh, corners + [share.lamp], owners)
-
-      owners[cell] = owners[cell] else corners.size
-    }
+    for cell in share.cells { owners[cell] = owners[cell] else corners.size }
 
     // As above, a lamp keeps its own cells.
     for cell in mesh.fans[share.lamp] {

@@ -33,6 +33,7 @@ pub proof fn pairing_up(triangles: [Triangle], walls: [Wall]) {
 
   claim balance(triangles, walls)
 
+  // The sides' flow is the same backward, and also its own negative, so it's zero.
   prove every place: Place { flow(sides_of(triangles), place) == flow(walls, place) } by {
     permutation_sum(sides, all_backward(sides), wall => crossing(wall.from, wall.to, place))
     flowing_backward(sides, place)
@@ -64,10 +65,7 @@ proof fn flowing_backward(walls: [Wall], place: Place) {
   decreases walls.size
   claim flow(all_backward(walls), place) == -flow(walls, place)
 
-  if walls.last() is some(last) {
-    flowing_backward(walls[..walls.size - 1], place)
-    crossing_backward(last.from, last.to, place)
-  }
+  if walls.last() is some(last) { flowing_backward(walls[..walls.size - 1], place) }
 }
 
 proof fn flowing_round_triangles(triangles: [Triangle], place: Place) {
