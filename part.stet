@@ -1,7 +1,8 @@
 // Cuts what a lamp lights out of a part of a room, and joins parts up again.
 //
-// No coordinates are needed. A room has no holes, so a lamp that sees all the corners of a part
-// sees all of it, and the order of the corners says which parts lie beyond which cuts.
+// No coordinates are needed. This is only for rooms without pillars, so a lamp that sees all the
+// corners of a part sees all of it, and the order of the corners says which parts lie beyond which
+// cuts.
 
 import ./sight { View }
 

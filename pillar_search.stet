@@ -58,19 +58,20 @@ pub fn light_tiling(room: Room) -> Tiling {
   var best = Draft { tiling }, other = Draft { tiling }
   if not search.light(edit best, cells, Attempt { toll: low_toll, most_lamps: mesh.corners.size }) {
     search.light_hastily(edit best.tiling, cells)
-  } else if search.light(edit other, cells, Attempt {
-    toll: high_toll,
-    most_lamps: best.lamps.size,
-  }) {
-    best = other
+    return best.tiling
   }
+
+  again = Attempt { toll: high_toll, most_lamps: best.lamps.size }
+  if search.light(edit other, cells, again) { best = other }
 
   var fruitless = 0
   while best.lamps.size > 2
       and fruitless < patience * best.lamps.size
       and not search.survey.is_spent() {
     before = best.lamps.size
-    if search.replace_group(best) is some(draft) { best = draft }
+
+    // It works on a copy, since most groups can't be replaced.
+    if search.replace_group(copy best) is some(draft) { best = draft }
     fruitless = if best.lamps.size < before { 0 } else { fruitless + 1 }
   }
 

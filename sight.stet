@@ -77,7 +77,7 @@ fn Beam.takes_in(self, mesh: Mesh, lamp: Int, corner: Int) -> Bool {
     and turn(mesh.corners[lamp], mesh.corners[@left], mesh.corners[corner]) != :left
 }
 
-// Most ways are blocked within this many cells.
+// A way that's blocked is usually blocked within this many cells.
 const short_way = 6
 
 // The same answer, found by going from the cell toward the lamp. It isn't proved, but it's much
