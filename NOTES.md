@@ -2,8 +2,9 @@
 
 ## Open questions about the spec
 - How many is "a few" when a room has many finely drawn pillars? The search has a fixed budget, to
-  keep well within 10 seconds, so twelve round pillars get 9 lamps with 16 walls each, and 15 to 19
-  with 800. Five times the work, which takes about 8 seconds, gives 12 to 15. I kept the margin on time.
+  keep well within 10 seconds, so twelve round pillars get 8 or 9 lamps with 16 walls each, and 15
+  to 19 with 800. Five times the work, which takes about 8 seconds, gives 12 to 15. I kept the
+  margin on time.
 
 ## Rules that must always hold
 1. No part of a triangle is hidden from the lamp that it's assigned to, by a wall or by a pillar.
