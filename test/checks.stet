@@ -1,6 +1,9 @@
 // Slow and obvious checks on the lamps of a large room, for the scripts.
 
 import lamps { Lamp, Point, Room, Triangle }
+import ./floors { Layout }
+
+const time_limit = 10s
 
 // Every line of sight is checked up to this many corners, and an even sample beyond it.
 const fully_checked_size = 10_000
@@ -112,4 +115,20 @@ pub fn check_none_is_needless(room: Room) {
       panic("a lamp could be removed")
     }
   }
+}
+
+// Lights a room that has pillars, limits its lamps and its time, and checks the answer.
+pub fn try_layout(name: Str, layout: Layout, most: Int) {
+  start = Clock.monotonic()
+  room = layout.room()
+  placed = lamps.place(room)
+  taken = Clock.monotonic() - start
+  Console.print("{name}: {room.walls().size} corners, {placed.size} lamps in {taken}")
+  if placed.size > most {
+    panic("the room got {placed.size} lamps, which is over {most}")
+  }
+
+  if taken > time_limit { panic("the room took {taken}, which is over {time_limit}") }
+  if lamps.single_lamp_region(room) is not none { panic("the room has a region") }
+  check_lamps(room, placed)
 }
