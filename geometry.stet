@@ -34,8 +34,8 @@ pub inline fn turn_between(first: Wall, second: Wall) -> Turn {
       and first.to.y.checked_sub(first.from.y) is some(first_y)
       and second.to.x.checked_sub(second.from.x) is some(second_x)
       and second.to.y.checked_sub(second.from.y) is some(second_y) {
-    leftward = i128(first_x) * second_y
-    rightward = i128(first_y) * second_x
+    leftward = product(first_x, second_y)
+    rightward = product(first_y, second_x)
     return if leftward > rightward {
       :left
     } else if leftward < rightward {
@@ -46,6 +46,15 @@ pub inline fn turn_between(first: Wall, second: Wall) -> Turn {
   }
 
   turn_between_long(first, second)
+}
+
+// It never wraps, as the claim says. With `*`, a build that isn't optimized would spend a third of
+// its time testing that.
+inline fn product(a: Int, b: Int) -> i128 {
+  claim result == a * b
+
+  prove -(1 << 126) <= a * b <= 1 << 126
+  i128(a) *% i128(b)
 }
 
 const digit: i128 = 1 << 32
