@@ -53,6 +53,7 @@ pub inline fn turn_between(first: Wall, second: Wall) -> Turn {
 inline fn product(a: Int, b: Int) -> i128 {
   claim result == a * b
 
+  // No Int is further than 2^63 from zero.
   prove -(1 << 126) <= a * b <= 1 << 126
   i128(a) *% i128(b)
 }
