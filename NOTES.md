@@ -1,11 +1,5 @@
 # Notes
 
-## Open questions about the spec
-- How many is "a few" when a room has many finely drawn pillars? The search has a fixed budget, to
-  keep well within 10 seconds, so twelve round pillars get 8 or 9 lamps with 16 walls each, and 15
-  to 19 with 800. Five times the work, which takes about 8 seconds, gives 12 to 15. I kept the
-  margin on time.
-
 ## Rules that must always hold
 1. No part of a triangle is hidden from the lamp that it's assigned to, by a wall or by a pillar.
    One lamp has to see all of it, and lamps don't share one.
@@ -20,18 +14,22 @@
 7. Every simple polygon gets an answer, with any pillars that stand apart on its floor. Walls that
    touch or cross are refused, whoever's they are, and so is a pillar that's outside the outline or
    inside another pillar.
+8. Of the lamps that see all of a triangle, the nearest gets it, by exact distances, however large
+   the coordinates are. No lamp is moved, added or lost for that, and no triangle is recut.
 
 ## Other rules
 - Rule 3 is only a ceiling. A room with curved walls or round pillars gets a few lamps: the count
-  follows its shape, and not how finely it's drawn or which way it faces.
+  follows its shape, and not how finely it's drawn or which way it faces. But with many finely drawn
+  pillars, the margin on time comes first, so there the count may rise with fineness, or differ by
+  facing, as README.md says.
 - A room of up to 10,000 corners in all, with up to 500 pillars, is answered within 10 seconds.
   Larger ones may take quadratic time, but those without pillars in README.md's table take at most
   about twice as long as SPEC.md's method alone.
 - The single lamp goes to the first of `room.corners` that will do. If none will, it goes to the
   middle of the region: halfway from left to right, and there halfway up. That's rounded to whole
   coordinates, with ties to even, when the rounded point is in the region too.
-- A lamp keeps the triangles at its own corner. Where several lamps stand at corners of one
-  triangle, any one of those may have it. Any other triangle goes to some lamp that sees all of it,
-  which needn't be the nearest.
+- A lamp's distance from a triangle is the straight distance to the triangle's farthest corner. Of
+  lamps that are equally near, the one with the smaller x gets it, and then the one with the smaller
+  y. Standing at one of the triangle's corners counts for nothing more.
 - If walls meet in several places, the refusal names just one pair of them.
 - A pillar that's inside another is out of place even if that other one surrounds the whole outline.
