@@ -1,7 +1,9 @@
-// Removes the lamps whose triangles others can cover.
+// Removes the lamps whose triangles others can cover, and gives each triangle to the nearest of the
+// rest that sees all of it.
 
 import ./boundary { Boundary }
 import ./mesh { Mesh }
+import ./nearness { Bid }
 import ./room { Room }
 import ./sight { cells_seen_from, has_clear_way, is_seen_from, sees_cell }
 
@@ -67,6 +69,7 @@ fn drop_needless(mesh: Mesh, switched_on: [Int], take lamp_counts: List<Int>) ->
   // Later lamps may have made an earlier one needless. A lamp that's needed stays so as others go,
   // so one pass is enough.
   var corners = List<Int>(), owners = List<Int?>.filled(mesh.cells.size, none)
+  var bids = List<Bid?>.filled(mesh.cells.size, none)  // The best so far for each cell.
   for corner in reverse switched_on {
     invariant are_fit_owners(mesh, corners, owners)
 
@@ -76,12 +79,12 @@ fn drop_needless(mesh: Mesh, switched_on: [Int], take lamp_counts: List<Int>) ->
       continue
     }
 
-    for cell in seen { owners[cell] = owners[cell] else corners.size }
-
-    // A lamp keeps its own cells, unless another lamp at one of their corners takes them.
-    for cell in mesh.fans[corner] {
+    for cell in seen {
       invariant are_fit_owners(mesh, corners + [corner], owners)
 
+      bid = Bid(mesh.corners[corner], mesh.triangles[cell])
+      if bids[cell] is some(best) and not bid.beats(best) { continue }
+      bids[cell] = bid
       owners[cell] = corners.size
     }
 
@@ -107,7 +110,7 @@ pub fn thin_out_by_cell(room: Room, mesh: Mesh, proposed: [Int]) -> Choice {
 
     for cell in share.cells { owners[cell] = owners[cell] else corners.size }
 
-    // As above, a lamp keeps its own cells.
+    // A lamp keeps its own cells.
     for cell in mesh.fans[share.lamp] {
       invariant are_fit_owners(mesh, corners + [share.lamp], owners)
 

@@ -1,7 +1,8 @@
 import lamps { Lamp, Point, Room, Triangle, place, triangulate }
 import random
+import ./nearest { expect_nearest_lamps }
 import ./outlines { at, comb, each_tiny_outline, pinwheel, points, random_outline, random_star }
-import ./plain
+import ./plain { Floor }
 
 fn lights(outline: [Point], lamp: Lamp, triangle: Triangle) -> Bool {
   plain.sees_all(outline, plain.place_of(lamp.position), [triangle.a, triangle.b, triangle.c])
@@ -32,13 +33,7 @@ pub fn expect_good_lamps(outline: [Point]) {
     )
   }
 
-  // A triangle with a lamp at one of its corners belongs to that lamp, or to another such.
-  for lamp in placed {
-    for triangle in lamp.triangles {
-      at_corners = placed.filter(other => stands_at_corner(other, triangle))
-      expect at_corners.is_empty() or at_corners.has(lamp)
-    }
-  }
+  if placed.size > 1 { expect_nearest_lamps(Floor { outline }, placed) }
 
   // No lamp could be removed.
   for lamp in placed {

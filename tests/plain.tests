@@ -113,6 +113,20 @@ pub fn Floor.lights(self, lamp: Point, triangle: Triangle) -> Bool {
     .all(side => @sees(lamp, side.from) and not @has_pillar_within(lamp, side.from, side.to))
 }
 
+// Of these lamps, the nearest that lights the triangle. A tie goes by x, and then by y.
+pub fn Floor.nearest_lamp(self, lamps: [Point], triangle: Triangle) -> Point? {
+  lamps
+    .sorted_by(lamp => (squared_reach(lamp, triangle), lamp.x, lamp.y))
+    .first_where(lamp => @lights(lamp, triangle))
+}
+
+fn squared_reach(lamp: Point, triangle: Triangle) -> Int {
+  [triangle.a, triangle.b, triangle.c]
+      .map(corner => (corner.x - lamp.x).pow(2) + (corner.y - lamp.y).pow(2))
+      .max()
+    else panic("a triangle has corners")
+}
+
 // Whether one of `near`'s sides has all of `far` beyond it.
 fn fences_off(near: Triangle, far: Triangle) -> Bool {
   walls([near.a, near.b, near.c]).any(side => {
