@@ -21,11 +21,19 @@ pub spec fn is_nearer(lamp: Point, other: Point, triangle: Triangle) -> Bool {
     < (squared_reach(other, triangle), other.x, other.y)
 }
 
+spec fn is_in_box(point: Point, low: Point, high: Point) -> Bool {
+  low.x <= point.x <= high.x and low.y <= point.y <= high.y
+}
+
 // A lamp's bid for a triangle. The lowest wins.
 pub type Bid { reach: Square, lamp: Point }
 
 pub spec fn Bid.is_from(self, lamp: Point, triangle: Triangle) -> Bool {
   @lamp == lamp and @reach.stands_for(squared_reach(lamp, triangle))
+}
+
+spec fn Bid.is_at_most(self, lamp: Point, triangle: Triangle) -> Bool {
+  @reach.value() <= squared_reach(lamp, triangle) and @lamp <= lamp
 }
 
 pub inline fn Bid.new(lamp: Point, triangle: Triangle) -> Bid {
@@ -35,6 +43,19 @@ pub inline fn Bid.new(lamp: Point, triangle: Triangle) -> Bid {
     .larger(Square.between(lamp, triangle.b))
     .larger(Square.between(lamp, triangle.c))
   Bid { reach, lamp }
+}
+
+// No lamp in the box between these two corners has a better bid than this.
+pub inline fn Bid.best_within(low: Point, high: Point, triangle: Triangle) -> Bid {
+  claim if low == high { result.is_from(low, triangle) }
+  claim every lamp: Point {
+    if is_in_box(lamp, low, high) { result.is_at_most(lamp, triangle) }
+  }
+
+  reach = Square.to_box(triangle.a, low, high)
+    .larger(Square.to_box(triangle.b, low, high))
+    .larger(Square.to_box(triangle.c, low, high))
+  Bid { reach, lamp: low }
 }
 
 pub inline fn Bid.beats(self, other: Bid) -> Bool {
@@ -51,9 +72,9 @@ pub inline fn Bid.beats(self, other: Bid) -> Bool {
 // i128, and what's left over.
 data Square { quarter: i128, rest: Int }
 
-spec fn Square.stands_for(self, number: Int) -> Bool {
-  4 * @quarter + @rest == number and 0 <= @rest < 4
-}
+spec fn Square.value(self) -> Int { 4 * @quarter + @rest }
+
+spec fn Square.stands_for(self, number: Int) -> Bool { @value() == number and 0 <= @rest < 4 }
 
 inline fn Square.between(from: Point, to: Point) -> Square {
   claim result.stands_for(squared_distance(from, to))
@@ -61,6 +82,31 @@ inline fn Square.between(from: Point, to: Point) -> Square {
   run = Square.along(from.x, to.x)
   rise = Square.along(from.y, to.y)
   Square { quarter: run.quarter + rise.quarter, rest: run.rest + rise.rest }
+}
+
+inline fn Square.to_box(from: Point, low: Point, high: Point) -> Square {
+  claim 0 <= result.rest < 4
+  claim if low == high { result.value() == squared_distance(from, low) }
+  claim every point: Point {
+    if is_in_box(point, low, high) { result.value() <= squared_distance(from, point) }
+  }
+
+  closest = Point { x: from.x.clamp(low.x, high.x), y: from.y.clamp(low.y, high.y) }
+  prove every point: Point {
+    if is_in_box(point, low, high) {
+      squared_distance(from, closest) <= squared_distance(from, point)
+    }
+  } by {
+    squaring(closest.x - from.x, point.x - from.x)
+    squaring(closest.y - from.y, point.y - from.y)
+  }
+
+  Square.between(from, closest)
+}
+
+proof fn squaring(near: Int, far: Int) {
+  require 0 <= near <= far or far <= near <= 0
+  claim near * near <= far * far
 }
 
 // The square of 2h + r is 4h(h + r) + r, if r is 0 or 1.

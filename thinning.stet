@@ -2,6 +2,7 @@
 // rest that sees all of it.
 
 import ./boundary { Boundary }
+import ./cluster { Cluster }
 import ./mesh { Mesh }
 import ./nearness { Bid }
 import ./room { Room }
@@ -101,22 +102,15 @@ pub fn thin_out_by_cell(room: Room, mesh: Mesh, proposed: [Int]) -> Choice {
   claim is_fit(mesh, result)
 
   var corners = List<Int>(), owners = List<Int?>.filled(mesh.cells.size, none)
-  for share in pass_on_needless(room.boundary, mesh, proposed) {
+  needed = pass_on_needless(room.boundary, mesh, proposed)
+  for share in pass_to_nearest(room.boundary, mesh, needed) {
     invariant are_fit_owners(mesh, corners, owners)
 
     if not sees_all(mesh, share, room.pillars.size) {
       panic("a lamp sees the cells proposed for it")
     }
 
-    for cell in share.cells { owners[cell] = owners[cell] else corners.size }
-
-    // A lamp keeps its own cells.
-    for cell in mesh.fans[share.lamp] {
-      invariant are_fit_owners(mesh, corners + [share.lamp], owners)
-
-      owners[cell] = corners.size
-    }
-
+    for cell in share.cells { owners[cell] = corners.size }
     corners.push(share.lamp)
   }
 
@@ -159,15 +153,29 @@ fn find_heirs(boundary: Boundary, mesh: Mesh, shares: [Share], place: Int) -> Li
   heirs
 }
 
+// The lamps keep their order. None is left without cells, if each has one that no other sees whole.
+fn pass_to_nearest(boundary: Boundary, mesh: Mesh, shares: [Share]) -> List<Share> {
+  lamps = shares.map(share => share.lamp)
+  cluster = Cluster(mesh.corners, lamps)
+  var by_lamp = Map.of(lamps, lamp => (lamp, List<Int>()))
+  for share in shares {
+    for cell in share.cells {
+      triangle = mesh.triangles[cell]
+      held = Bid(mesh.corners[share.lamp], triangle)
+      nearer = cluster.outbid(held, triangle, lamp => has_clear_way(boundary, mesh, cell, lamp))
+      edit cells = by_lamp.get(nearer else share.lamp) else panic("every lamp has a share")
+      cells.push(cell)
+    }
+  }
+
+  by_lamp.map((lamp, cells) => Share { lamp, cells })
+}
+
 // It takes whichever is fewer: a beam for each cell, or all the beams that the pillars can make.
 fn sees_all(mesh: Mesh, share: Share, pillar_count: Size) -> Bool {
   require not share.cells.is_empty()
   claim if result {
     every cell in share.cells { sees_cell(mesh, share.lamp, cell) }
-  }
-
-  claim if result {
-    every cell in mesh.fans[share.lamp] { sees_cell(mesh, share.lamp, cell) }
   }
 
   if share.cells.size <= pillar_count {

@@ -8,10 +8,6 @@ fn lights(outline: [Point], lamp: Lamp, triangle: Triangle) -> Bool {
   plain.sees_all(outline, plain.place_of(lamp.position), [triangle.a, triangle.b, triangle.c])
 }
 
-pub fn stands_at_corner(lamp: Lamp, triangle: Triangle) -> Bool {
-  lamp.position.to_point() is some(point) and [triangle.a, triangle.b, triangle.c].has(point)
-}
-
 pub fn expect_good_lamps(outline: [Point]) {
   placed = place(Room(outline))
   expect placed.all(lamp => lamp.triangles.all(triangle => lights(outline, lamp, triangle)))

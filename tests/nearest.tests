@@ -116,6 +116,22 @@ test "in a huge room, a lamp that's nearer by less than one unit wins" {
   })
 }
 
+test "it's the same with a pillar" {
+  shares = [
+    Share { lamp: (7, 9), triangles: ["3,6 3,5 7,9", "0,9 3,6 7,9"] },
+    Share {
+      lamp: (2, 4),
+      triangles: ["3,5 0,0 7,0", "3,5 7,0 7,9", "0,9 0,0 2,4", "2,4 0,0 3,5", "0,9 2,4 3,6"],
+    },
+  ]
+
+  expect_shares(
+    Room.with_pillars(parse("0,0 7,0 7,9 0,9"), [parse("2,4 3,5 3,6")]),
+    shares,
+    unmoved,
+  )
+}
+
 test "an L keeps its single lamp, its triangles' order and its region" {
   room = Room(parse("0,0 6,0 6,2 2,2 2,6 0,6"))
   [lamp] = place(room) else panic("an L gets one lamp")

@@ -4,7 +4,7 @@ import lamps { Lamp, Point, Room, Triangle, place, single_lamp_region, triangula
 import random
 import ../test/floors { Layout, car_park, colonnade, ring, round_pillar }
 import ../test/shapes { box, orientations }
-import ./lamps as lit { stands_at_corner }
+import ./nearest { expect_nearest_lamps }
 import ./outlines { at, each_tiny_outline, points, random_floor, random_outline, random_star }
 import ./plain { Floor }
 
@@ -22,18 +22,14 @@ pub fn expect_good_lamps(floor: Floor, placed: [Lamp]) {
 
   for lamp in placed {
     expect lamp.position.to_point() is some(point) and corners.has(point)
-    for triangle in lamp.triangles {
-      expect lights(floor, lamp, triangle)
-
-      // A triangle with a lamp at one of its corners belongs to that lamp, or to another such.
-      at_corners = placed.filter(other => stands_at_corner(other, triangle))
-      expect at_corners.is_empty() or at_corners.has(lamp)
-    }
+    for triangle in lamp.triangles { expect lights(floor, lamp, triangle) }
 
     // No lamp could be removed.
     others = placed.filter(other => other != lamp)
     expect lamp.triangles.any(triangle => not others.any(other => lights(floor, other, triangle)))
   }
+
+  expect_nearest_lamps(floor, placed)
 }
 
 // Returns the lamps, once they've been checked.
