@@ -2,7 +2,7 @@
 
 import bitset { BitSet }
 import ./boundary { Boundary }
-import ./geometry { Point, Triangle, turn }
+import ./geometry { Point, Triangle, Wall, turn }
 import ./mesh { Cell, Mesh, has_side }
 import ./proofs/beams {
   Wedge, filling, leaving_on_the_left, leaving_on_the_right, starting_out, turned, turning,
@@ -82,7 +82,16 @@ const short_way = 6
 
 // The same answer, found by going from the cell toward the lamp. It isn't proved, but it's much
 // quicker to say no, since what hides a cell from most lamps is usually close to it.
-pub fn has_clear_way(boundary: Boundary, mesh: Mesh, cell: Int, lamp: Int) -> Bool {
+//
+// What blocks one long way often blocks the next. So `suspect` is a wall that's tried before going
+// far, and it's set to whichever wall ends a long way. It only affects the time.
+pub fn has_clear_way(
+  boundary: Boundary,
+  mesh: Mesh,
+  cell: Int,
+  lamp: Int,
+  edit suspect: Int,
+) -> Bool {
   var here = mesh.cells[cell]
   if here.corners.has(lamp) { return true }
 
@@ -106,8 +115,10 @@ pub fn has_clear_way(boundary: Boundary, mesh: Mesh, cell: Int, lamp: Int) -> Bo
   while here.neighbors[side] is some(nearer) {
     // A lamp that faces away would only be found out at the end of the way, which may be long.
     steps += 1
-    if steps == short_way and not (boundary.faces(lamp, left) and boundary.faces(lamp, right)) {
-      return false
+    if steps == short_way {
+      if not (boundary.faces(lamp, left) and boundary.faces(lamp, right)) { return false }
+      light = Triangle { a: source, b: right, c: left }
+      if cuts_into(boundary.wall(suspect), light) { return false }
     }
 
     entrance = place_in(mesh.cells[nearer], here.corners[(side + 1) % 3])
@@ -119,11 +130,22 @@ pub fn has_clear_way(boundary: Boundary, mesh: Mesh, cell: Int, lamp: Int) -> Bo
     } else if turn(source, left, mesh.corners[far]) != :right {
       side = (entrance + 2) % 3
     } else {
+      if steps > short_way { suspect = far }
       return false
     }
   }
 
+  if steps > short_way { suspect = here.corners[side] }
   false
+}
+
+// Whether some of a wall is inside a triangle, and not just on its edge.
+fn cuts_into(wall: Wall, triangle: Triangle) -> Bool {
+  Triangle { a, b, c } = triangle
+  turns = [turn(wall.from, wall.to, a), turn(wall.from, wall.to, b), turn(wall.from, wall.to, c)]
+  turns.has(:left) and turns.has(:right) and [(a, b), (b, c), (c, a)].all(((from, to)) => {
+    turn(from, to, wall.from) == :left or turn(from, to, wall.to) == :left
+  })
 }
 
 // The corners that a lamp lights, and its own. One that only a single ray could reach, between two

@@ -140,12 +140,12 @@ fn pass_on_needless(boundary: Boundary, mesh: Mesh, proposed: [Int]) -> List<Sha
 // For each cell of the share at this place, the place of another whose lamp sees it, if they all
 // have one.
 fn find_heirs(boundary: Boundary, mesh: Mesh, shares: [Share], place: Int) -> List<Int>? {
-  var heirs = List<Int>()
+  var heirs = List<Int>(), suspect = 0
   for cell in shares[place].cells {
     heirs.push(
       try shares.find_where(
         other => other.lamp != shares[place].lamp
-          and has_clear_way(boundary, mesh, cell, other.lamp)
+          and has_clear_way(boundary, mesh, cell, other.lamp, edit suspect)
       )
     )
   }
@@ -158,11 +158,15 @@ fn pass_to_nearest(boundary: Boundary, mesh: Mesh, shares: [Share]) -> List<Shar
   lamps = shares.map(share => share.lamp)
   cluster = Cluster(mesh.corners, lamps)
   var by_lamp = Map.of(lamps, lamp => (lamp, List<Int>()))
+  var suspects = List.filled(mesh.corners.size, 0)  // By corner, the wall that last hid its lamp.
   for share in shares {
     for cell in share.cells {
       triangle = mesh.triangles[cell]
       held = Bid(mesh.corners[share.lamp], triangle)
-      nearer = cluster.outbid(held, triangle, lamp => has_clear_way(boundary, mesh, cell, lamp))
+      nearer = cluster.outbid(held, triangle, lamp => {
+        has_clear_way(boundary, mesh, cell, lamp, edit suspects[lamp])
+      })
+
       edit cells = by_lamp.get(nearer else share.lamp) else panic("every lamp has a share")
       cells.push(cell)
     }

@@ -1,10 +1,10 @@
-// Rooms with 500 pillars have to be lit in good time.
+// Large rooms with up to 500 pillars have to be lit in good time.
 
 import lamps { Point }
 import random
 import ./checks { check_none_is_needless, try_layout }
 import ./floors { Layout, car_park, circle, colonnade }
-import ./shapes { at, sawblade }
+import ./shapes { at, on_circle, sawblade }
 
 // 500 tiny triangles, in a square that reaches this far from (0, 0). They hide almost nothing, but
 // split every lamp's light into hundreds of beams.
@@ -36,6 +36,26 @@ fn double_comb(teeth: Size) -> Layout {
   }
 }
 
+// A low dome over a row of deep teeth, with a thin screen between them. Each tooth needs a lamp,
+// which is near many of the dome's slivers, and hidden from them only at the end of a long way.
+fn screened_dome(walls: Size, teeth: Size) -> Layout {
+  radius = 1_000_000_000_000
+  var outline = List.filled_by(walls + 1, i => {
+    Point { x, y } = on_circle(radius, 0.5 * F64(i) / F64(walls))
+    at(x, y / 10)
+  })
+
+  reach = radius / 10 * 8
+  gap = 2 * reach / (teeth + 1)
+  for tooth in 0..teeth {
+    x = gap * tooth + gap / 2 - reach
+    outline.extend([at(x, 0), at(x + gap / 8, -2 * radius), at(x + gap / 4, 0)])
+  }
+
+  y = radius / 1_000
+  Layout { outline, pillars: [[at(-reach, y), at(reach - 1, y), at(-reach, y + 1)]] }
+}
+
 fn main() {
   // `check_lamps` counts the car park's 3,002 triangles.
   try_layout("car park", car_park(25, 20), 50)
@@ -43,6 +63,7 @@ fn main() {
   try_layout("rotunda", Layout { outline: circle(1e9, 8_500), pillars: specks(600_000_000) }, 200)
   try_layout("sawblade", Layout { outline: sawblade(8_500), pillars: specks(1 << 49) }, 2_500)
   try_layout("double comb", double_comb(1_416), 2_000)
+  try_layout("screened dome", screened_dome(5_000, 1_500), 1_600)
 
   for layout in [car_park(8, 6), colonnade(4, 3, 40), double_comb(30)] {
     check_none_is_needless(layout.room())
