@@ -8,6 +8,9 @@ const time_limit = 10s
 // Every line of sight is checked up to this many corners, and an even sample beyond it.
 const fully_checked_size = 10_000
 
+// Every nearer lamp is tried on an even sample of up to this many triangles.
+const nearest_sample_size = 200
+
 pub fn twice_area(a: Point, b: Point, c: Point) -> i128 {
   i128(b.x - a.x) * (c.y - a.y) - i128(b.y - a.y) * (c.x - a.x)
 }
@@ -90,6 +93,31 @@ fn check_sight(room: Room, placed: [Lamp]) {
   }
 }
 
+// A tie goes by x, and then by y.
+fn rank(lamp: Point, triangle: Triangle) -> (i128, Point) {
+  squares = [triangle.a, triangle.b, triangle.c].map(corner => {
+    i128(corner.x - lamp.x) * (corner.x - lamp.x) + i128(corner.y - lamp.y) * (corner.y - lamp.y)
+  })
+
+  (squares.max() else panic("a triangle has corners"), lamp)
+}
+
+fn check_nearest(room: Room, placed: [Lamp]) {
+  positions = placed.map(position_of)
+  stride = placed.sum(lamp => lamp.triangles.size).ceil_div(nearest_sample_size)
+  var count = 0
+  for number, lamp in placed {
+    for triangle in lamp.triangles {
+      count += 1
+      if count % stride != 0 { continue }
+      own = rank(positions[number], triangle)
+      if positions.any(other => rank(other, triangle) < own and lights(room, other, triangle)) {
+        panic("a nearer lamp sees the triangle")
+      }
+    }
+  }
+}
+
 pub fn check_lamps(room: Room, placed: [Lamp]) {
   outline = room.corners[..]
   var unlit: i128 = 0
@@ -103,6 +131,7 @@ pub fn check_lamps(room: Room, placed: [Lamp]) {
   if placed.sum(lamp => lamp.triangles.size) != size - 2 { panic("a triangle is missing") }
   if 3 * placed.size > size { panic("there are too many lamps") }
   check_sight(room, placed)
+  check_nearest(room, placed)
 }
 
 // This tries every other lamp on a lamp's triangles, so it's for smaller rooms.
