@@ -113,9 +113,9 @@ proof fn squaring(near: Int, far: Int) {
 inline fn Square.along(from: Int, to: Int) -> Square {
   claim result.stands_for((to - from) * (to - from)) and result.rest <= 1
 
-  gap = i128(max(from, to)) - min(from, to)
-  half = gap >> 1
-  Square { quarter: half *% (gap - half), rest: Int(gap & 1) }
+  gap = u64(i128(max(from, to)) - min(from, to))
+  half = gap / 2
+  Square { quarter: i128(half) *% i128(gap - half), rest: Int(gap % 2) }
 }
 
 inline fn Square.is_under(self, other: Square) -> Bool {
