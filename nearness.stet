@@ -92,6 +92,8 @@ inline fn Square.to_box(from: Point, low: Point, high: Point) -> Square {
   }
 
   closest = Point { x: from.x.clamp(low.x, high.x), y: from.y.clamp(low.y, high.y) }
+
+  // No other point of the box is closer along either axis.
   prove every point: Point {
     if is_in_box(point, low, high) {
       squared_distance(from, closest) <= squared_distance(from, point)
