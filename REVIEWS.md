@@ -57,3 +57,63 @@ README.md names both of these gaps. Each gives a user many needless lamps, with 
 - About 1,100 runs on curved, jagged, spiky and screened rooms, most of them near 10,000 corners, in
   several facings, for counts and times. About 200 of them got the exact check too.
 - The demo, with missing, malformed and extreme corners.
+
+## 2027-01-09, a second review, at 940f5e4
+One more bug was found, and it's about time too. No answer was wrong, and nothing panicked. The bug
+above still stands, and took 18 s on this review's machine.
+
+### Bug: since the rule of the nearest lamp, a room that took a second takes 11 to 39
+The room is a hall with 1,000 narrow bays near one end. A finely drawn partition runs along its
+other side, and leaves a narrow passage with a slightly rough wall. That's 9,995 corners and one
+pillar. Save this as tmp/room.py:
+
+```python
+import sys
+fine, scale = int(sys.argv[1]), int(sys.argv[2])
+W = 300_000_000
+o = [(0, 0)]
+for i in range(1000 * fine):
+    y = 270_000_000 + 24_000 // fine * i
+    o += [(0, y), (-200_000_000, y + 6_000 // fine), (0, y + 12_000 // fine)]
+o += [(0, W)]
+for i in range(1500 * fine):
+    y = W - 200_000 // fine * i
+    o += [(20_100_000, y), (20_100_001, y - 100_000 // fine)]
+o += [(20_100_000, 0)]
+p = [(20_000_000, 1_000 + 75_187 // fine * i) for i in range(3990 * fine + 1)]
+p += [(19_999_900, W // 2)]
+show = lambda ring: [f"{(-x - 80_000_000) * scale},{(W // 2 - y) * scale}" for x, y in ring]
+print(*show(o), "pillar", *show(p))
+```
+```sh
+stet build demo/main.stet -o tmp/demo
+time tmp/demo $(python3 tmp/room.py 1 1) > tmp/lamps.txt
+```
+
+| Arguments | Room | Now | Before the ticket, at 78dba14 |
+|-|-|-:|-:|
+| `1 1` | 9,995 corners | 11 s | 0.7 s |
+| `1 60000000000` | The same, stretched over most of Int's range | 39 s | 1.0 s |
+| `2 1` | 19,985 corners | 119 s | 1.2 s |
+
+- **The right answer** to the first two comes within 10 seconds. NOTES.md promises that for up to
+  10,000 corners and 500 pillars, and the ticket says that the limits on time stay. Larger rooms
+  "may take quadratic time", but here twice the corners take ten times as long.
+- **The program** took the times above on an idle machine, and a release build took the same for the
+  first two. Their 1,002 lamps and their triangles are right.
+- The first room takes from 0.5 to 11 s, by facing.
+- Unlike the bug above, this one came with the ticket. So time both rooms after mending either.
+
+### What was tried
+- 1.7 million random rooms on grids of up to about 70 by 70, crowded with ties and corners in line,
+  with and without pillars. They went through a program that got the package by `stet add`. A
+  separate exact program checked the cover and the ceiling, and for the 820,000 with several lamps,
+  the lines of sight, that each triangle has its nearest lamp, and that no lamp is needless.
+- 199,000 of those against 78dba14, for the ticket's "no lamp is moved, added or lost, and no
+  triangle is recut". All had the same lamps in the same order, and the same triangles.
+- About 80 shapes, nearly all with no pillar or just a few, drawn coarsely and with nearly 10,000
+  corners, in several facings: spirals, scalloped halls, curved halls with side rooms, and straight
+  walls with many corners. The counts stayed close. The widest gaps were 8 to 18 lamps with 30
+  square pillars, and 9 to 17 with 48, which belong to the first question for the owner above.
+- Halls of leaning spikes that span Int's range, with a pillar and without, which took up to 3 s.
+- Many hundreds of partitioned halls, for their times before and after the ticket.
