@@ -61,3 +61,31 @@ pub fn colonnade(columns: Size, rows: Size, walls: Size) -> Layout {
     ),
   }
 }
+
+// An hourglass whose walls are parabolas, with a row of square pillars across it. It's 40,000,000
+// long.
+pub data WaistedHall {
+  waist: Int = 2_000_000,   // Half of the narrowest width.
+  flare: Int = 10_000_000,  // How much farther out each wall is at the ends.
+  pillar_count: Size = 500,
+  pillar_percent: Int = 50,  // How much of the row is solid.
+  row_x: Int = 0,
+}
+
+// Its outline has 4 * size + 2 corners.
+pub fn WaistedHall.drawn(self, size: Size) -> Layout {
+  roof = List.filled_by(2 * size + 1, step => {
+    i = step - size
+    at((20_000_000 * i).floor_div(size), @waist + @flare * i * i / (size * size))
+  })
+
+  pitch = 2 * @waist / @pillar_count
+  width = pitch * @pillar_percent / 100
+  Layout {
+    outline: roof.map(corner => at(corner.x, -corner.y)) + roof.reversed(),
+    pillars: List.filled_by(
+      @pillar_count,
+      j => box(@row_x - width / 2, pitch * j + (pitch - width) / 2 - @waist, width, width),
+    ),
+  }
+}
