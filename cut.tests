@@ -2,6 +2,7 @@ import random
 import ./geometry { Triangle }
 import ./mesh { Mesh }
 import ./room { Room }
+import ./test/floors { WaistedHall }
 import ./test/shapes { box }
 import ./tests/outlines { random_floor }
 
@@ -53,5 +54,21 @@ test "a high toll leaves the cells as they are" (seed: Int) {
   expect Cut(tiling, lamp, Manner { toll: 1_000_000 }).make(edit tiling).is_empty()
   for cell, owner in tiling.owners {
     expect (owner == lamp) == floor.lights(tiling.corners[lamp], tiling.triangle(cell))
+  }
+}
+
+// The search's budget has to pay for thousands of cuts, or it leaves the room to far more lamps.
+test "a cut's work is in step with the cells, however many pillars split its light" (seed: Int) {
+  var rng = random.new(seed)
+  hall = WaistedHall {
+    pillar_count: rng.between(1, 100),
+    pillar_percent: rng.between(5, 60),
+    row_x: rng.between(0, 10_000_000),
+  }
+
+  tiling = Tiling(hall.drawn(rng.between(1, 100)).facings()[rng.below(8)].room())
+  for _ in 0..10 {
+    cut = Cut(tiling, rng.below(tiling.corners.size), Manner { toll: 0 })
+    expect cut.work <= 4 * tiling.owners.size
   }
 }

@@ -146,8 +146,9 @@ pub fn check_none_is_needless(room: Room) {
   }
 }
 
-// Lights a room that has pillars, limits its lamps and its time, and checks the answer.
-pub fn try_layout(name: Str, layout: Layout, most: Int) {
+// Lights a room that has pillars, limits its lamps and its time, and checks the answer. Returns how
+// many lamps it got.
+pub fn try_layout(name: Str, layout: Layout, most: Int) -> ignorable Int {
   start = Clock.monotonic()
   room = layout.room()
   placed = lamps.place(room)
@@ -160,4 +161,5 @@ pub fn try_layout(name: Str, layout: Layout, most: Int) {
   if taken > time_limit { panic("the room took {taken}, which is over {time_limit}") }
   if lamps.single_lamp_region(room) is not none { panic("the room has a region") }
   check_lamps(room, placed)
+  placed.size
 }

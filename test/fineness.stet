@@ -1,0 +1,27 @@
+// In halls of random proportions, drawing the outline finely mustn't make the count of lamps leap.
+// An argument sets the number of halls.
+
+import random
+import ./checks { try_layout }
+import ./floors { WaistedHall }
+
+fn main() {
+  count: Size = match Env.args() {
+    [given] => given.to_int() else panic("the argument is a number of halls")
+    else => 3
+  }
+
+  var rng = random.new(1)
+  for _ in 0..count {
+    hall = WaistedHall {
+      waist: rng.between(400_000, 4_000_000),
+      flare: rng.between(2_000_000, 12_000_000),
+      pillar_count: rng.between(300, 500),
+      pillar_percent: rng.between(10, 55),
+    }
+
+    coarse = try_layout("{hall}", hall.drawn(50).facings()[rng.below(8)], hall.pillar_count + 15)
+    fine = hall.drawn(rng.between(1_000, 1_990)).facings()[rng.below(8)]
+    try_layout("the same, finely drawn", fine, 2 * coarse + 5)
+  }
+}
