@@ -18,10 +18,12 @@
    the coordinates are. No lamp is moved, added or lost for that, and no triangle is recut.
 
 ## Other rules
-- Rule 3 is only a ceiling. A room with curved walls or round pillars gets a few lamps: the count
-  follows its shape, and not how finely it's drawn or which way it faces. But with many finely drawn
-  pillars, the margin on time comes first, so there the count may rise with fineness, or differ by
-  facing, as README.md says.
+- Rule 3 is only a ceiling. Up to 10,000 corners in all, a room with curved walls or round pillars
+  gets a few lamps: the count follows its shape, and may drift with how finely it's drawn or which
+  way it faces, but doesn't leap. That goes for up to 500 plain pillars too, however finely the
+  outline is drawn. But with many finely drawn pillars, the margin on time comes first, so there the
+  count may rise with fineness, or differ by facing, as README.md says. Above 10,000 corners, the
+  search may give up.
 - A room of up to 10,000 corners in all, with up to 500 pillars, is answered within 10 seconds.
   Larger ones may take quadratic time, but those without pillars in README.md's table take at most
   about twice as long as SPEC.md's method alone.

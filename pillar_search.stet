@@ -9,9 +9,8 @@
 import bitset { BitSet }
 import random
 import ./cut { Cut, Manner, patch_worth }
-import ./mesh { Mesh }
+import ./patches { find_patches }
 import ./room { Room }
-import ./survey { Survey }
 import ./tiling { Tiling }
 
 // Along a curve, a cut has to cross a side or two for each patch that it gains, which the low toll
@@ -32,6 +31,10 @@ const most_sights = 8
 // The search ends when this many groups for each lamp have been tried since it last saved one.
 const patience = 30
 
+// Work is counted rather than timed, so that a room gets the same answer on any machine. All of
+// these steps take about a second.
+const budget = 400_000_000
+
 // If the budget runs out while cells are dark, it goes on in haste, for this many steps per corner.
 const hasty_steps = 15_000
 const hasty = Manner { toll: low_toll, reach: 20 }
@@ -40,7 +43,11 @@ const hasty = Manner { toll: low_toll, reach: 20 }
 const first_tries = 300
 const later_tries = 6
 
-type Search { survey: Survey, rng: random.Rng }
+type Search {
+  views: List<BitSet?>,  // For each corner that's been looked from, the corners that it lights.
+  steps_left: Int,
+  rng: random.Rng,
+}
 
 data Draft { tiling: Tiling, lamps: List<Int> = [] }
 
@@ -51,12 +58,18 @@ pub fn light_tiling(room: Room) -> Tiling {
   var tiling = Tiling(room)
   cells = List.filled_by(tiling.owners.size, cell => cell)
   _ = tiling.shorten(cells, first_tries * cells.size)
-  mesh = Mesh.of_cells(room, tiling.cells())
+  corner_count = tiling.corners.size
 
   // The seed is fixed, so that a room always gets the same answer.
-  var search = Search { survey: Survey(mesh), rng: random.new(1) }
+  var search = Search {
+    views: List.filled(corner_count, none),
+    steps_left: budget,
+    rng: random.new(1),
+  }
+
   var best = Draft { tiling }, other = Draft { tiling }
-  if not search.light(edit best, cells, Attempt { toll: low_toll, most_lamps: mesh.corners.size }) {
+  if not search.light(edit best, cells, Attempt { toll: low_toll, most_lamps: corner_count }) {
+    search.steps_left += hasty_steps * corner_count
     search.light_hastily(edit best.tiling, cells)
     return best.tiling
   }
@@ -65,9 +78,7 @@ pub fn light_tiling(room: Room) -> Tiling {
   if search.light(edit other, cells, again) { best = other }
 
   var fruitless = 0
-  while best.lamps.size > 2
-      and fruitless < patience * best.lamps.size
-      and not search.survey.is_spent() {
+  while best.lamps.size > 2 and fruitless < patience * best.lamps.size and not search.is_spent() {
     before = best.lamps.size
 
     // It works on a copy, since most groups can't be replaced.
@@ -91,7 +102,7 @@ fn Search.replace_group(edit self, take draft: Draft) -> Draft? {
   for _ in 0..@rng.between(1, min(largest_group, draft.lamps.size)) {
     place = if dark.is_empty() { @rng.below(draft.lamps.size) } else { @pick_neighbor(draft, dark) }
     dark.append(draft.tiling.darken(draft.lamps.swap_remove(place)))
-    @survey.spend(3 * draft.tiling.owners.size)
+    @spend(3 * draft.tiling.owners.size)
   }
 
   @shorten(edit draft.tiling, dark)
@@ -112,7 +123,7 @@ fn Search.pick_neighbor(edit self, draft: Draft, cells: [Int]) -> Int {
   corner = @pick_corner(draft.tiling, cells)
   var places = List<Int>()
   for place, lamp in draft.lamps {
-    if @survey.view(lamp).corners.has(corner) { places.push(place) }
+    if @view(draft.tiling, lamp).has(corner) { places.push(place) }
   }
 
   @rng.choice(places) else @rng.below(draft.lamps.size)
@@ -126,10 +137,10 @@ fn Search.pick_corner(edit self, tiling: Tiling, cells: [Int]) -> Int {
 // Returns false if that takes too many lamps, or the budget runs out.
 fn Search.light(edit self, edit draft: Draft, take dark: List<Int>, attempt: Attempt) -> Bool {
   loop {
-    @survey.spend(dark.size)
+    @spend(dark.size)
     dark.retain(cell => draft.tiling.is_dark(cell))
     target = draft.tiling.cell(@rng.choice(dark) else return true)
-    if @survey.is_spent() { return false }
+    if @is_spent() { return false }
     if @cut_with_lamps(edit draft, BitSet.of(target.map(corner => Size(corner))), attempt.toll) {
       continue
     }
@@ -143,9 +154,8 @@ fn Search.light(edit self, edit draft: Draft, take dark: List<Int>, attempt: Att
 
     // The target's own corners can always cut something out.
     own = @cut(draft.tiling, target[@rng.below(3)], Manner { toll: attempt.toll })
-    cut = @improve_on(own, draft.tiling, @corners_that_see(target[0], sights))
+    cut = @improve_on(own, draft.tiling, @corners_that_see(draft.tiling, target[0], sights))
     @make(cut, edit draft.tiling)
-    @survey.look_from(cut.lamp)
     draft.lamps.push_unique(cut.lamp)
   }
 }
@@ -154,8 +164,8 @@ fn Search.light(edit self, edit draft: Draft, take dark: List<Int>, attempt: Att
 fn Search.cut_with_lamps(edit self, edit draft: Draft, corners: BitSet, toll: Int) -> Bool {
   var has_cut = false
   for lamp in draft.lamps {
-    @survey.spend(@survey.corner_count() / 64)
-    if @survey.view(lamp).corners.count_shared(corners) < 3 or @survey.is_spent() { continue }
+    @spend(@views.size / 64)
+    if @is_spent() or @view(draft.tiling, lamp).count_shared(corners) < 3 { continue }
     cut = @cut(draft.tiling, lamp, Manner { toll })
     @make(cut, edit draft.tiling)
     if cut.worth > 0 { has_cut = true }
@@ -165,13 +175,11 @@ fn Search.cut_with_lamps(edit self, edit draft: Draft, corners: BitSet, toll: In
 }
 
 // Those that see the first, and each of the others that some of them still can.
-fn Search.corners_that_see(edit self, first: Int, others: [Int]) -> List<Size> {
-  @survey.look_from(first)
-  var shared = copy @survey.view(first).corners
+fn Search.corners_that_see(edit self, tiling: Tiling, first: Int, others: [Int]) -> List<Size> {
+  var shared = copy @view(tiling, first)
   for corner in others {
-    @survey.look_from(corner)
-    view = @survey.view(corner)
-    if shared.has_any(view.corners) { shared.retain_all(view.corners) }
+    view = @view(tiling, corner)
+    if shared.has_any(view) { shared.retain_all(view) }
   }
 
   shared.list()
@@ -185,7 +193,7 @@ fn Search.improve_on(edit self, take best: Cut, tiling: Tiling, candidates: [Siz
   var best_place = places[0]
   loop {
     for place in places {
-      if @survey.is_spent() { return best }
+      if @is_spent() { return best }
       cut = @cut(tiling, candidates.get(place) else continue, best.manner)
       if cut.worth > best.worth {
         best = cut
@@ -204,7 +212,7 @@ fn Search.light_hastily(edit self, edit tiling: Tiling, take cells: List<Int>) {
   @rng.shuffle(edit cells)
   for cell in cells {
     while tiling.is_dark(cell) {
-      if @survey.overspent() > hasty_steps * @survey.corner_count() { return }
+      if @is_spent() { return }
       cuts = tiling.cell(cell).map(corner => @cut(tiling, corner, hasty))
       @make(cuts.max_by(cut => cut.worth) else panic("a cell has corners"), edit tiling)
     }
@@ -213,17 +221,39 @@ fn Search.light_hastily(edit self, edit tiling: Tiling, take cells: List<Int>) {
 
 fn Search.cut(edit self, tiling: Tiling, lamp: Int, manner: Manner) -> Cut {
   cut = Cut(tiling, lamp, manner)
-  @survey.spend(50 + 10 * cut.work)
+  @spend(50 + 10 * cut.work)
   cut
 }
 
 fn Search.make(edit self, cut: Cut, edit tiling: Tiling) {
   recut = cut.make(edit tiling)
   if recut.is_empty() { return }
-  @survey.spend(100 * cut.patch_count() + 50 * recut.size)
+  @spend(100 * cut.patch_count() + 50 * recut.size)
   @shorten(edit tiling, recut)
 }
 
 fn Search.shorten(edit self, edit tiling: Tiling, cells: [Int]) {
-  @survey.spend(4 * tiling.shorten(cells, later_tries * cells.size))
+  @spend(4 * tiling.shorten(cells, later_tries * cells.size))
 }
+
+// It's the same in any tiling, so it's only worked out once.
+fn Search.view(edit self, tiling: Tiling, lamp: Int) -> edit BitSet {
+  if @views[lamp] is none {
+    (patches, work) = find_patches(tiling, lamp)
+    var corners = BitSet()
+    for patch in patches {
+      for corner in patch.corners { corners.add(corner) }
+    }
+
+    @views[lamp] = corners
+
+    // The view's own size is counted too, so that the budget limits memory.
+    @spend(10 * work + @views.size / 4)
+  }
+
+  @views[lamp] else panic("the corner was looked from")
+}
+
+fn Search.spend(edit self, steps: Int) { @steps_left -= steps }
+
+fn Search.is_spent(self) -> Bool { @steps_left < 0 }

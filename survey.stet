@@ -20,9 +20,6 @@ pub fn Survey.spend(edit self, steps: Int) { @steps += steps }
 
 pub fn Survey.is_spent(self) -> Bool { @steps > budget }
 
-// How many steps it's taken beyond the budget.
-pub fn Survey.overspent(self) -> Int { @steps - budget }
-
 // Works out a corner's view, unless that's been done.
 pub fn Survey.look_from(edit self, corner: Int) {
   if @views[corner] is not none { return }
