@@ -11,4 +11,7 @@ fn main() {
       try_layout("waisted hall", WaistedHall {}.drawn(size).facings()[way], 30)
     }
   }
+
+  // Only the corners at the near end can shine through this row from that side.
+  try_layout("off-center row", WaistedHall { row_x: 8_000_000 }.drawn(1_950), 30)
 }
