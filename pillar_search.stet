@@ -28,6 +28,10 @@ const largest_group = 6
 // A lamp that replaces them is chosen to see up to this many more of their dark corners.
 const most_sights = 8
 
+// A crowd is lamps that each have at most this many cells. At most this many new ones replace it.
+const largest_crowd_share = 3
+const most_newcomers = 3
+
 // The search ends when this many groups for each lamp have been tried since it last saved one.
 const patience = 30
 
@@ -81,8 +85,14 @@ pub fn light_tiling(room: Room) -> Tiling {
   while best.lamps.size > 2 and fruitless < patience * best.lamps.size and not search.is_spent() {
     before = best.lamps.size
 
-    // It works on a copy, since most groups can't be replaced.
-    if search.replace_group(copy best) is some(draft) { best = draft }
+    // It works on a copy, since most lamps can't be replaced.
+    replaced = if search.pick_crowd(best) is some(crowd) {
+      search.replace_crowd(copy best, crowd)
+    } else {
+      search.replace_group(copy best)
+    }
+
+    if replaced is some(draft) { best = draft }
     fruitless = if best.lamps.size < before { 0 } else { fruitless + 1 }
   }
 
@@ -101,21 +111,61 @@ fn Search.replace_group(edit self, take draft: Draft) -> Draft? {
   var dark = List<Int>()
   for _ in 0..@rng.between(1, min(largest_group, draft.lamps.size)) {
     place = if dark.is_empty() { @rng.below(draft.lamps.size) } else { @pick_neighbor(draft, dark) }
-    dark.append(draft.tiling.darken(draft.lamps.swap_remove(place)))
+    lamp = draft.lamps.swap_remove(place)
+    dark.append(draft.tiling.darken(owner => owner == lamp))
     @spend(3 * draft.tiling.owners.size)
   }
 
   @shorten(edit draft.tiling, dark)
 
   // The lamps that remain take what they can first.
-  var corners = BitSet()
-  for cell in dark {
-    for corner in draft.tiling.cell(cell) { corners.add(corner) }
+  @rng.shuffle(edit draft.lamps)
+  _ = @cut_with_lamps(edit draft, dark, attempt.toll)
+  if @light(edit draft, dark, attempt) { draft } else { none }
+}
+
+// Half the time, the lamps that have very few cells, if they're too many for a group.
+fn Search.pick_crowd(edit self, draft: Draft) -> BitSet? {
+  if draft.lamps.size <= largest_group or @rng.below(2) == 0 { return none }
+  var shares = List.filled(@views.size, 0)
+  for owner in draft.tiling.owners { shares[owner else panic("every cell is lit")] += 1 }
+  @spend(2 * draft.tiling.owners.size)
+
+  largest = @rng.between(1, largest_crowd_share)
+  crowd = draft.lamps.filter(lamp => shares[lamp] <= largest)
+  if crowd.size > largest_group { BitSet.of(crowd.map(lamp => Size(lamp))) } else { none }
+}
+
+// One lamp may take half of each gap in a row of pillars, at a slant that leaves the other half to
+// be seen only from close by. Each gap then has a lamp of its own, and no small group can be saved.
+// So this cuts all of those lamps' cells the other way at once, and the toll keeps them so.
+fn Search.replace_crowd(edit self, take draft: Draft, crowd: BitSet) -> Draft? {
+  attempt = Attempt { toll: high_toll, most_lamps: draft.lamps.size, most_sights }
+  draft.lamps.retain(lamp => not crowd.has(lamp))
+  freed = draft.tiling.darken(lamp => crowd.has(lamp))
+  var dark = copy freed
+  for cell in freed {
+    if draft.tiling.swap_longest(cell) is some(beyond) { dark.push(beyond) }
   }
 
-  @rng.shuffle(edit draft.lamps)
-  _ = @cut_with_lamps(edit draft, corners, attempt.toll)
-  if @light(edit draft, dark, attempt) { draft } else { none }
+  @spend(10 * draft.tiling.owners.size)
+  _ = @cut_with_lamps(edit draft, dark, attempt.toll)
+  for _ in 0..@rng.between(1, most_newcomers) {
+    dark.retain(cell => draft.tiling.is_dark(cell))
+    @add_lamp(edit draft, @rng.choice(dark) else break, dark, attempt)
+  }
+
+  // Those that are still needed come back.
+  for lamp in crowd.list() {
+    cut = @cut(draft.tiling, lamp, hasty)
+    if cut.worth > 0 { @switch_on(edit draft, cut) }
+  }
+
+  if draft.lamps.size <= attempt.most_lamps and @light(edit draft, dark, attempt) {
+    draft
+  } else {
+    none
+  }
 }
 
 // The place of a lamp that sees a corner of these cells, or of any lamp if none does.
@@ -139,29 +189,39 @@ fn Search.light(edit self, edit draft: Draft, take dark: List<Int>, attempt: Att
   loop {
     @spend(dark.size)
     dark.retain(cell => draft.tiling.is_dark(cell))
-    target = draft.tiling.cell(@rng.choice(dark) else return true)
+    target = @rng.choice(dark) else return true
     if @is_spent() { return false }
-    if @cut_with_lamps(edit draft, BitSet.of(target.map(corner => Size(corner))), attempt.toll) {
-      continue
-    }
-
+    if @cut_with_lamps(edit draft, [target], attempt.toll) { continue }
     if draft.lamps.size == attempt.most_lamps { return false }
-
-    var sights: List<Int> = [target[1]]
-    for _ in 0..@rng.between(0, attempt.most_sights) {
-      sights.push(@pick_corner(draft.tiling, dark))
-    }
-
-    // The target's own corners can always cut something out.
-    own = @cut(draft.tiling, target[@rng.below(3)], Manner { toll: attempt.toll })
-    cut = @improve_on(own, draft.tiling, @corners_that_see(draft.tiling, target[0], sights))
-    @make(cut, edit draft.tiling)
-    draft.lamps.push_unique(cut.lamp)
+    @add_lamp(edit draft, target, dark, attempt)
   }
 }
 
-// Lets each lamp that sees three of these corners cut what it can. Returns whether any could.
-fn Search.cut_with_lamps(edit self, edit draft: Draft, corners: BitSet, toll: Int) -> Bool {
+// Adds the best lamp that it finds among those that may help with one of the dark cells.
+fn Search.add_lamp(edit self, edit draft: Draft, cell: Int, dark: [Int], attempt: Attempt) {
+  target = draft.tiling.cell(cell)
+  var sights: List<Int> = [target[1]]
+  for _ in 0..@rng.between(0, attempt.most_sights) { sights.push(@pick_corner(draft.tiling, dark)) }
+
+  // The target's own corners can always cut something out.
+  own = @cut(draft.tiling, target[@rng.below(3)], Manner { toll: attempt.toll })
+  cut = @improve_on(own, draft.tiling, @corners_that_see(draft.tiling, target[0], sights))
+  @switch_on(edit draft, cut)
+}
+
+fn Search.switch_on(edit self, edit draft: Draft, cut: Cut) {
+  @make(cut, edit draft.tiling)
+  draft.lamps.push_unique(cut.lamp)
+}
+
+// Lets each lamp that sees three of these cells' corners cut what it can. Returns whether any
+// could.
+fn Search.cut_with_lamps(edit self, edit draft: Draft, cells: [Int], toll: Int) -> Bool {
+  var corners = BitSet()
+  for cell in cells {
+    for corner in draft.tiling.cell(cell) { corners.add(corner) }
+  }
+
   var has_cut = false
   for lamp in draft.lamps {
     @spend(@views.size / 64)

@@ -80,9 +80,11 @@ pub fn Tiling.fill(edit self, edge: Set<Side>, lamp: Int) {
   }
 }
 
-// Takes a lamp's cells away from it, and returns them.
-pub fn Tiling.darken(edit self, lamp: Int) -> List<Int> {
-  cells = List.filled_by(@owners.size, cell => cell).filter(cell => @owners[cell] == lamp)
+// Takes some lamps' cells away from them, and returns those.
+pub fn Tiling.darken(edit self, is_out: fn(Int) -> Bool) -> List<Int> {
+  cells = List
+    .filled_by(@owners.size, cell => cell)
+    .filter(cell => @owners[cell] is some(lamp) and is_out(lamp))
   for cell in cells { @owners[cell] = none }
   cells
 }
@@ -127,11 +129,26 @@ pub fn Tiling.shorten(edit self, cells: [Int], most: Int) -> Int {
   tried
 }
 
+// Cuts a dark cell and the lit one beyond its longest side the other way, if that can be done. The
+// other one is then dark too, and is returned.
+pub fn Tiling.swap_longest(edit self, cell: Int) -> Int? {
+  sides = [3 * cell, 3 * cell + 1, 3 * cell + 2]
+  side = sides.max_by(one => @squared_length(@start(one), @end(one))) else panic("a cell has sides")
+  twin = try @twins[side]
+  if @is_dark(twin / 3) or not @can_swap(side, twin) { return none }
+  @swap(side, twin)
+  @owners[twin / 3] = none
+  twin / 3
+}
+
 fn Tiling.has_shorter_swap(self, side: Int, twin: Int) -> Bool {
+  @squared_length(@far(side), @far(twin)) < @squared_length(@start(side), @end(side))
+    and @can_swap(side, twin)
+}
+
+fn Tiling.can_swap(self, side: Int, twin: Int) -> Bool {
   (left, right) = (@far(side), @far(twin))
-  @squared_length(left, right) < @squared_length(@start(side), @end(side))
-    and @turn(left, @start(side), right) == :left
-    and @turn(right, @end(side), left) == :left
+  @turn(left, @start(side), right) == :left and @turn(right, @end(side), left) == :left
 }
 
 // Rounding does no harm, since this only chooses among sides that would all do.
