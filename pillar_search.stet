@@ -35,11 +35,14 @@ const most_newcomers = 3
 // The search ends when this many groups for each lamp have been tried since it last saved one.
 const patience = 30
 
-// Work is counted rather than timed, so that a room gets the same answer on any machine. All of
-// these steps take about a second.
-const budget = 400_000_000
+// Work is counted rather than timed, so that a room gets the same answer on any machine. Each stage
+// adds its steps to what's left of the budget, so a poor start can't use up those for saving lamps.
+// Together they take about two seconds.
+const first_draft_steps = 300_000_000
+const second_draft_steps = 200_000_000
+const saving_steps = 300_000_000
 
-// If the budget runs out while cells are dark, it goes on in haste, for this many steps per corner.
+// If the first draft runs out of steps, it goes on in haste, for this many more per corner.
 const hasty_steps = 15_000
 const hasty = Manner { toll: low_toll, reach: 20 }
 
@@ -67,20 +70,22 @@ pub fn light_tiling(room: Room) -> Tiling {
   // The seed is fixed, so that a room always gets the same answer.
   var search = Search {
     views: List.filled(corner_count, none),
-    steps_left: budget,
+    steps_left: first_draft_steps,
     rng: random.new(1),
   }
 
   var best = Draft { tiling }, other = Draft { tiling }
   if not search.light(edit best, cells, Attempt { toll: low_toll, most_lamps: corner_count }) {
     search.steps_left += hasty_steps * corner_count
-    search.light_hastily(edit best.tiling, cells)
-    return best.tiling
+    if not search.light_hastily(edit best, cells) { return best.tiling }
+    search.steps_left = 0
   }
 
+  search.steps_left += second_draft_steps
   again = Attempt { toll: high_toll, most_lamps: best.lamps.size }
   if search.light(edit other, cells, again) { best = other }
 
+  search.steps_left += saving_steps
   var fruitless = 0
   while best.lamps.size > 2 and fruitless < patience * best.lamps.size and not search.is_spent() {
     before = best.lamps.size
@@ -267,16 +272,19 @@ fn Search.improve_on(edit self, take best: Cut, tiling: Tiling, candidates: [Siz
   }
 }
 
-// Gives each dark cell in turn a lamp at the best of its own corners.
-fn Search.light_hastily(edit self, edit tiling: Tiling, take cells: List<Int>) {
+// Gives each dark cell in turn a lamp at the best of its own corners. Returns false if the budget
+// runs out.
+fn Search.light_hastily(edit self, edit draft: Draft, take cells: List<Int>) -> Bool {
   @rng.shuffle(edit cells)
   for cell in cells {
-    while tiling.is_dark(cell) {
-      if @is_spent() { return }
-      cuts = tiling.cell(cell).map(corner => @cut(tiling, corner, hasty))
-      @make(cuts.max_by(cut => cut.worth) else panic("a cell has corners"), edit tiling)
+    while draft.tiling.is_dark(cell) {
+      if @is_spent() { return false }
+      cuts = draft.tiling.cell(cell).map(corner => @cut(draft.tiling, corner, hasty))
+      @switch_on(edit draft, cuts.max_by(cut => cut.worth) else panic("a cell has corners"))
     }
   }
+
+  true
 }
 
 fn Search.cut(edit self, tiling: Tiling, lamp: Int, manner: Manner) -> Cut {
