@@ -2,8 +2,9 @@
 
 import lamps { Lamp, Point, Room, Triangle }
 import ./floors { Layout }
+import ./shapes { at }
 
-const time_limit = 10s
+const usual_time_limit = 10s
 
 // Every line of sight is checked up to this many corners, and an even sample beyond it.
 const fully_checked_size = 10_000
@@ -78,13 +79,31 @@ pub fn position_of(lamp: Lamp) -> Point {
   lamp.position.to_point() else panic("these rooms' lamps have whole coordinates")
 }
 
-fn check_sight(room: Room, placed: [Lamp]) {
+// A lamp whose position is a Point.
+data Share { position: Point, triangles: List<Triangle> }
+
+fn share_of(lamp: Lamp, stretch: Int) -> Share {
+  Share {
+    position: shrunk(position_of(lamp), stretch),
+    triangles: lamp.triangles.map(one => Triangle {
+      a: shrunk(one.a, stretch),
+      b: shrunk(one.b, stretch),
+      c: shrunk(one.c, stretch),
+    }),
+  }
+}
+
+fn shrunk(point: Point, stretch: Int) -> Point {
+  if point.x % stretch != 0 or point.y % stretch != 0 { panic("a point isn't a corner") }
+  at(point.x / stretch, point.y / stretch)
+}
+
+fn check_sight(room: Room, placed: [Share]) {
   stride = room.walls().size.ceil_div(fully_checked_size).pow(2)
   var count = 0
   for lamp in placed {
-    position = position_of(lamp)
     for triangle in lamp.triangles {
-      if count % stride == 0 and not lights(room, position, triangle) {
+      if count % stride == 0 and not lights(room, lamp.position, triangle) {
         panic("a triangle is hidden from its lamp")
       }
 
@@ -102,8 +121,8 @@ fn rank(lamp: Point, triangle: Triangle) -> (i128, Point) {
   (squares.max() else panic("a triangle has corners"), lamp)
 }
 
-fn check_nearest(room: Room, placed: [Lamp]) {
-  positions = placed.map(position_of)
+fn check_nearest(room: Room, placed: [Share]) {
+  positions = placed.map(lamp => lamp.position)
   stride = placed.sum(lamp => lamp.triangles.size).ceil_div(nearest_sample_size)
   var count = 0
   for number, lamp in placed {
@@ -119,6 +138,10 @@ fn check_nearest(room: Room, placed: [Lamp]) {
 }
 
 pub fn check_lamps(room: Room, placed: [Lamp]) {
+  check_shares(room, placed.map(lamp => share_of(lamp, 1)))
+}
+
+fn check_shares(room: Room, placed: [Share]) {
   outline = room.corners[..]
   var unlit: i128 = 0
   for wall in room.walls() { unlit += twice_area(outline[0], wall.from, wall.to) }
@@ -147,10 +170,17 @@ pub fn check_none_is_needless(room: Room) {
 }
 
 // Lights a room that has pillars, limits its lamps and its time, and checks the answer. Returns how
-// many lamps it got.
-pub fn try_layout(name: Str, layout: Layout, most: Int) -> ignorable Int {
+// many lamps it got. The room is lit with its coordinates multiplied by `stretch`, and the answer
+// is shrunk again for the checks, whose arithmetic would overflow.
+pub fn try_layout(
+  name: Str,
+  layout: Layout,
+  most: Int,
+  stretch: Int = 1,
+  time_limit: Duration = usual_time_limit,
+) -> ignorable Int {
   start = Clock.monotonic()
-  room = layout.room()
+  room = layout.moved(point => at(point.x * stretch, point.y * stretch)).room()
   placed = lamps.place(room)
   taken = Clock.monotonic() - start
   Console.print("{name}: {room.walls().size} corners, {placed.size} lamps in {taken}")
@@ -160,6 +190,6 @@ pub fn try_layout(name: Str, layout: Layout, most: Int) -> ignorable Int {
 
   if taken > time_limit { panic("the room took {taken}, which is over {time_limit}") }
   if lamps.single_lamp_region(room) is not none { panic("the room has a region") }
-  check_lamps(room, placed)
+  check_shares(layout.room(), placed.map(lamp => share_of(lamp, stretch)))
   placed.size
 }

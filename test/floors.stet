@@ -8,6 +8,10 @@ pub data Layout { outline: List<Point>, pillars: List<List<Point>> }
 
 pub fn Layout.room(self) -> Room { Room.with_pillars(@outline, @pillars) }
 
+pub fn Layout.moved(self, move: fn(Point) -> Point) -> Layout {
+  Layout { outline: @outline.map(move), pillars: @pillars.map(pillar => pillar.map(move)) }
+}
+
 // The layout as it is, and turned and mirrored in the seven other ways.
 pub fn Layout.facings(self) -> List<Layout> {
   outlines = orientations(@outline)
@@ -88,4 +92,71 @@ pub fn WaistedHall.drawn(self, size: Size) -> Layout {
       j => box(@row_x - width / 2, pitch * j + (pitch - width) / 2 - @waist, width, width),
     ),
   }
+}
+
+// A hall with deep, narrow bays along its left wall, and a slightly rough wall on its right. Its
+// one pillar is a thin partition between them, which is drawn with many corners on the rough side.
+pub data PartitionedHall {
+  length: Int,
+  width: Int,
+  bays: Row,
+  bay_depth: Int,
+  bump_count: Size,
+  roughness: Int,  // Each bump is from 1 to this deep.
+  partition: Row,
+  partition_x: Int,
+  origin: Point,  // This is moved to (0, 0).
+}
+
+// Evenly spaced places along a hall.
+pub data Row { first: Int, pitch: Int, count: Size }
+
+fn Row.places(self) -> List<Int> { List.filled_by(@count, i => @first + @pitch * i) }
+
+pub fn PartitionedHall.drawn(self) -> Layout {
+  var outline: List<Point> = [at(0, 0)]
+  for y in @bays.places() {
+    outline.extend([at(0, y), at(-@bay_depth, y + @bays.pitch / 4), at(0, y + @bays.pitch / 2)])
+  }
+
+  outline.push(at(0, @length))
+  pitch = @length / @bump_count
+  for i in 0..@bump_count {
+    y = @length - pitch * i
+    outline.extend([at(@width, y), at(@width + 1 + 7 * i % @roughness, y - pitch / 2)])
+  }
+
+  outline.push(at(@width, 0))
+  pillar = @partition.places().map(y => at(@partition_x, y)) + [at(@partition_x - 100, @length / 2)]
+  Layout { outline, pillars: [pillar] }.moved(point => at(point.x - @origin.x, point.y - @origin.y))
+}
+
+// The origin is halfway along it, or else at its first corner.
+pub fn hall_with_bays(is_centered: Bool) -> Layout {
+  PartitionedHall {
+    length: 3_000_000,
+    width: 600_000,
+    bays: Row { first: 150_000, pitch: 2_000, count: 1_300 },
+    bay_depth: 300_000,
+    bump_count: 2_500,
+    roughness: 23,
+    partition: Row { first: 1_000, pitch: 2_998, count: 1_001 },
+    partition_x: 120_000,
+    origin: at(0, if is_centered { 1_500_000 } else { 0 }),
+  }.drawn()
+}
+
+// The partition leaves only a narrow passage. It has about 10,000 corners times the fineness.
+pub fn hall_with_passage(fineness: Size) -> Layout {
+  PartitionedHall {
+    length: 300_000_000,
+    width: 20_100_000,
+    bays: Row { first: 270_000_000, pitch: 24_000 / fineness, count: 1_000 * fineness },
+    bay_depth: 200_000_000,
+    bump_count: 1_500 * fineness,
+    roughness: 1,
+    partition: Row { first: 1_000, pitch: 75_187 / fineness, count: 3_990 * fineness + 1 },
+    partition_x: 20_000_000,
+    origin: at(-80_000_000, 150_000_000),
+  }.drawn()
 }

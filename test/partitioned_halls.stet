@@ -1,0 +1,17 @@
+// Halls where a partition hides thousands of cells from a thousand lamps have to be lit in good
+// time. slow/every_facing.stet tries the other facings.
+
+import ./checks { try_layout }
+import ./floors { hall_with_bays, hall_with_passage }
+
+fn main() {
+  // `check_shares` counts the triangles, which here are as many as the corners.
+  try_layout("bays", hall_with_bays(is_centered: false), 1_310)
+  try_layout("stretched bays", hall_with_bays(is_centered: true), 1_310, stretch: 6_000_000_000_000)
+
+  // This is half a turn.
+  passage = hall_with_passage(1).facings()[6]
+  try_layout("passage", passage, 1_010)
+  try_layout("stretched passage", passage, 1_010, stretch: 60_000_000_000)
+  try_layout("finer passage", hall_with_passage(2).facings()[6], 2_010, time_limit: 40s)
+}
