@@ -1,6 +1,6 @@
 // Closed rings of walls, whose corners are numbered straight through from one ring to the next.
 
-import ./geometry { Point, Wall, turn }
+import ./geometry { Point, Wall }
 
 // Wall number i leads from corner number i to the next of its ring, and has the floor on its left.
 pub type Boundary {
@@ -44,12 +44,4 @@ pub fn Boundary.wall(self, number: Int) -> Wall {
 pub fn Boundary.is_floor(self, number: Int) -> Bool {
   found = @wall(number)
   found.from < found.to
-}
-
-// Whether the line from a corner toward a point starts onto the floor, or along a wall.
-pub fn Boundary.faces(self, corner: Int, toward: Point) -> Bool {
-  (before, here, after) = (@corners[@previous(corner)], @corners[corner], @corners[@next(corner)])
-  is_inside_before = turn(before, here, toward) != :right
-  if is_inside_before == (turn(here, after, toward) != :right) { return is_inside_before }
-  turn(before, here, after) == :right
 }

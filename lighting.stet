@@ -107,7 +107,7 @@ fn lamps_among_pillars(room: Room, tiling: Tiling) -> List<Lamp> {
   )
   searched = List.filled_by(colored.size, cell => tiling.owners[cell] else colored[cell])
   proposed = if Set.of(searched).size <= class.size { searched } else { colored }
-  choice = thin_out_by_cell(room, mesh, proposed)
+  choice = thin_out_by_cell(room, tiling, mesh, proposed)
   if choice.corners.size > room.most_lamps() { panic("the rarest color is under the ceiling") }
   hand_out(mesh, choice)
 }

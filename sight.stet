@@ -1,8 +1,7 @@
 // Finds what a corner sees, by following its light from each triangle into the next.
 
 import bitset { BitSet }
-import ./boundary { Boundary }
-import ./geometry { Point, Triangle, Wall, turn }
+import ./geometry { Point, Triangle, turn }
 import ./mesh { Cell, Mesh, has_side }
 import ./proofs/beams {
   Wedge, filling, leaving_on_the_left, leaving_on_the_right, starting_out, turned, turning,
@@ -77,23 +76,12 @@ fn Beam.takes_in(self, mesh: Mesh, lamp: Int, corner: Int) -> Bool {
     and turn(mesh.corners[lamp], mesh.corners[@left], mesh.corners[corner]) != :left
 }
 
-// A way that's blocked is usually blocked within this many cells.
-const short_way = 6
-
 // The same answer, found by going from the cell toward the lamp. It isn't proved, but it's much
-// quicker to say no, since what hides a cell from most lamps is usually close to it.
-//
-// What blocks one long way often blocks the next. So `suspect` is a wall that's tried before going
-// far, and it's set to whichever wall ends a long way. It only affects the time.
-pub fn has_clear_way(
-  boundary: Boundary,
-  mesh: Mesh,
-  cell: Int,
-  lamp: Int,
-  edit suspect: Int,
-) -> Bool {
-  var here = mesh.cells[cell]
-  if here.corners.has(lamp) { return true }
+// quicker to say no, since what hides a cell from most lamps is usually close to it. Also returns
+// how many cells it went through.
+pub fn walk_to_lamp(mesh: Mesh, cell: Int, lamp: Int) -> (Bool, Int) {
+  var here = mesh.cells[cell], steps = 1
+  if here.corners.has(lamp) { return (true, steps) }
 
   // If two sides face the lamp, the walls at the corner between them shade one.
   source = mesh.corners[lamp]
@@ -106,46 +94,27 @@ pub fn has_clear_way(
     (true, false, false) => 0
     (false, true, false) => 1
     (false, false, true) => 2
-    else => return false
+    else => return (false, steps)
   }
 
   left = mesh.corners[here.corners[side]]
   right = mesh.corners[here.corners[(side + 1) % 3]]
-  var steps = 0
   while here.neighbors[side] is some(nearer) {
-    // A lamp that faces away would only be found out at the end of the way, which may be long.
     steps += 1
-    if steps == short_way {
-      if not (boundary.faces(lamp, left) and boundary.faces(lamp, right)) { return false }
-      light = Triangle { a: source, b: right, c: left }
-      if cuts_into(boundary.wall(suspect), light) { return false }
-    }
-
     entrance = place_in(mesh.cells[nearer], here.corners[(side + 1) % 3])
     here = mesh.cells[nearer]
     far = here.corners[(entrance + 2) % 3]
-    if far == lamp { return true }
+    if far == lamp { return (true, steps) }
     if turn(source, right, mesh.corners[far]) != :left {
       side = (entrance + 1) % 3
     } else if turn(source, left, mesh.corners[far]) != :right {
       side = (entrance + 2) % 3
     } else {
-      if steps > short_way { suspect = far }
-      return false
+      break
     }
   }
 
-  if steps > short_way { suspect = here.corners[side] }
-  false
-}
-
-// Whether some of a wall is inside a triangle, and not just on its edge.
-fn cuts_into(wall: Wall, triangle: Triangle) -> Bool {
-  Triangle { a, b, c } = triangle
-  turns = [turn(wall.from, wall.to, a), turn(wall.from, wall.to, b), turn(wall.from, wall.to, c)]
-  turns.has(:left) and turns.has(:right) and [(a, b), (b, c), (c, a)].all(((from, to)) => {
-    turn(from, to, wall.from) == :left or turn(from, to, wall.to) == :left
-  })
+  (false, steps)
 }
 
 // The corners that a lamp lights, and its own. One that only a single ray could reach, between two

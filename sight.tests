@@ -54,10 +54,7 @@ test "each corner of a room with pillars sees the right triangles" (seed: Int) {
     expect cells_seen_from(mesh, lamp).sorted() == expected
     for cell in 0..mesh.cells.size {
       expect is_seen_from(mesh, lamp, cell) == expected.has(cell)
-      for wall in 0..mesh.corners.size {
-        var suspect = wall
-        expect has_clear_way(room.boundary, mesh, cell, lamp, edit suspect) == expected.has(cell)
-      }
+      expect walk_to_lamp(mesh, cell, lamp).0 == expected.has(cell)
     }
   }
 }
@@ -82,22 +79,5 @@ test "a pillar's shadow hides a triangle, even if its three corners are lit" {
   ])
   expect mesh.triangles[0] == shaded
   expect cells_seen_from(mesh, 0).sorted() == [4, 5, 6, 7]
-  var suspect = 0
-  expect not is_seen_from(mesh, 0, 0) and not has_clear_way(room.boundary, mesh, 0, 0, edit suspect)
-}
-
-test "a wall cuts into a triangle just if some of it is inside" {
-  triangle = Triangle { a: at(0, 0), b: at(3, 0), c: at(0, 3) }
-  from = at(each(-1..5), each(-1..5))
-  to = at(each(-1..5), each(-1..5))
-  if from == to { return }
-
-  // These steps are fine enough to land in the shortest stretch that such a wall has inside.
-  is_inside = List.filled_by(101, step => step).any(step => {
-    x = (100 - step) * from.x + step * to.x
-    y = (100 - step) * from.y + step * to.y
-    x > 0 and y > 0 and x + y < 300
-  })
-
-  expect cuts_into(Wall { from, to }, triangle) == is_inside
+  expect not is_seen_from(mesh, 0, 0) and not walk_to_lamp(mesh, 0, 0).0
 }

@@ -1,12 +1,13 @@
 // Removes the lamps whose triangles others can cover, and gives each triangle to the nearest of the
 // rest that sees all of it.
 
-import ./boundary { Boundary }
 import ./cluster { Cluster }
+import ./lookout { Lookout }
 import ./mesh { Mesh }
 import ./nearness { Bid }
 import ./room { Room }
-import ./sight { cells_seen_from, has_clear_way, is_seen_from, sees_cell }
+import ./sight { cells_seen_from, is_seen_from, sees_cell }
+import ./tiling { Tiling }
 
 pub data Choice {
   corners: List<Int>,  // Where the remaining lamps are.
@@ -95,15 +96,16 @@ fn drop_needless(mesh: Mesh, switched_on: [Int], take lamp_counts: List<Int>) ->
   Choice { corners, owners: owners.map(owner => owner else panic("every cell is lit")) }
 }
 
-// For a room with pillars, where `proposed` has the corner of a lamp for each cell. Pillars split a
-// lamp's light into many beams, each of which may cross most of the room, so working out all that
-// thousands of lamps see would take too long. This asks about one cell at a time instead.
-pub fn thin_out_by_cell(room: Room, mesh: Mesh, proposed: [Int]) -> Choice {
+// For a room with pillars, where `proposed` has the corner of a lamp for each cell, and the tiling
+// has the mesh's cells. Working out all that thousands of lamps see takes seconds there, so this
+// asks about one cell at a time instead.
+pub fn thin_out_by_cell(room: Room, tiling: Tiling, mesh: Mesh, proposed: [Int]) -> Choice {
   claim is_fit(mesh, result)
 
   var corners = List<Int>(), owners = List<Int?>.filled(mesh.cells.size, none)
-  needed = pass_on_needless(room.boundary, mesh, proposed)
-  for share in pass_to_nearest(room.boundary, mesh, needed) {
+  var lookout = Lookout(tiling, mesh)
+  needed = pass_on_needless(edit lookout, proposed)
+  for share in pass_to_nearest(edit lookout, mesh, needed) {
     invariant are_fit_owners(mesh, corners, owners)
 
     if not sees_all(mesh, share, room.pillars.size) {
@@ -121,7 +123,7 @@ pub fn thin_out_by_cell(room: Room, mesh: Mesh, proposed: [Int]) -> Choice {
 data Share { lamp: Int, cells: List<Int> }
 
 // Each lamp that remains has a cell that no other one sees whole.
-fn pass_on_needless(boundary: Boundary, mesh: Mesh, proposed: [Int]) -> List<Share> {
+fn pass_on_needless(edit lookout: Lookout, proposed: [Int]) -> List<Share> {
   var by_lamp = Map<Int, List<Int>>()
   for cell, lamp in proposed { by_lamp.get_or_insert(lamp, []).push(cell) }
   var shares = by_lamp.map((lamp, cells) => Share { lamp, cells })
@@ -129,7 +131,7 @@ fn pass_on_needless(boundary: Boundary, mesh: Mesh, proposed: [Int]) -> List<Sha
   // Lamps with few cells are the first to go, and the last to be asked to take any.
   shares.sort_by_int(share => -share.cells.size)
   for place in reverse 0..shares.size {
-    heirs = find_heirs(boundary, mesh, shares, place) else continue
+    heirs = find_heirs(edit lookout, shares, place) else continue
     for i, heir in heirs { shares[heir].cells.push(shares[place].cells[i]) }
     shares.remove(place)
   }
@@ -139,13 +141,12 @@ fn pass_on_needless(boundary: Boundary, mesh: Mesh, proposed: [Int]) -> List<Sha
 
 // For each cell of the share at this place, the place of another whose lamp sees it, if they all
 // have one.
-fn find_heirs(boundary: Boundary, mesh: Mesh, shares: [Share], place: Int) -> List<Int>? {
-  var heirs = List<Int>(), suspect = 0
+fn find_heirs(edit lookout: Lookout, shares: [Share], place: Int) -> List<Int>? {
+  var heirs = List<Int>()
   for cell in shares[place].cells {
     heirs.push(
       try shares.find_where(
-        other => other.lamp != shares[place].lamp
-          and has_clear_way(boundary, mesh, cell, other.lamp, edit suspect)
+        other => other.lamp != shares[place].lamp and lookout.sees(other.lamp, cell)
       )
     )
   }
@@ -154,19 +155,15 @@ fn find_heirs(boundary: Boundary, mesh: Mesh, shares: [Share], place: Int) -> Li
 }
 
 // The lamps keep their order. None is left without cells, if each has one that no other sees whole.
-fn pass_to_nearest(boundary: Boundary, mesh: Mesh, shares: [Share]) -> List<Share> {
+fn pass_to_nearest(edit lookout: Lookout, mesh: Mesh, shares: [Share]) -> List<Share> {
   lamps = shares.map(share => share.lamp)
   cluster = Cluster(mesh.corners, lamps)
   var by_lamp = Map.of(lamps, lamp => (lamp, List<Int>()))
-  var suspects = List.filled(mesh.corners.size, 0)  // By corner, the wall that last hid its lamp.
   for share in shares {
     for cell in share.cells {
       triangle = mesh.triangles[cell]
       held = Bid(mesh.corners[share.lamp], triangle)
-      nearer = cluster.outbid(held, triangle, lamp => {
-        has_clear_way(boundary, mesh, cell, lamp, edit suspects[lamp])
-      })
-
+      nearer = cluster.outbid(held, triangle, lamp => lookout.sees(lamp, cell))
       edit cells = by_lamp.get(nearer else share.lamp) else panic("every lamp has a share")
       cells.push(cell)
     }
