@@ -78,7 +78,10 @@ pub fn light_tiling(room: Room) -> Tiling {
   if not search.light(edit best, cells, Attempt { toll: low_toll, most_lamps: corner_count }) {
     search.steps_left += hasty_steps * corner_count
     if not search.light_hastily(edit best, cells) { return best.tiling }
-    search.steps_left = 0
+
+    // Handing out the triangles may take a view from each of these many lamps, so time is left for
+    // it.
+    search.steps_left = -20 * best.lamps.size * cells.size
   }
 
   search.steps_left += second_draft_steps
