@@ -71,13 +71,15 @@ fn turn_between_long(first: Wall, second: Wall) -> Turn {
   first_y = i128(first.to.y) - first.from.y
   second_x = i128(second.to.x) - second.from.x
   second_y = i128(second.to.y) - second.from.y
-  high = first_x * (second_y / digit) - first_y * (second_x / digit)
-  low = first_x * (second_y % digit) - first_y * (second_x % digit)
+
+  // As in `product`, these never wrap, and testing that would take most of the time.
+  high = first_x *% (second_y >> 32) - first_y *% (second_x >> 32)
+  low = first_x *% (second_y & (digit - 1)) - first_y *% (second_x & (digit - 1))
 
   // The two digits make up the whole product.
   prove cross(first, second) == high * digit + low
-  carried = high + low / digit
-  order = if carried != 0 { carried } else { low % digit }
+  carried = high + (low >> 32)
+  order = if carried != 0 { carried } else { low & (digit - 1) }
   if order > 0 { :left } else if order < 0 { :right } else { :straight }
 }
 
