@@ -6,8 +6,9 @@
 // tree.
 //
 // Pillars split the light into hundreds of beams, which may then all cross the same thousands of
-// slivers. So beams that come to the same cell go on as one bundle, and no cell is crossed twice.
-// For that, a bundle waits at a cell until its neighbor has come there too, or can no longer come.
+// slivers. So beams that come to the same cell go on as one bundle. For that, a bundle waits at a
+// cell until its neighbor has come there too, or can no longer come. Each cell is then crossed just
+// once, or twice if light comes round both sides of the walls behind the lamp.
 
 import ./geometry { Turn }
 import ./tiling { Tiling, after, before }
