@@ -32,11 +32,11 @@ pub fn Tiling.new(room: Room) -> Tiling {
 }
 
 // The next side of the same cell.
-pub inline fn after(side: Int) -> Int {
+pub inline fn after(side: Size) -> Int {
   if side % 3 == 2 { side - 2 } else { side + 1 }
 }
 
-pub inline fn before(side: Int) -> Int {
+pub inline fn before(side: Size) -> Int {
   if side % 3 == 0 { side + 2 } else { side - 1 }
 }
 
