@@ -12,8 +12,9 @@ const fully_checked_size = 10_000
 // Every nearer lamp is tried on an even sample of up to this many triangles.
 const nearest_sample_size = 200
 
+// A product of two Ints always fits, and testing that would take half of the scripts' time.
 pub fn twice_area(a: Point, b: Point, c: Point) -> i128 {
-  i128(b.x - a.x) * (c.y - a.y) - i128(b.y - a.y) * (c.x - a.x)
+  i128(b.x - a.x) *% i128(c.y - a.y) - i128(b.y - a.y) *% i128(c.x - a.x)
 }
 
 // Whether a line from a corner toward a point starts into the room, or along a wall.

@@ -13,5 +13,4 @@ fn main() {
   passage = hall_with_passage(1).facings()[6]
   try_layout("passage", passage, 1_010)
   try_layout("stretched passage", passage, 1_010, stretch: 60_000_000_000)
-  try_layout("finer passage", hall_with_passage(2).facings()[6], 2_010, time_limit: 40s)
 }

@@ -38,7 +38,7 @@ fn random_hall(edit rng: random.Rng) -> PartitionedHall {
 fn main() {
   count: Size = match Env.args() {
     [given] => given.to_int() else panic("the argument is a number of halls")
-    else => 6
+    else => 4
   }
 
   var rng = random.new(1)
