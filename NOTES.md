@@ -1,5 +1,10 @@
 # Notes
 
+## Open question
+- **How much drift is too much?** With rows of plain pillars along a wall that bulges inward, a fine
+  outline can get two to four times the lamps of a coarse one, as README.md's worst rooms show. A
+  much longer search narrows that, but doesn't fit in 10 seconds. For now it counts as drift.
+
 ## Rules that must always hold
 1. No part of a triangle is hidden from the lamp that it's assigned to, by a wall or by a pillar.
    One lamp has to see all of it, and lamps don't share one.

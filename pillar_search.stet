@@ -37,7 +37,7 @@ const patience = 30
 
 // Work is counted rather than timed, so that a room gets the same answer on any machine. Each stage
 // adds its steps to what's left of the budget, so a poor start can't use up those for saving lamps.
-// Together they take about two seconds.
+// Together they take two to four seconds.
 const first_draft_steps = 300_000_000
 const second_draft_steps = 200_000_000
 const saving_steps = 300_000_000
@@ -79,8 +79,7 @@ pub fn light_tiling(room: Room) -> Tiling {
     search.steps_left += hasty_steps * corner_count
     if not search.light_hastily(edit best, cells) { return best.tiling }
 
-    // Handing out the triangles may take a view from each of these many lamps, so time is left for
-    // it.
+    // Handing out the triangles may take a view from each lamp, so time is left for that.
     search.steps_left = -20 * best.lamps.size * cells.size
   }
 
