@@ -8,6 +8,15 @@ fn run(arguments: Str) -> (u8, Text) {
   (code, stdout.out.utf8_lossy())
 }
 
+// Returns the exit code and what was logged. Nothing may be printed.
+fn complain(arguments: Str) -> (u8, List<Text>) {
+  var stdout = FakeStdout.new(), log = FakeLog.new()
+  env = FakeEnv { arguments: arguments.words().map(word => "{word}") }
+  code = with Console = edit stdout, Log = edit log, Env = env { main() }
+  expect stdout.out.is_empty()
+  (code, log.lines)
+}
+
 test "a triangle gets one lamp" {
   expected = """
     A lamp at (0, 0) lights:
@@ -76,12 +85,15 @@ test "a pillar's refusal is reported like any other" {
     ("10,5 8,6 8,4", "the wall from (10, 0) to (10, 10) meets the wall from (8, 4) to (10, 5)"),
   )
 
-  var log = FakeLog.new()
-  env = FakeEnv {
-    arguments: "{square_round_a_pillar} pillar {pillar}".words().map(word => "{word}"),
-  }
+  expect complain("{square_round_a_pillar} pillar {pillar}")
+    == (1, ["that isn't a room: \"{reason}\""])
+}
 
-  code = with Console = FakeStdout.new(), Log = edit log, Env = env { main() }
-  expect code == 1
-  expect log.lines == ["that isn't a room: \"{reason}\""]
+test "a word that isn't a corner is a mistake in the arguments" {
+  expect complain("0,0 6,0 x,2") == (2, ["\"x,2\" isn't a corner, such as 3,-4"])
+}
+
+test "the word for a pillar needs corners after it" {
+  expect complain("0,0 9,0 0,9 pillar")
+    == (1, ["that isn't a room: \"the 1st pillar needs at least three different corners\""])
 }

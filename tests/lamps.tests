@@ -76,6 +76,16 @@ test "a middle that's between whole coordinates is rounded, if that still lights
 test "a single lamp stands between whole coordinates if it has to" {
   expect positions(pinwheel()) == "(1/2, 1/2)"
   expect_good_lamps(pinwheel())
+
+  x = place(Room(pinwheel()))[0].position.x
+  expect x.to_int() is none and x.to_float() == 0.5
+}
+
+test "a room whose region is a segment gets its lamp at one end" {
+  outline = points([(0, 0), (4, 0), (4, 2), (6, 2), (6, 4), (2, 4), (2, 2), (0, 2)])
+  expect positions(outline) == "(4, 2)"
+  lamp = place(Room(outline))[0]
+  expect lamp.triangles.size == 6 and lamp.position.x.to_int() == 4
 }
 
 test "a comb gets a lamp for each tooth, which is a third of its corners" {

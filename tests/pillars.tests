@@ -104,6 +104,35 @@ test "a lamp gets no triangle that's in a small pillar's shadow" {
   }
 }
 
+// Where each lamp stands, and how many triangles it gets.
+fn shares(placed: [Lamp]) -> Text {
+  placed.map(lamp => "{lamp.position}: {lamp.triangles.size}").join(", ")
+}
+
+fn twice_lit_area(placed: [Lamp]) -> i128 {
+  placed.flat_map(lamp => lamp.triangles).sum(one => plain.area(one.a, one.b, one.c))
+}
+
+test "a pillar may stand in the hollow of another" {
+  u = points([(4, 4), (16, 4), (16, 16), (13, 16), (13, 7), (7, 7), (7, 16), (4, 16)])
+  in_the_hollow = points([(9, 10), (11, 10), (10, 12)])
+  placed = light(Layout { outline: box(0, 0, 20, 20), pillars: [u, in_the_hollow] })
+  expect shares(placed) == "(7, 16): 7, (13, 7): 4, (20, 0): 2, (4, 4): 4"
+  expect twice_lit_area(placed) == 2 * 308
+}
+
+test "a pillar keeps a corner in the middle of a straight wall" {
+  layout = Layout {
+    outline: box(0, 0, 10, 10),
+    pillars: [points([(4, 4), (5, 4), (6, 4), (6, 6), (4, 6)])],
+  }
+
+  placed = light(layout)
+  expect layout.room().walls().size == 9
+  expect shares(placed) == "(10, 0): 5, (0, 10): 4"
+  expect twice_lit_area(placed) == 2 * 96
+}
+
 test "every tiny pillar is lit round" {
   each_tiny_outline([at(each(0..3), each(0..3))], pillar => {
     // Each pillar is tried once, from its lowest corner and clockwise.

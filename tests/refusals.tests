@@ -41,6 +41,11 @@ test "a pillar has to stand on the floor" {
   expect in_the_box([box(4, 4, 2, 2), box(-1, -1, 12, 12)]) fails :pillar_out_of_place(0)
 }
 
+test "a pillar between the arms of a U is outside it" {
+  u = points([(0, 0), (9, 0), (9, 9), (6, 9), (6, 3), (3, 3), (3, 9), (0, 9)])
+  expect Room.with_pillars(u, [points([(4, 5), (5, 5), (4, 6)])]) fails :pillar_out_of_place(0)
+}
+
 test "too few corners come first, then walls that meet, and then a pillar that's out of place" {
   line = points([(1, 1), (2, 2), (1, 1)])
   expect Room.with_pillars(line, [line]) fails :too_few_corners

@@ -22,6 +22,9 @@ test "the region may be just a segment" {
   outline = points([(0, 0), (4, 0), (4, 2), (6, 2), (6, 4), (2, 4), (2, 2), (0, 2)])
   expect region_text(outline) == "(2, 2) (4, 2)"
   expect region_text(outline.map(corner => at(corner.y, corner.x))) == "(2, 2) (2, 4)"
+
+  region = single_lamp_region(Room(outline)) else panic("it has a region")
+  expect region.has(at(3, 2)) and not region.has(at(3, 3)) and not region.has(at(5, 2))
 }
 
 test "the region may be just a point, between whole coordinates" {
