@@ -1,4 +1,4 @@
-fn at(x: Int, y: Int) -> Point { Point { x, y } }
+import ./test/shapes { at }
 
 test turn {
   at(0, 0), at(2, 0), at(1, 1)  => :left

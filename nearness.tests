@@ -1,4 +1,4 @@
-fn at(x: Int, y: Int) -> Point { Point { x, y } }
+import ./test/shapes { at }
 
 fn beats(lamp: Point, other: Point, triangle: Triangle) -> Bool {
   Bid(lamp, triangle).beats(Bid(other, triangle))

@@ -3,7 +3,8 @@ import ./geometry { Point }
 import ./mesh { Mesh }
 import ./room { Room }
 import ./sight { view_from }
-import ./tests/outlines { at, each_tiny_outline, random_outline }
+import ./test/shapes { at }
+import ./tests/outlines { each_tiny_outline, random_outline }
 import ./tests/plain { Place }
 
 fn Part.outline(self, mesh: Mesh) -> List<Point> { @corners.map(corner => mesh.corners[corner]) }

@@ -1,4 +1,5 @@
-import ./tests/outlines { at, pinwheel }
+import ./test/shapes { at }
+import ./tests/outlines { pinwheel }
 
 test "the check on a single lamp refuses a spot that's behind a wall" {
   walls = Room(pinwheel()).walls()

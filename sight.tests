@@ -2,8 +2,8 @@ import random
 import ./ears { list_triangles }
 import ./geometry { Point }
 import ./room { Room }
-import ./test/shapes { box }
-import ./tests/outlines { at, each_tiny_outline, random_floor, random_outline }
+import ./test/shapes { at, box }
+import ./tests/outlines { each_tiny_outline, random_floor, random_outline }
 import ./tests/plain { Floor, Place }
 
 fn expect_right_sight(outline: [Point]) {

@@ -4,7 +4,7 @@
 import lamps { Point, Room }
 import random
 import ./checks { check_lamps, check_none_is_needless, twice_area }
-import ./shapes { at, on_circle, orientations, sawblade }
+import ./shapes { at, comb, on_circle, orientations, sawblade }
 
 const usual_size = 10_000
 
@@ -26,18 +26,10 @@ fn star(size: Size) -> List<Point> {
   )
 }
 
-// It needs a lamp for each tooth, and each shines down the whole corridor, so it is slow.
-fn comb(size: Size) -> List<Point> {
-  var outline: List<Point> = [at(0, 0), at(1, 10)]
-  for tooth in 1..size / 3 {
-    outline.extend([at(6 * tooth - 4, 1), at(6 * tooth, 1), at(6 * tooth + 1, 10)])
-  }
-
-  outline + [at(6 * (size / 3) - 4, 0)]
-}
-
 // The sweep crosses all its teeth at once.
-fn comb_on_its_side(size: Size) -> List<Point> { comb(size).map(corner => at(corner.y, corner.x)) }
+fn comb_on_its_side(size: Size) -> List<Point> {
+  comb(size / 3).map(corner => at(corner.y, corner.x))
+}
 
 // A winding passage with rough walls.
 fn cave(size: Size) -> List<Point> {
@@ -47,8 +39,8 @@ fn cave(size: Size) -> List<Point> {
   floor + roof.reversed()
 }
 
-// A round hall with a slanting alcove at every few corners. This is slow too: it needs very
-// many lamps, and each sees much of the room.
+// A round hall with a slanting alcove at every few corners. This is slow: it needs very many
+// lamps, and each sees much of the room.
 fn hall(size: Size) -> List<Point> {
   count = size / 3
   var outline = List<Point>()
@@ -131,7 +123,7 @@ fn time_to_accept(outline: [Point]) -> Duration {
 fn check_times_to_accept() {
   size = timed_size
   limit = time_to_accept(bowl(size)) * 50 + 1s
-  for outline in [star(size), comb(size), cave(size), hall(size), maze(size), saw(size)] {
+  for outline in [star(size), comb(size / 3), cave(size), hall(size), maze(size), saw(size)] {
     for oriented in orientations(outline) {
       taken = time_to_accept(oriented)
       if taken > limit {
@@ -169,7 +161,7 @@ fn main() {
   times = [
     try_room("bowl", bowl(size), true),
     try_room("star", star(size), true),
-    try_room("comb", comb(size), false),
+    try_room("comb", comb(size / 3), false),
     try_room("comb on its side", comb_on_its_side(size), false),
     try_room("cave", cave(size), false),
     try_room("hall", hall(size), false),
@@ -183,7 +175,7 @@ fn main() {
     panic("the search didn't give up")
   }
 
-  for outline in [comb(900), comb_on_its_side(900), cave(900), hall(900), maze(900)] {
+  for outline in [comb(300), comb_on_its_side(900), cave(900), hall(900), maze(900)] {
     check_none_is_needless(Room(outline))
   }
 

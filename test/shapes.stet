@@ -51,6 +51,17 @@ fn half_circle(radius: F64, walls: Size) -> List<Point> {
   })
 }
 
+// No position sees the tips of two teeth, so it needs a lamp for each, which is a third of its
+// corners. A long one is slow, since each lamp shines down the whole corridor.
+pub fn comb(teeth: Size) -> List<Point> {
+  var outline: List<Point> = [at(0, 0), at(1, 10)]
+  for tooth in 1..teeth {
+    outline.extend([at(6 * tooth - 4, 1), at(6 * tooth, 1), at(6 * tooth + 1, 10)])
+  }
+
+  outline + [at(6 * teeth - 4, 0)]
+}
+
 // A round hall with so many spikes, which lean so far, that the search looks from nearly every
 // corner. That's its slowest case.
 pub fn sawblade(size: Size) -> List<Point> {

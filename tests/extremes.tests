@@ -4,7 +4,8 @@
 import big { Integer }
 import lamps { Fraction, Lamp, Point, Position, Room, Triangle, place, single_lamp_region }
 import random
-import ./outlines { at, pinwheel, points, random_floor, random_outline, random_star }
+import ../test/shapes { at }
+import ./outlines { pinwheel, points, random_floor, random_outline, random_star }
 import ./pillars { expect_good_lamps }
 
 // Takes `low` to the least Int, and each further step as far as the room's size allows.

@@ -1,7 +1,8 @@
 import lamps { Lamp, Point, Room, Triangle, place, triangulate }
 import random
+import ../test/shapes { at, comb }
 import ./nearest { expect_nearest_lamps }
-import ./outlines { at, comb, each_tiny_outline, pinwheel, points, random_outline, random_star }
+import ./outlines { each_tiny_outline, pinwheel, points, random_outline, random_star }
 import ./plain { Floor }
 
 fn lights(outline: [Point], lamp: Lamp, triangle: Triangle) -> Bool {

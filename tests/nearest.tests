@@ -1,7 +1,8 @@
 // Each triangle goes to the nearest lamp that sees all of it.
 
 import lamps { Lamp, Point, Room, place, single_lamp_region }
-import ./outlines { at, points }
+import ../test/checks { position_of }
+import ../test/shapes { at }
 import ./plain { Floor }
 
 pub fn expect_nearest_lamps(floor: Floor, placed: [Lamp]) {
@@ -12,8 +13,6 @@ pub fn expect_nearest_lamps(floor: Floor, placed: [Lamp]) {
     }
   }
 }
-
-fn position_of(lamp: Lamp) -> Point { lamp.position.to_point() else panic("it's at a corner") }
 
 // A lamp and its triangles, each written as "X,Y X,Y X,Y".
 data Share { lamp: (Int, Int), triangles: List<Text> }

@@ -2,10 +2,8 @@
 
 import lamps { Point }
 import random
-import ../test/shapes { box }
+import ../test/shapes { at, box }
 import ./plain { Floor }
-
-pub fn at(x: Int, y: Int) -> Point { Point { x, y } }
 
 pub fn points(pairs: [(Int, Int)]) -> List<Point> { pairs.map(((x, y)) => at(x, y)) }
 
@@ -112,14 +110,4 @@ pub fn random_star(edit rng: random.Rng) -> List<Point> {
 // Only its middle, at (1/2, 1/2), sees into all four blades.
 pub fn pinwheel() -> List<Point> {
   points([(2, 2), (4, 4), (-1, 2), (-3, 4), (-1, -1), (-3, -3), (2, -1), (4, -3)])
-}
-
-// No position sees the tips of two teeth, so it needs a lamp for every third corner.
-pub fn comb(teeth: Int) -> List<Point> {
-  var outline = points([(0, 0), (1, 10)])
-  for tooth in 1..teeth {
-    outline += points([(6 * tooth - 4, 1), (6 * tooth, 1), (6 * tooth + 1, 10)])
-  }
-
-  outline + [at(6 * teeth - 4, 0)]
 }

@@ -3,9 +3,9 @@
 import lamps { Lamp, Point, Room, Triangle, place, single_lamp_region, triangulate }
 import random
 import ../test/floors { Layout, car_park, colonnade, ring, round_pillar }
-import ../test/shapes { box, orientations }
+import ../test/shapes { at, box, orientations }
 import ./nearest { expect_nearest_lamps }
-import ./outlines { at, each_tiny_outline, points, random_floor, random_outline, random_star }
+import ./outlines { each_tiny_outline, points, random_floor, random_outline, random_star }
 import ./plain { Floor }
 
 fn lights(floor: Floor, lamp: Lamp, triangle: Triangle) -> Bool {

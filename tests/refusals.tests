@@ -2,8 +2,8 @@
 
 import lamps { PillarProblem, Point, Problem, Room, Wall }
 import random
-import ../test/shapes { box }
-import ./outlines { at, points, random_pillar }
+import ../test/shapes { at, box }
+import ./outlines { points, random_pillar }
 import ./plain
 
 fn in_the_box(pillars: [List<Point>]) -> Room { Room.with_pillars(box(0, 0, 10, 10), pillars) }

@@ -1,6 +1,7 @@
 import lamps { Point, Room, single_lamp_region }
 import random
-import ./outlines { at, each_tiny_outline, pinwheel, points, random_outline, random_star }
+import ../test/shapes { at }
+import ./outlines { each_tiny_outline, pinwheel, points, random_outline, random_star }
 import ./plain { Place }
 
 fn region_text(outline: [Point]) -> Text {

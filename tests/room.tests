@@ -1,6 +1,7 @@
 import lamps { Point, Room }
 import random
-import ./outlines { at, each_tiny_outline, points, random_outline }
+import ../test/shapes { at }
+import ./outlines { each_tiny_outline, points, random_outline }
 import ./plain
 
 // Expects the outline to be accepted if it's simple, and else refused for two walls that do clash.

@@ -1,6 +1,7 @@
 import lamps { Point, Room, Triangle, triangulate }
 import random
-import ./outlines { at, each_tiny_outline, points, random_outline }
+import ../test/shapes { at }
+import ./outlines { each_tiny_outline, points, random_outline }
 import ./plain
 
 fn expect_exact_cover(outline: [Point]) {
