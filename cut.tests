@@ -5,6 +5,7 @@ import ./room { Room }
 import ./test/floors { WaistedHall }
 import ./test/shapes { box }
 import ./tests/outlines { random_floor }
+import ./tests/plain
 
 fn Tiling.triangle(self, cell: Int) -> Triangle {
   [a, b, c] = @cell(cell)
@@ -16,7 +17,7 @@ fn Tiling.dark_count(self) -> Int { @owners.count(owner => owner is none) }
 test "lamps in any order cut a room into triangles that they see" (seed: Int) {
   var rng = random.new(seed)
   floor = random_floor(edit rng)
-  room = Room.with_pillars(floor.outline, floor.pillars)
+  room = floor.room()
   var tiling = Tiling(room), lamps = List.filled_by(room.boundary.corners.size, corner => corner)
   rng.shuffle(edit lamps)
   for lamp in lamps {
@@ -30,9 +31,9 @@ test "lamps in any order cut a room into triangles that they see" (seed: Int) {
     expect tiling.sides_from(lamp).all(side => tiling.owners[side / 3] is not none)
   }
 
-  expect floor.is_covered_by(Mesh.of_cells(room, tiling.cells()).triangles)
+  expect plain.cover_exactly(floor, Mesh.of_cells(room, tiling.cells()).triangles)
   for cell, owner in tiling.owners {
-    expect owner is some(lamp) and floor.lights(tiling.corners[lamp], tiling.triangle(cell))
+    expect owner is some(lamp) and plain.lights(floor, tiling.corners[lamp], tiling.triangle(cell))
   }
 }
 
@@ -48,12 +49,12 @@ test "with no toll a lamp gets a triangle for each corner that it sees, but two"
 test "a high toll leaves the cells as they are" (seed: Int) {
   var rng = random.new(seed)
   floor = random_floor(edit rng)
-  room = Room.with_pillars(floor.outline, floor.pillars)
+  room = floor.room()
   var tiling = Tiling(room)
   lamp = rng.below(tiling.corners.size)
   expect Cut(tiling, lamp, Manner { toll: 1_000_000 }).make(edit tiling).is_empty()
   for cell, owner in tiling.owners {
-    expect (owner == lamp) == floor.lights(tiling.corners[lamp], tiling.triangle(cell))
+    expect (owner == lamp) == plain.lights(floor, tiling.corners[lamp], tiling.triangle(cell))
   }
 }
 

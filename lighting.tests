@@ -28,7 +28,7 @@ test "the coloring makes up for a search that leaves cells dark, or takes too ma
 ) {
   var rng = random.new(seed)
   floor = random_floor(edit rng)
-  room = Room.with_pillars(floor.outline, floor.pillars)
+  room = floor.room()
   var tiling = Tiling(room)
   lit_share = [0.0, 0.05, 1.0][rng.below(3)]
   for cell, corners in tiling.cells() {

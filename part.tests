@@ -3,6 +3,7 @@ import ./geometry { Point }
 import ./mesh { Mesh }
 import ./room { Room }
 import ./sight { view_from }
+import ./test/floors { Floor }
 import ./test/shapes { at }
 import ./tests/outlines { each_tiny_outline, random_outline }
 import ./tests/plain { Place }
@@ -48,7 +49,7 @@ fn expect_clean_cuts(outline: [Point], edit rng: random.Rng) {
 
   // The pieces' triangles cover the room, and none crosses a doorway.
   tiled = Mesh.of_parts(room, pieces)
-  expect plain.cover_exactly(outline, tiled.triangles)
+  expect plain.cover_exactly(Floor { outline }, tiled.triangles)
   expect tiled.cells.all(
     cell => pieces.any(piece => cell.corners.all(corner => piece.corners.has(corner)))
   )

@@ -1,9 +1,8 @@
 import random
 import ./geometry { Triangle }
-import ./room { Room }
-import ./test/floors { WaistedHall, car_park }
+import ./test/floors { Floor, WaistedHall, car_park }
 import ./tests/outlines { random_floor }
-import ./tests/plain { Floor }
+import ./tests/plain
 
 fn Tiling.draw(self, corners: [Int; 3]) -> Triangle {
   Triangle { a: @corners[corners[0]], b: @corners[corners[1]], c: @corners[corners[2]] }
@@ -20,7 +19,7 @@ fn Tiling.sides_across(self, from: Int, to: Int) -> List<Int> {
 }
 
 fn expect_right_patches(floor: Floor, edit rng: random.Rng) {
-  var tiling = Tiling(Room.with_pillars(floor.outline, floor.pillars))
+  var tiling = Tiling(floor.room())
   cells = List.filled_by(tiling.owners.size, cell => cell)
   _ = tiling.shorten(cells, [0, 100_000][rng.below(2)])
   for edit owner in tiling.owners {
@@ -31,10 +30,12 @@ fn expect_right_patches(floor: Floor, edit rng: random.Rng) {
     lamp = rng.below(tiling.corners.size)
     (patches, _) = find_patches(tiling, lamp)
     expect patches.filter(patch => patch.is_its_cell()).map(patch => patch.cell).sorted()
-      == cells.filter(cell => floor.lights(tiling.corners[lamp], tiling.draw(tiling.cell(cell))))
+      == cells.filter(
+        cell => plain.lights(floor, tiling.corners[lamp], tiling.draw(tiling.cell(cell)))
+      )
 
     for patch in patches {
-      expect floor.lights(tiling.corners[lamp], tiling.draw(patch.corners))
+      expect plain.lights(floor, tiling.corners[lamp], tiling.draw(patch.corners))
       [right, far, left] = patch.corners
       crossed = tiling.sides_across(right, far) + tiling.sides_across(far, left)
       expect crossed.size == 2 * patch.crossings
@@ -53,7 +54,7 @@ test "a lamp's patches are right in a random room" (seed: Int) {
 test "a lamp's patches are right where many beams travel together" (seed: Int) {
   var rng = random.new(seed)
   hall = WaistedHall { pillar_count: rng.between(1, 12), pillar_percent: rng.between(5, 60) }
-  layout = if rng.below(2) == 0 { hall.drawn(rng.between(1, 6)) } else { car_park(4, 4) }
-  facing = layout.facings()[rng.below(8)]
-  expect_right_patches(Floor { outline: facing.outline, pillars: facing.pillars }, edit rng)
+  floor = if rng.below(2) == 0 { hall.drawn(rng.between(1, 6)) } else { car_park(4, 4) }
+  facing = floor.facings()[rng.below(8)]
+  expect_right_patches(facing, edit rng)
 }

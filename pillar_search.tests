@@ -1,12 +1,13 @@
 import ./mesh { Mesh }
 import ./tests/outlines { random_floor }
+import ./tests/plain
 
 test "replacing any crowd leaves every cell with a lamp that sees it, and takes no more" (
   seed: Int,
 ) {
   var rng = random.new(seed)
   floor = random_floor(edit rng)
-  room = Room.with_pillars(floor.outline, floor.pillars)
+  room = floor.room()
   var draft = Draft { tiling: Tiling(room) }
   for cell, corners in draft.tiling.cells() {
     lamp = corners[rng.below(3)]
@@ -23,6 +24,6 @@ test "replacing any crowd leaves every cell with a lamp that sees it, and takes 
   for cell, owner in replaced.tiling.owners {
     expect owner is some(lamp)
       and replaced.lamps.has(lamp)
-      and floor.lights(mesh.corners[lamp], mesh.triangles[cell])
+      and plain.lights(floor, mesh.corners[lamp], mesh.triangles[cell])
   }
 }

@@ -2,9 +2,10 @@ import random
 import ./ears { list_triangles }
 import ./geometry { Point }
 import ./room { Room }
+import ./test/floors { Floor }
 import ./test/shapes { at, box }
 import ./tests/outlines { each_tiny_outline, random_floor, random_outline }
-import ./tests/plain { Floor, Place }
+import ./tests/plain { Place }
 
 fn expect_right_sight(outline: [Point]) {
   mesh = Mesh(Room(outline))
@@ -43,14 +44,14 @@ test "each corner of a random room sees the right triangles and corners" (seed: 
 test "each corner of a room with pillars sees the right triangles" (seed: Int) {
   var rng = random.new(seed)
   floor = random_floor(edit rng)
-  room = Room.with_pillars(floor.outline, floor.pillars)
+  room = floor.room()
   mesh = Mesh.of_cells(room, list_triangles(room))
-  expect floor.is_covered_by(mesh.triangles)
+  expect plain.cover_exactly(floor, mesh.triangles)
   for _ in 0..8 {
     lamp = rng.below(mesh.corners.size)
     expected = List
       .filled_by(mesh.cells.size, cell => cell)
-      .filter(cell => floor.lights(mesh.corners[lamp], mesh.triangles[cell]))
+      .filter(cell => plain.lights(floor, mesh.corners[lamp], mesh.triangles[cell]))
     expect cells_seen_from(mesh, lamp).sorted() == expected
     for cell in 0..mesh.cells.size {
       expect is_seen_from(mesh, lamp, cell) == expected.has(cell)
@@ -62,11 +63,11 @@ test "each corner of a room with pillars sees the right triangles" (seed: Int) {
 test "a pillar's shadow hides a triangle, even if its three corners are lit" {
   floor = Floor { outline: box(0, 0, 100, 100), pillars: [box(60, 28, 2, 2)] }
   shaded = Triangle { a: at(100, 0), b: at(100, 100), c: at(62, 28) }
-  expect [shaded.a, shaded.b, shaded.c].all(corner => floor.sees(at(0, 0), corner))
-  expect not floor.lights(at(0, 0), shaded)
+  expect [shaded.a, shaded.b, shaded.c].all(corner => plain.sees(floor, at(0, 0), corner))
+  expect not plain.lights(floor, at(0, 0), shaded)
 
   // The pillar's corners are numbers 4 to 7, from (60, 30) clockwise.
-  room = Room.with_pillars(floor.outline, floor.pillars)
+  room = floor.room()
   mesh = Mesh.of_cells(room, [
     [1, 2, 6],
     [6, 2, 5],

@@ -24,7 +24,7 @@ fn Tiling.shorten_all(edit self) {
 test "shortening leaves a sound tiling, with no side that could be shorter" (seed: Int) {
   var rng = random.new(seed)
   floor = random_floor(edit rng)
-  room = Room.with_pillars(floor.outline, floor.pillars)
+  room = floor.room()
   var tiling = Tiling(room)
   expect_sound(room, tiling)
   tiling.shorten_all()
@@ -50,14 +50,14 @@ test "cells with different owners aren't recut" {
 test "any clear line between two corners can become a side" (seed: Int) {
   var rng = random.new(seed)
   floor = random_floor(edit rng)
-  room = Room.with_pillars(floor.outline, floor.pillars)
+  room = floor.room()
   corners = room.boundary.corners
   var tiling = Tiling(room)
   for _ in 0..60 {
     (from, to) = (rng.below(corners.size), rng.below(corners.size))
     line = geometry.Wall { from: corners[from], to: corners[to] }
     if corners.count(corner => plain.is_on(line, corner)) != 2
-        or not floor.sees(line.from, line.to) {
+        or not plain.sees(floor, line.from, line.to) {
       continue
     }
 

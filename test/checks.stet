@@ -1,7 +1,7 @@
 // Slow and obvious checks on the lamps of a large room, for the scripts.
 
 import lamps { Lamp, Point, Room, Triangle }
-import ./floors { Layout }
+import ./floors { Floor }
 import ./shapes { at }
 
 const usual_time_limit = 10s
@@ -175,13 +175,13 @@ pub fn check_none_is_needless(room: Room) {
 // is shrunk again for the checks, whose arithmetic would overflow.
 pub fn try_layout(
   name: Str,
-  layout: Layout,
+  floor: Floor,
   most: Int,
   stretch: Int = 1,
   time_limit: Duration = usual_time_limit,
 ) -> ignorable Int {
   start = Clock.monotonic()
-  room = layout.moved(point => at(point.x * stretch, point.y * stretch)).room()
+  room = floor.moved(point => at(point.x * stretch, point.y * stretch)).room()
   placed = lamps.place(room)
   taken = Clock.monotonic() - start
   Console.print("{name}: {room.walls().size} corners, {placed.size} lamps in {taken}")
@@ -191,6 +191,6 @@ pub fn try_layout(
 
   if taken > time_limit { panic("the room took {taken}, which is over {time_limit}") }
   if lamps.single_lamp_region(room) is not none { panic("the room has a region") }
-  check_shares(layout.room(), placed.map(lamp => share_of(lamp, stretch)))
+  check_shares(floor.room(), placed.map(lamp => share_of(lamp, stretch)))
   placed.size
 }

@@ -4,19 +4,20 @@ import lamps { Point, Room }
 import math { tau }
 import ./shapes { at, box, nearest, orientations }
 
-pub data Layout { outline: List<Point>, pillars: List<List<Point>> }
+// An outline, and the pillars that stand in it.
+pub data Floor { outline: List<Point>, pillars: List<List<Point>> = [] }
 
-pub fn Layout.room(self) -> Room { Room.with_pillars(@outline, @pillars) }
+pub fn Floor.room(self) -> Room { Room.with_pillars(@outline, @pillars) }
 
-pub fn Layout.moved(self, move: fn(Point) -> Point) -> Layout {
-  Layout { outline: @outline.map(move), pillars: @pillars.map(pillar => pillar.map(move)) }
+pub fn Floor.moved(self, move: fn(Point) -> Point) -> Floor {
+  Floor { outline: @outline.map(move), pillars: @pillars.map(pillar => pillar.map(move)) }
 }
 
-// The layout as it is, and turned and mirrored in the seven other ways.
-pub fn Layout.facings(self) -> List<Layout> {
+// The floor as it is, and turned and mirrored in the seven other ways.
+pub fn Floor.facings(self) -> List<Floor> {
   outlines = orientations(@outline)
   pillars = @pillars.map(pillar => orientations(pillar))
-  List.filled_by(8, way => Layout {
+  List.filled_by(8, way => Floor {
     outline: outlines[way],
     pillars: pillars.map(ways => ways[way]),
   })
@@ -31,21 +32,21 @@ pub fn circle(radius: F64, walls: Size, middle: Point = Point { x: 0, y: 0 }) ->
 }
 
 // A square hall with one round pillar.
-pub fn round_pillar(walls: Size) -> Layout {
-  Layout {
+pub fn round_pillar(walls: Size) -> Floor {
+  Floor {
     outline: box(-10_000_000, -10_000_000, 20_000_000, 20_000_000),
     pillars: [circle(1e6, walls)],
   }
 }
 
 // A corridor between two circles, each drawn as this many walls.
-pub fn ring(walls: Size, scale: F64 = 1.0) -> Layout {
-  Layout { outline: circle(10_000.0 * scale, walls), pillars: [circle(7_000.0 * scale, walls)] }
+pub fn ring(walls: Size, scale: F64 = 1.0) -> Floor {
+  Floor { outline: circle(10_000.0 * scale, walls), pillars: [circle(7_000.0 * scale, walls)] }
 }
 
 // Rows of small square pillars.
-pub fn car_park(columns: Size, rows: Size) -> Layout {
-  Layout {
+pub fn car_park(columns: Size, rows: Size) -> Floor {
+  Floor {
     outline: box(0, 0, 80 * columns + 85, 80 * rows + 85),
     pillars: List.filled_by(
       columns * rows,
@@ -55,9 +56,9 @@ pub fn car_park(columns: Size, rows: Size) -> Layout {
 }
 
 // The same with round pillars, each drawn as this many walls.
-pub fn colonnade(columns: Size, rows: Size, walls: Size) -> Layout {
+pub fn colonnade(columns: Size, rows: Size, walls: Size) -> Floor {
   gap = 10_000_000
-  Layout {
+  Floor {
     outline: box(0, 0, gap * (columns + 1), gap * (rows + 1)),
     pillars: List.filled_by(
       columns * rows,
@@ -77,7 +78,7 @@ pub data WaistedHall {
 }
 
 // Its outline has 4 * size + 2 corners.
-pub fn WaistedHall.drawn(self, size: Size) -> Layout {
+pub fn WaistedHall.drawn(self, size: Size) -> Floor {
   roof = List.filled_by(2 * size + 1, step => {
     i = step - size
     at((20_000_000 * i).floor_div(size), @waist + @flare * i * i / (size * size))
@@ -85,7 +86,7 @@ pub fn WaistedHall.drawn(self, size: Size) -> Layout {
 
   pitch = 2 * @waist / @pillar_count
   width = pitch * @pillar_percent / 100
-  Layout {
+  Floor {
     outline: roof.map(corner => at(corner.x, -corner.y)) + roof.reversed(),
     pillars: List.filled_by(
       @pillar_count,
@@ -113,7 +114,7 @@ pub data Row { first: Int, pitch: Int, count: Size }
 
 fn Row.places(self) -> List<Int> { List.filled_by(@count, i => @first + @pitch * i) }
 
-pub fn PartitionedHall.drawn(self) -> Layout {
+pub fn PartitionedHall.drawn(self) -> Floor {
   var outline: List<Point> = [at(0, 0)]
   for y in @bays.places() {
     outline.extend([at(0, y), at(-@bay_depth, y + @bays.pitch / 4), at(0, y + @bays.pitch / 2)])
@@ -128,11 +129,11 @@ pub fn PartitionedHall.drawn(self) -> Layout {
 
   outline.push(at(@width, 0))
   pillar = @partition.places().map(y => at(@partition_x, y)) + [at(@partition_x - 100, @length / 2)]
-  Layout { outline, pillars: [pillar] }.moved(point => at(point.x - @origin.x, point.y - @origin.y))
+  Floor { outline, pillars: [pillar] }.moved(point => at(point.x - @origin.x, point.y - @origin.y))
 }
 
 // The origin is halfway along it, or else at its first corner.
-pub fn hall_with_bays(is_centered: Bool) -> Layout {
+pub fn hall_with_bays(is_centered: Bool) -> Floor {
   PartitionedHall {
     length: 3_000_000,
     width: 600_000,
@@ -147,7 +148,7 @@ pub fn hall_with_bays(is_centered: Bool) -> Layout {
 }
 
 // The partition leaves only a narrow passage. It has about 10,000 corners times the fineness.
-pub fn hall_with_passage(fineness: Size) -> Layout {
+pub fn hall_with_passage(fineness: Size) -> Floor {
   PartitionedHall {
     length: 300_000_000,
     width: 20_100_000,

@@ -3,7 +3,7 @@
 import lamps { Point }
 import random
 import ./checks { check_none_is_needless, try_layout }
-import ./floors { Layout, car_park, circle, colonnade }
+import ./floors { Floor, car_park, circle, colonnade }
 import ./shapes { at, on_circle, sawblade }
 
 // 500 tiny triangles, in a square that reaches this far from (0, 0). They hide almost nothing, but
@@ -20,14 +20,14 @@ fn speck(x: Int, y: Int) -> List<Point> { [at(x, y), at(x + 1, y), at(x, y + 1)]
 
 // A corridor with teeth on both sides and specks all along it. Each of its many lamps sends
 // hundreds of beams through thousands of triangles.
-fn double_comb(teeth: Size) -> Layout {
+fn double_comb(teeth: Size) -> Floor {
   var top = List<Point>()
   for tooth in 0..teeth {
     x = 6_000 * tooth
     top.extend([at(x, 10_000), at(x + 1_000, 100_000), at(x + 2_000, 10_000)])
   }
 
-  Layout {
+  Floor {
     outline: top + top.reversed().map(corner => at(corner.x, -corner.y)),
     pillars: List.filled_by(
       500,
@@ -38,7 +38,7 @@ fn double_comb(teeth: Size) -> Layout {
 
 // A low dome over a row of deep teeth, with a thin screen between them. Each tooth needs a lamp,
 // which is near many of the dome's slivers, and hidden from them only at the end of a long way.
-fn screened_dome(walls: Size, teeth: Size) -> Layout {
+fn screened_dome(walls: Size, teeth: Size) -> Floor {
   radius = 1_000_000_000_000
   var outline = List.filled_by(walls + 1, i => {
     Point { x, y } = on_circle(radius, 0.5 * F64(i) / F64(walls))
@@ -53,19 +53,19 @@ fn screened_dome(walls: Size, teeth: Size) -> Layout {
   }
 
   y = radius / 1_000
-  Layout { outline, pillars: [[at(-reach, y), at(reach - 1, y), at(-reach, y + 1)]] }
+  Floor { outline, pillars: [[at(-reach, y), at(reach - 1, y), at(-reach, y + 1)]] }
 }
 
 fn main() {
   // `check_lamps` counts the car park's 3,002 triangles.
   try_layout("car park", car_park(25, 20), 50)
   try_layout("colonnade", colonnade(25, 20, 19), 500)
-  try_layout("rotunda", Layout { outline: circle(1e9, 8_500), pillars: specks(600_000_000) }, 200)
-  try_layout("sawblade", Layout { outline: sawblade(8_500), pillars: specks(1 << 49) }, 2_500)
+  try_layout("rotunda", Floor { outline: circle(1e9, 8_500), pillars: specks(600_000_000) }, 200)
+  try_layout("sawblade", Floor { outline: sawblade(8_500), pillars: specks(1 << 49) }, 2_500)
   try_layout("double comb", double_comb(1_416), 2_000)
   try_layout("screened dome", screened_dome(5_000, 1_500), 1_600)
 
-  for layout in [car_park(8, 6), colonnade(4, 3, 40), double_comb(30)] {
-    check_none_is_needless(layout.room())
+  for floor in [car_park(8, 6), colonnade(4, 3, 40), double_comb(30)] {
+    check_none_is_needless(floor.room())
   }
 }

@@ -1,7 +1,7 @@
 // Finely drawn pillars and curves have to get a few lamps, in good time, whichever way they face.
 
 import ./checks { try_layout }
-import ./floors { Layout, colonnade, ring, round_pillar }
+import ./floors { Floor, colonnade, ring, round_pillar }
 import ./shapes { box, hourglass }
 
 fn main() {
@@ -13,7 +13,7 @@ fn main() {
   try_layout("four round pillars", colonnade(2, 2, 2_000), 8)
   try_layout(
     "hourglass",
-    Layout { outline: hourglass(2_000), pillars: [box(-32_000_000, 0, 800_000, 800_000)] },
+    Floor { outline: hourglass(2_000), pillars: [box(-32_000_000, 0, 800_000, 800_000)] },
     7,
   )
 }

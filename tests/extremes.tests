@@ -70,10 +70,7 @@ test "a room with pillars that fills Int's range is lit" (seed: Int) {
   var rng = random.new(seed)
   floor = random_floor(edit rng)
   stretch = Stretch.to_fill(floor.outline)
-  large = Room.with_pillars(
-    floor.outline.map(corner => stretch.point(corner)),
-    floor.pillars.map(pillar => pillar.map(corner => stretch.point(corner))),
-  )
+  large = floor.moved(corner => stretch.point(corner)).room()
   expect single_lamp_region(large) is none
   expect_good_lamps(floor, place(large).map(lamp => Lamp {
     position: Position.of(stretch.undo(lamp.position.to_point() else panic("it's at a corner"))),

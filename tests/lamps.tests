@@ -1,9 +1,10 @@
 import lamps { Lamp, Point, Room, Triangle, place, triangulate }
 import random
+import ../test/floors { Floor }
 import ../test/shapes { at, comb }
 import ./nearest { expect_nearest_lamps }
 import ./outlines { each_tiny_outline, pinwheel, points, random_outline, random_star }
-import ./plain { Floor }
+import ./plain
 
 fn lights(outline: [Point], lamp: Lamp, triangle: Triangle) -> Bool {
   plain.sees_all(outline, plain.place_of(lamp.position), [triangle.a, triangle.b, triangle.c])
@@ -12,7 +13,7 @@ fn lights(outline: [Point], lamp: Lamp, triangle: Triangle) -> Bool {
 pub fn expect_good_lamps(outline: [Point]) {
   placed = place(Room(outline))
   expect placed.all(lamp => lamp.triangles.all(triangle => lights(outline, lamp, triangle)))
-  expect plain.cover_exactly(outline, placed.flat_map(lamp => lamp.triangles))
+  expect plain.cover_exactly(Floor { outline }, placed.flat_map(lamp => lamp.triangles))
   expect Set.of(placed.flat_map(lamp => lamp.triangles)) == Set.of(triangulate(Room(outline)))
   expect place(Room(outline)) == placed
   expect 3 * placed.size <= outline.size

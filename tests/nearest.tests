@@ -2,14 +2,15 @@
 
 import lamps { Lamp, Point, Room, place, single_lamp_region }
 import ../test/checks { position_of }
+import ../test/floors { Floor }
 import ../test/shapes { at }
-import ./plain { Floor }
+import ./plain
 
 pub fn expect_nearest_lamps(floor: Floor, placed: [Lamp]) {
   positions = placed.map(position_of)
   for lamp in placed {
     for triangle in lamp.triangles {
-      expect floor.nearest_lamp(positions, triangle) == position_of(lamp)
+      expect plain.nearest_lamp(floor, positions, triangle) == position_of(lamp)
     }
   }
 }

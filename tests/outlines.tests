@@ -2,8 +2,9 @@
 
 import lamps { Point }
 import random
+import ../test/floors { Floor }
 import ../test/shapes { at, box }
-import ./plain { Floor }
+import ./plain
 
 pub fn points(pairs: [(Int, Int)]) -> List<Point> { pairs.map(((x, y)) => at(x, y)) }
 

@@ -2,20 +2,20 @@
 
 import lamps { Lamp, Point, Room, Triangle, place, single_lamp_region, triangulate }
 import random
-import ../test/floors { Layout, car_park, colonnade, ring, round_pillar }
+import ../test/floors { Floor, car_park, colonnade, ring, round_pillar }
 import ../test/shapes { at, box, orientations }
 import ./nearest { expect_nearest_lamps }
 import ./outlines { each_tiny_outline, points, random_floor, random_outline, random_star }
-import ./plain { Floor }
+import ./plain
 
 fn lights(floor: Floor, lamp: Lamp, triangle: Triangle) -> Bool {
-  lamp.position.to_point() is some(point) and floor.lights(point, triangle)
+  lamp.position.to_point() is some(point) and plain.lights(floor, point, triangle)
 }
 
 pub fn expect_good_lamps(floor: Floor, placed: [Lamp]) {
-  corners = floor.corners()
+  corners = plain.floor_corners(floor)
   triangles = placed.flat_map(lamp => lamp.triangles)
-  expect floor.is_covered_by(triangles)
+  expect plain.cover_exactly(floor, triangles)
   expect triangles.size == corners.size + 2 * floor.pillars.size - 2
   expect triangles.all(one => corners.has(one.a) and corners.has(one.b) and corners.has(one.c))
   expect 2 <= placed.size <= (corners.size + 2 * floor.pillars.size) / 3
@@ -33,16 +33,16 @@ pub fn expect_good_lamps(floor: Floor, placed: [Lamp]) {
 }
 
 // Returns the lamps, once they've been checked.
-fn light(layout: Layout) -> List<Lamp> {
-  room = layout.room()
+fn light(floor: Floor) -> List<Lamp> {
+  room = floor.room()
   placed = place(room)
-  expect_good_lamps(Floor { outline: layout.outline, pillars: layout.pillars }, placed)
+  expect_good_lamps(floor, placed)
   expect single_lamp_region(room) is none
   placed
 }
 
 // Tries the room in every facing.
-fn count_lamps(layout: Layout) -> Int { light(layout.facings()[each(0..8)]).size }
+fn count_lamps(floor: Floor) -> Int { light(floor.facings()[each(0..8)]).size }
 
 // A polygon as it is, the other way round, and with its first corner again at the end.
 fn ways_to_give(corners: [Point]) -> List<List<Point>> {
@@ -74,27 +74,27 @@ test "four round pillars get at most 7 lamps, however finely they're drawn" {
 }
 
 test "a triangle in a triangle gets 2 lamps, which is its ceiling" {
-  layout = Layout {
+  floor = Floor {
     outline: points([(0, 0), (12, 0), (0, 12)]),
     pillars: [points([(2, 2), (5, 2), (2, 5)])],
   }
 
-  expect count_lamps(layout) == 2
+  expect count_lamps(floor) == 2
 }
 
 test "a room with a pillar may need more than a third of its corners" {
-  layout = Layout {
+  floor = Floor {
     outline: points([(2, 18), (6, 14), (13, 18), (9, 0), (0, 3)]),
     pillars: [points([(3, 13), (10, 14), (5, 6)])],
   }
 
-  expect count_lamps(layout) == 3
+  expect count_lamps(floor) == 3
 }
 
 test "a lamp gets no triangle that's in a small pillar's shadow" {
   way = each(0..8)
   placed =
-    light(Layout { outline: box(0, 0, 100, 100), pillars: [box(60, 28, 2, 2)] }.facings()[way])
+    light(Floor { outline: box(0, 0, 100, 100), pillars: [box(60, 28, 2, 2)] }.facings()[way])
   shaded = orientations([at(90, 43)])[way][0]
   for lamp in placed.filter(lamp => lamp.position.to_point() == at(0, 0)) {
     expect lamp.triangles.all(
@@ -116,19 +116,19 @@ fn twice_lit_area(placed: [Lamp]) -> i128 {
 test "a pillar may stand in the hollow of another" {
   u = points([(4, 4), (16, 4), (16, 16), (13, 16), (13, 7), (7, 7), (7, 16), (4, 16)])
   in_the_hollow = points([(9, 10), (11, 10), (10, 12)])
-  placed = light(Layout { outline: box(0, 0, 20, 20), pillars: [u, in_the_hollow] })
+  placed = light(Floor { outline: box(0, 0, 20, 20), pillars: [u, in_the_hollow] })
   expect shares(placed) == "(7, 16): 7, (13, 7): 4, (20, 0): 2, (4, 4): 4"
   expect twice_lit_area(placed) == 2 * 308
 }
 
 test "a pillar keeps a corner in the middle of a straight wall" {
-  layout = Layout {
+  floor = Floor {
     outline: box(0, 0, 10, 10),
     pillars: [points([(4, 4), (5, 4), (6, 4), (6, 6), (4, 6)])],
   }
 
-  placed = light(layout)
-  expect layout.room().walls().size == 9
+  placed = light(floor)
+  expect floor.room().walls().size == 9
   expect shares(placed) == "(10, 0): 5, (0, 10): 4"
   expect twice_lit_area(placed) == 2 * 96
 }
@@ -137,7 +137,7 @@ test "every tiny pillar is lit round" {
   each_tiny_outline([at(each(0..3), each(0..3))], pillar => {
     // Each pillar is tried once, from its lowest corner and clockwise.
     if pillar.min() == pillar[0] and plain.outline_area(pillar) < 0 and plain.is_simple(pillar) {
-      _ = light(Layout { outline: box(-1, -1, 4, 4), pillars: [pillar] })
+      _ = light(Floor { outline: box(-1, -1, 4, 4), pillars: [pillar] })
     }
   })
 }
@@ -145,9 +145,8 @@ test "every tiny pillar is lit round" {
 test "a random room with pillars is lit, and always in the same way" (seed: Int) {
   var rng = random.new(seed)
   floor = random_floor(edit rng)
-  placed = light(Layout { outline: floor.outline, pillars: floor.pillars })
-  expect triangulate(Room.with_pillars(floor.outline, floor.pillars))
-    == placed.flat_map(lamp => lamp.triangles)
+  placed = light(floor)
+  expect triangulate(floor.room()) == placed.flat_map(lamp => lamp.triangles)
 }
 
 test "an L with an empty list of pillars still gets one lamp, and its region" {

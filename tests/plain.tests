@@ -1,6 +1,7 @@
 // Slow, obvious geometry for small coordinates, which calls none of the package's code.
 
 import lamps { Point, Position, Triangle, Wall }
+import ../test/floors { Floor }
 
 // Twice the area of a triangle, which is negative if it runs clockwise.
 pub fn area(a: Point, b: Point, c: Point) -> i128 { wedge(a, b) + wedge(b, c) + wedge(c, a) }
@@ -73,27 +74,23 @@ fn contains(all: [Wall], point: Point) -> Bool {
   crossings % 2 == 1 or all.any(wall => is_on(wall, point))
 }
 
-// An outline, and the pillars on its floor.
-pub data Floor { outline: List<Point>, pillars: List<List<Point>> = [] }
+pub fn floor_corners(floor: Floor) -> List<Point> {
+  floor.outline + floor.pillars.flat_map(pillar => pillar)
+}
 
-pub fn Floor.corners(self) -> List<Point> { @outline + @pillars.flat_map(pillar => pillar) }
-
-pub fn Floor.walls(self) -> List<Wall> {
-  walls(@outline) + @pillars.flat_map(pillar => walls(pillar))
+fn floor_walls(floor: Floor) -> List<Wall> {
+  walls(floor.outline) + floor.pillars.flat_map(pillar => walls(pillar))
 }
 
 // Whether the straight line between two points never leaves the floor.
-pub fn Floor.sees(self, from: Point, to: Point) -> Bool {
+pub fn sees(floor: Floor, from: Point, to: Point) -> Bool {
   line = Wall { from, to }
-  if @walls().any(wall => cross_each_other(wall, line)) { return false }
+  if floor_walls(floor).any(wall => cross_each_other(wall, line)) { return false }
 
   // It can only leave at a corner, so the middle of each stretch between those speaks for the rest.
-  stops = (@corners().filter(corner => is_on(line, corner)) + [from, to]).sorted_by(p => (p.x, p.y))
-  doubled = Floor {
-    outline: scaled(@outline, 2),
-    pillars: @pillars.map(pillar => scaled(pillar, 2)),
-  }.walls()
-
+  touched = floor_corners(floor).filter(corner => is_on(line, corner))
+  stops = (touched + [from, to]).sorted_by(stop => (stop.x, stop.y))
+  doubled = floor_walls(floor.moved(point => Point { x: 2 * point.x, y: 2 * point.y }))
   for i in 1..stops.size {
     middle = Point { x: stops[i - 1].x + stops[i].x, y: stops[i - 1].y + stops[i].y }
     if not contains(doubled, middle) { return false }
@@ -103,21 +100,22 @@ pub fn Floor.sees(self, from: Point, to: Point) -> Bool {
 }
 
 // Whether some pillar is wholly within the triangle that these three points span.
-fn Floor.has_pillar_within(self, a: Point, b: Point, c: Point) -> Bool {
-  @pillars.any(pillar => pillar.all(corner => contains(walls([a, b, c]), corner)))
+fn has_pillar_within(floor: Floor, a: Point, b: Point, c: Point) -> Bool {
+  floor.pillars.any(pillar => pillar.all(corner => contains(walls([a, b, c]), corner)))
 }
 
 // The lines to the triangle's corners have to be clear, and no pillar may stand between those.
-pub fn Floor.lights(self, lamp: Point, triangle: Triangle) -> Bool {
-  walls([triangle.a, triangle.b, triangle.c])
-    .all(side => @sees(lamp, side.from) and not @has_pillar_within(lamp, side.from, side.to))
+pub fn lights(floor: Floor, lamp: Point, triangle: Triangle) -> Bool {
+  walls([triangle.a, triangle.b, triangle.c]).all(
+    side => sees(floor, lamp, side.from) and not has_pillar_within(floor, lamp, side.from, side.to)
+  )
 }
 
 // Of these lamps, the nearest that lights the triangle. A tie goes by x, and then by y.
-pub fn Floor.nearest_lamp(self, lamps: [Point], triangle: Triangle) -> Point? {
+pub fn nearest_lamp(floor: Floor, lamps: [Point], triangle: Triangle) -> Point? {
   lamps
     .sorted_by(lamp => (squared_reach(lamp, triangle), lamp.x, lamp.y))
-    .first_where(lamp => @lights(lamp, triangle))
+    .first_where(lamp => lights(floor, lamp, triangle))
 }
 
 fn squared_reach(lamp: Point, triangle: Triangle) -> Int {
@@ -134,22 +132,24 @@ fn fences_off(near: Triangle, far: Triangle) -> Bool {
   })
 }
 
-pub fn cover_exactly(outline: [Point], triangles: [Triangle]) -> Bool {
-  Floor { outline }.is_covered_by(triangles)
-}
-
 // Whether the triangles are on the floor, don't overlap, and have its area between them.
-pub fn Floor.is_covered_by(self, triangles: [Triangle]) -> Bool {
+pub fn cover_exactly(floor: Floor, triangles: [Triangle]) -> Bool {
   for i, one in triangles {
-    if area(one.a, one.b, one.c) <= 0 or @has_pillar_within(one.a, one.b, one.c) { return false }
-    if not walls([one.a, one.b, one.c]).all(side => @sees(side.from, side.to)) { return false }
+    if area(one.a, one.b, one.c) <= 0 or has_pillar_within(floor, one.a, one.b, one.c) {
+      return false
+    }
+
+    if not walls([one.a, one.b, one.c]).all(side => sees(floor, side.from, side.to)) {
+      return false
+    }
+
     if not triangles[..i].all(other => fences_off(one, other) or fences_off(other, one)) {
       return false
     }
   }
 
   triangles.sum(one => area(one.a, one.b, one.c))
-    == outline_area(@outline).abs() - @pillars.sum(pillar => outline_area(pillar).abs())
+    == outline_area(floor.outline).abs() - floor.pillars.sum(pillar => outline_area(pillar).abs())
 }
 
 // The place (x / scale, y / scale), in lowest terms.
@@ -248,5 +248,5 @@ fn halfway(a: Place, b: Place) -> Place {
 // A place that sees three corners of a triangle sees all of it, if the room has no pillars.
 pub fn sees_all(outline: [Point], spot: Place, corners: [Point]) -> Bool {
   room = Floor { outline: scaled(outline, spot.scale) }
-  scaled(corners, spot.scale).all(corner => room.sees(Point { x: spot.x, y: spot.y }, corner))
+  scaled(corners, spot.scale).all(corner => sees(room, Point { x: spot.x, y: spot.y }, corner))
 }

@@ -1,12 +1,13 @@
 import lamps { Point, Room, Triangle, triangulate }
 import random
+import ../test/floors { Floor }
 import ../test/shapes { at }
 import ./outlines { each_tiny_outline, points, random_outline }
 import ./plain
 
 fn expect_exact_cover(outline: [Point]) {
   triangles = triangulate(Room(outline))
-  expect plain.cover_exactly(outline, triangles)
+  expect plain.cover_exactly(Floor { outline }, triangles)
   expect triangles.size == outline.size - 2
   expect triangles.all(one => outline.has(one.a) and outline.has(one.b) and outline.has(one.c))
 }
@@ -27,7 +28,7 @@ test "a random room is covered exactly" (seed: Int) {
 }
 
 test "the plain check notices a gap, an overlap and a triangle outside" {
-  dart = points([(0, 0), (4, 0), (1, 1), (0, 4)])
+  dart = Floor { outline: points([(0, 0), (4, 0), (1, 1), (0, 4)]) }
   lower = Triangle { a: at(0, 0), b: at(4, 0), c: at(1, 1) }
   upper = Triangle { a: at(0, 0), b: at(1, 1), c: at(0, 4) }
   outside = Triangle { a: at(1, 1), b: at(4, 0), c: at(2, 2) }
