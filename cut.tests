@@ -2,6 +2,7 @@ import random
 import ./geometry { Triangle }
 import ./mesh { Mesh }
 import ./room { Room }
+import ./test/facings { random_facing }
 import ./test/floors { WaistedHall }
 import ./test/shapes { box }
 import ./tests/outlines { random_floor }
@@ -67,7 +68,7 @@ test "a cut's work is in step with the cells, however many pillars split its lig
     row_x: rng.between(0, 10_000_000),
   }
 
-  tiling = Tiling(hall.drawn(rng.between(1, 100)).facings()[rng.below(8)].room())
+  tiling = Tiling(hall.drawn(rng.between(1, 100)).facing(random_facing(edit rng)).room())
   for _ in 0..10 {
     cut = Cut(tiling, rng.below(tiling.corners.size), Manner { toll: 0 })
     expect cut.work <= 4 * tiling.owners.size

@@ -1,5 +1,6 @@
 import random
 import ./geometry { Triangle }
+import ./test/facings { random_facing }
 import ./test/floors { Floor, WaistedHall, car_park }
 import ./tests/outlines { random_floor }
 import ./tests/plain
@@ -55,6 +56,5 @@ test "a lamp's patches are right where many beams travel together" (seed: Int) {
   var rng = random.new(seed)
   hall = WaistedHall { pillar_count: rng.between(1, 12), pillar_percent: rng.between(5, 60) }
   floor = if rng.below(2) == 0 { hall.drawn(rng.between(1, 6)) } else { car_park(4, 4) }
-  facing = floor.facings()[rng.below(8)]
-  expect_right_patches(facing, edit rng)
+  expect_right_patches(floor.facing(random_facing(edit rng)), edit rng)
 }

@@ -2,7 +2,8 @@
 
 import lamps { Point, Room }
 import ./checks { check_lamps }
-import ./shapes { bend, hourglass, orientations, wave }
+import ./floors { Floor }
+import ./shapes { bend, hourglass, wave }
 
 const time_limit = 10s
 
@@ -21,8 +22,11 @@ fn try_room(name: Str, outline: [Point], most: Int) {
 }
 
 fn main() {
-  for facing in orientations(hourglass(2_000)) { try_room("hourglass", facing, 6) }
-  for facing in orientations(wave(800)) { try_room("wave", facing, 8) }
+  for facing in Floor { outline: hourglass(2_000) }.facings() {
+    try_room("hourglass", facing.outline, 6)
+  }
+
+  for facing in Floor { outline: wave(800) }.facings() { try_room("wave", facing.outline, 8) }
 
   // Its walls are so short that rounding makes them jagged.
   try_room("bend", bend(4_900), 5)

@@ -3,6 +3,7 @@
 
 import random
 import ./checks { try_layout }
+import ./facings { random_facing }
 import ./floors { WaistedHall }
 
 fn main() {
@@ -20,8 +21,9 @@ fn main() {
       pillar_percent: rng.between(10, 55),
     }
 
-    coarse = try_layout("{hall}", hall.drawn(50).facings()[rng.below(8)], hall.pillar_count + 15)
-    fine = hall.drawn(rng.between(1_000, 1_990)).facings()[rng.below(8)]
+    coarse =
+      try_layout("{hall}", hall.drawn(50).facing(random_facing(edit rng)), hall.pillar_count + 15)
+    fine = hall.drawn(rng.between(1_000, 1_990)).facing(random_facing(edit rng))
     try_layout("the same, finely drawn", fine, 2 * coarse + 5)
   }
 }

@@ -4,6 +4,6 @@ import ./checks { try_layout }
 import ./floors { hall_with_passage }
 
 fn main() {
-  half_turned = hall_with_passage(2).facings()[6]
+  half_turned = hall_with_passage(2).facing(:half_turned)
   try_layout("finer passage", half_turned, 2_010, time_limit: 40s)
 }

@@ -2,7 +2,8 @@
 
 import lamps { Point, Room }
 import math { tau }
-import ./shapes { at, box, nearest, orientations }
+import ./facings { Facing }
+import ./shapes { at, box, nearest }
 
 // An outline, and the pillars that stand in it.
 pub data Floor { outline: List<Point>, pillars: List<List<Point>> = [] }
@@ -13,15 +14,9 @@ pub fn Floor.moved(self, move: fn(Point) -> Point) -> Floor {
   Floor { outline: @outline.map(move), pillars: @pillars.map(pillar => pillar.map(move)) }
 }
 
-// The floor as it is, and turned and mirrored in the seven other ways.
-pub fn Floor.facings(self) -> List<Floor> {
-  outlines = orientations(@outline)
-  pillars = @pillars.map(pillar => orientations(pillar))
-  List.filled_by(8, way => Floor {
-    outline: outlines[way],
-    pillars: pillars.map(ways => ways[way]),
-  })
-}
+pub fn Floor.facing(self, way: Facing) -> Floor { @moved(point => way.move(point)) }
+
+pub fn Floor.facings(self) -> List<Floor> { Facing.all.map(way => @facing(way)) }
 
 pub fn circle(radius: F64, walls: Size, middle: Point = Point { x: 0, y: 0 }) -> List<Point> {
   List.filled_by(walls, i => {

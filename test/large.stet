@@ -4,7 +4,8 @@
 import lamps { Point, Room }
 import random
 import ./checks { check_lamps, check_none_is_needless, twice_area }
-import ./shapes { at, comb, on_circle, orientations, sawblade }
+import ./facings { Facing }
+import ./shapes { at, comb, on_circle, sawblade }
 
 const usual_size = 10_000
 
@@ -124,8 +125,8 @@ fn check_times_to_accept() {
   size = timed_size
   limit = time_to_accept(bowl(size)) * 50 + 1s
   for outline in [star(size), comb(size / 3), cave(size), hall(size), maze(size), saw(size)] {
-    for oriented in orientations(outline) {
-      taken = time_to_accept(oriented)
+    for way in Facing.all {
+      taken = time_to_accept(outline.map(corner => way.move(corner)))
       if taken > limit {
         panic("accepting a room took {taken}, which is over {limit}")
       }

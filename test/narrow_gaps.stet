@@ -3,6 +3,7 @@
 
 import random
 import ./checks { try_layout }
+import ./facings { random_facing }
 import ./floors { WaistedHall }
 
 fn main() {
@@ -21,6 +22,6 @@ fn main() {
     run = 20_000_000 - row_x
     pillar_percent = 100 * run / (run + waist + flare) - 1
     hall = WaistedHall { waist, flare, pillar_count: rng.between(200, 500), pillar_percent, row_x }
-    try_layout("{hall}", hall.drawn(rng.between(50, 1_990)).facings()[rng.below(8)], 30)
+    try_layout("{hall}", hall.drawn(rng.between(50, 1_990)).facing(random_facing(edit rng)), 30)
   }
 }

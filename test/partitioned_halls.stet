@@ -9,8 +9,7 @@ fn main() {
   try_layout("bays", hall_with_bays(is_centered: false), 1_310)
   try_layout("stretched bays", hall_with_bays(is_centered: true), 1_310, stretch: 6_000_000_000_000)
 
-  // This is half a turn.
-  passage = hall_with_passage(1).facings()[6]
+  passage = hall_with_passage(1).facing(:half_turned)
   try_layout("passage", passage, 1_010)
   try_layout("stretched passage", passage, 1_010, stretch: 60_000_000_000)
 }

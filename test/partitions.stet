@@ -3,6 +3,7 @@
 
 import random
 import ./checks { try_layout }
+import ./facings { random_facing }
 import ./floors { PartitionedHall, Row }
 import ./shapes { at }
 
@@ -44,7 +45,7 @@ fn main() {
   var rng = random.new(1)
   for _ in 0..count {
     hall = random_hall(edit rng)
-    facing = hall.drawn().facings()[rng.below(8)]
+    facing = hall.drawn().facing(random_facing(edit rng))
     try_layout("{hall}", facing, hall.bays.count + 15, [1, stretch][rng.below(2)])
   }
 }

@@ -11,14 +11,6 @@ pub fn on_circle(radius: Int, part: F64) -> Point {
   at(x, y)
 }
 
-// The outline as it is, and turned and mirrored in the seven other ways.
-pub fn orientations(outline: [Point]) -> List<List<Point>> {
-  [(1, 1), (1, -1), (-1, 1), (-1, -1)].flat_map(((x_sign, y_sign)) => {
-    mirrored = outline.map(corner => at(corner.x * x_sign, corner.y * y_sign))
-    [mirrored, mirrored.map(corner => at(corner.y, corner.x))]
-  })
-}
-
 // A hall that two parabolas pinch in the middle. It has 4 * size + 2 corners.
 pub fn hourglass(size: Size) -> List<Point> {
   roof = List.filled_by(2 * size + 1, step => {

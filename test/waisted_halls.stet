@@ -2,13 +2,14 @@
 // tries the other facings.
 
 import ./checks { try_layout }
+import ./facings { Facing }
 import ./floors { WaistedHall }
 
 fn main() {
   try_layout("waisted hall", WaistedHall {}.drawn(50), 15)
   for size in [1_000, 1_950] {
-    for way in [6, 2] {
-      try_layout("waisted hall", WaistedHall {}.drawn(size).facings()[way], 30)
+    for way in [Facing.half_turned, Facing.flipped_top_to_bottom] {
+      try_layout("waisted hall", WaistedHall {}.drawn(size).facing(way), 30)
     }
   }
 

@@ -3,11 +3,13 @@
 import lamps { Point, Room, place }
 import math { pi, tau }
 import random
-import ../test/shapes { bend, hourglass, nearest, orientations, wave }
+import ../test/facings { Facing }
+import ../test/floors { Floor }
+import ../test/shapes { bend, hourglass, nearest, wave }
 import ./lamps as lit
 
 fn expect_few_lamps(outline: [Point], most: Int) {
-  facing = orientations(outline)[each(0..8)]
+  facing = Floor { outline }.facing(each(Facing.all)).outline
   expect place(Room(facing)).size <= most
   lit.expect_good_lamps(facing)
 }

@@ -2,8 +2,9 @@
 
 import lamps { Lamp, Point, Room, Triangle, place, single_lamp_region, triangulate }
 import random
+import ../test/facings { Facing }
 import ../test/floors { Floor, car_park, colonnade, ring, round_pillar }
-import ../test/shapes { at, box, orientations }
+import ../test/shapes { at, box }
 import ./nearest { expect_nearest_lamps }
 import ./outlines { each_tiny_outline, points, random_floor, random_outline, random_star }
 import ./plain
@@ -42,7 +43,7 @@ fn light(floor: Floor) -> List<Lamp> {
 }
 
 // Tries the room in every facing.
-fn count_lamps(floor: Floor) -> Int { light(floor.facings()[each(0..8)]).size }
+fn count_lamps(floor: Floor) -> Int { light(floor.facing(each(Facing.all))).size }
 
 // A polygon as it is, the other way round, and with its first corner again at the end.
 fn ways_to_give(corners: [Point]) -> List<List<Point>> {
@@ -70,7 +71,8 @@ test "a car park gets 74 triangles, and at most 8 lamps" {
 }
 
 test "four round pillars get at most 7 lamps, however finely they're drawn" {
-  expect place(colonnade(2, 2, each(8, 40, 200)).facings()[each(0, 3)].room()).size <= 7
+  floor = colonnade(2, 2, each(8, 40, 200)).facing(each(:unturned, :turned_left))
+  expect place(floor.room()).size <= 7
 }
 
 test "a triangle in a triangle gets 2 lamps, which is its ceiling" {
@@ -92,10 +94,9 @@ test "a room with a pillar may need more than a third of its corners" {
 }
 
 test "a lamp gets no triangle that's in a small pillar's shadow" {
-  way = each(0..8)
-  placed =
-    light(Floor { outline: box(0, 0, 100, 100), pillars: [box(60, 28, 2, 2)] }.facings()[way])
-  shaded = orientations([at(90, 43)])[way][0]
+  way = each(Facing.all)
+  placed = light(Floor { outline: box(0, 0, 100, 100), pillars: [box(60, 28, 2, 2)] }.facing(way))
+  shaded = way.move(at(90, 43))
   for lamp in placed.filter(lamp => lamp.position.to_point() == at(0, 0)) {
     expect lamp.triangles.all(
       one => plain.walls([one.a, one.b, one.c])
