@@ -1,10 +1,7 @@
 // Slow and obvious checks on the lamps of a large room, for the scripts.
 
 import lamps { Lamp, Point, Room, Triangle }
-import ./floors { Floor }
 import ./shapes { at }
-
-const usual_time_limit = 10s
 
 // Every line of sight is checked up to this many corners, and an even sample beyond it.
 const fully_checked_size = 10_000
@@ -138,11 +135,10 @@ fn check_nearest(room: Room, placed: [Share]) {
   }
 }
 
-pub fn check_lamps(room: Room, placed: [Lamp]) {
-  check_shares(room, placed.map(lamp => share_of(lamp, 1)))
-}
-
-fn check_shares(room: Room, placed: [Share]) {
+// The lamps are for this room with its coordinates multiplied by `stretch`. They're shrunk again
+// first, since the checks' arithmetic would overflow.
+pub fn check_lamps(room: Room, stretched: [Lamp], stretch: Int) {
+  placed = stretched.map(lamp => share_of(lamp, stretch))
   outline = room.corners[..]
   var unlit: i128 = 0
   for wall in room.walls() { unlit += twice_area(outline[0], wall.from, wall.to) }
@@ -168,29 +164,4 @@ pub fn check_none_is_needless(room: Room) {
       panic("a lamp could be removed")
     }
   }
-}
-
-// Lights a room that has pillars, limits its lamps and its time, and checks the answer. Returns how
-// many lamps it got. The room is lit with its coordinates multiplied by `stretch`, and the answer
-// is shrunk again for the checks, whose arithmetic would overflow.
-pub fn try_layout(
-  name: Str,
-  floor: Floor,
-  most: Int,
-  stretch: Int = 1,
-  time_limit: Duration = usual_time_limit,
-) -> ignorable Int {
-  start = Clock.monotonic()
-  room = floor.moved(point => at(point.x * stretch, point.y * stretch)).room()
-  placed = lamps.place(room)
-  taken = Clock.monotonic() - start
-  Console.print("{name}: {room.walls().size} corners, {placed.size} lamps in {taken}")
-  if placed.size > most {
-    panic("the room got {placed.size} lamps, which is over {most}")
-  }
-
-  if taken > time_limit { panic("the room took {taken}, which is over {time_limit}") }
-  if lamps.single_lamp_region(room) is not none { panic("the room has a region") }
-  check_shares(floor.room(), placed.map(lamp => share_of(lamp, stretch)))
-  placed.size
 }

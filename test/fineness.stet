@@ -2,16 +2,12 @@
 // An argument sets the number of halls.
 
 import random
-import ./checks { try_layout }
 import ./facings { random_facing }
 import ./floors { WaistedHall }
+import ./trial { number_given, try_floor }
 
 fn main() {
-  count: Size = match Env.args() {
-    [given] => given.to_int() else panic("the argument is a number of halls")
-    else => 3
-  }
-
+  count = number_given("halls") else 3
   var rng = random.new(1)
   for _ in 0..count {
     hall = WaistedHall {
@@ -22,8 +18,8 @@ fn main() {
     }
 
     coarse =
-      try_layout("{hall}", hall.drawn(50).facing(random_facing(edit rng)), hall.pillar_count + 15)
+      try_floor("{hall}", hall.drawn(50).facing(random_facing(edit rng)), hall.pillar_count + 15)
     fine = hall.drawn(rng.between(1_000, 1_990)).facing(random_facing(edit rng))
-    try_layout("the same, finely drawn", fine, 2 * coarse + 5)
+    try_floor("the same, finely drawn", fine, 2 * coarse + 5)
   }
 }

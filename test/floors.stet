@@ -1,4 +1,4 @@
-// Rooms with pillars that both the scripts and the tests use.
+// Floors that both the scripts and the tests use.
 
 import lamps { Point, Room }
 import math { tau }
@@ -8,7 +8,9 @@ import ./shapes { at, box, nearest }
 // An outline, and the pillars that stand in it.
 pub data Floor { outline: List<Point>, pillars: List<List<Point>> = [] }
 
-pub fn Floor.room(self) -> Room { Room.with_pillars(@outline, @pillars) }
+pub fn Floor.room(self) -> Room {
+  if @pillars.is_empty() { Room(@outline) } else { Room.with_pillars(@outline, @pillars) }
+}
 
 pub fn Floor.moved(self, move: fn(Point) -> Point) -> Floor {
   Floor { outline: @outline.map(move), pillars: @pillars.map(pillar => pillar.map(move)) }

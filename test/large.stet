@@ -3,14 +3,16 @@
 
 import lamps { Point, Room }
 import random
-import ./checks { check_lamps, check_none_is_needless, twice_area }
+import ./checks { check_none_is_needless, twice_area }
 import ./facings { Facing }
+import ./floors { Floor }
 import ./shapes { at, comb, on_circle, sawblade }
+import ./trial { number_given, try_floor, usual_time_limit }
 
 const usual_size = 10_000
 
-// For a room of up to 10,000 corners, and for the long cave, which the search has to give up on.
-const time_limit = 10s
+// A larger size may take quadratic time.
+const no_time_limit = Duration.from_ms(Int.max_value())
 
 // At this size, work that grows with the square of the corners takes many seconds.
 const timed_size = 400_000
@@ -134,47 +136,28 @@ fn check_times_to_accept() {
   }
 }
 
-fn try_room(name: Str, outline: [Point], needs_one_lamp: Bool) -> Duration {
-  start = Clock.monotonic()
-  room = Room(outline)
-  placed = lamps.place(room)
-  placed_at = Clock.monotonic()
-  region_size = lamps.single_lamp_region(room).map(region => region.corners().size) else 0
-  Console.print(
-    "{name}: {outline.size} corners, {placed.size} lamps in {placed_at - start}, a region with {region_size} corners in {Clock.monotonic() - placed_at}"
-  )
-
-  if (placed.size == 1) != needs_one_lamp or (region_size > 0) != needs_one_lamp {
-    panic("the verdict on a single lamp is wrong")
-  }
-
-  check_lamps(room, placed)
-  check_refusal(outline)
-  placed_at - start
-}
-
 fn main() {
-  size: Size = match Env.args() {
-    [given] => given.to_int() else panic("the argument is a number of corners")
-    else => usual_size
+  size = number_given("corners") else usual_size
+  time_limit = if size <= usual_size { usual_time_limit } else { no_time_limit }
+  for (name, outline, most) in [
+    ("bowl", bowl(size), 1),
+    ("star", star(size), 1),
+    ("comb", comb(size / 3), size / 3),
+    ("comb on its side", comb_on_its_side(size), size / 3),
+    ("cave", cave(size), size / 3),
+    ("hall", hall(size), size / 3),
+    ("maze", maze(size), size / 3),
+    ("saw", saw(size), 1),
+    ("sawblade", sawblade(size), size / 3),
+  ] {
+    try_floor(name, Floor { outline }, most, time_limit: time_limit)
+    check_refusal(outline)
   }
 
-  times = [
-    try_room("bowl", bowl(size), true),
-    try_room("star", star(size), true),
-    try_room("comb", comb(size / 3), false),
-    try_room("comb on its side", comb_on_its_side(size), false),
-    try_room("cave", cave(size), false),
-    try_room("hall", hall(size), false),
-    try_room("maze", maze(size), false),
-    try_room("saw", saw(size), true),
-    try_room("sawblade", sawblade(size), false),
-  ]
-
-  if size <= 10_000 and times.any(taken => taken > time_limit) { panic("a room took too long") }
-  if try_room("long cave", cave(timed_size), false) > time_limit {
-    panic("the search didn't give up")
-  }
+  // The search has to give up on this one in time.
+  long_cave = cave(timed_size)
+  try_floor("long cave", Floor { outline: long_cave }, timed_size / 3)
+  check_refusal(long_cave)
 
   for outline in [comb(300), comb_on_its_side(900), cave(900), hall(900), maze(900)] {
     check_none_is_needless(Room(outline))

@@ -2,16 +2,12 @@
 // gaps, however narrowly. An argument sets the number of random halls.
 
 import random
-import ./checks { try_layout }
 import ./facings { random_facing }
 import ./floors { WaistedHall }
+import ./trial { number_given, try_floor }
 
 fn main() {
-  count: Size = match Env.args() {
-    [given] => given.to_int() else panic("the argument is a number of halls")
-    else => 4
-  }
-
+  count = number_given("halls") else 4
   var rng = random.new(1)
   for _ in 0..count {
     waist = rng.between(1_000_000, 3_000_000)
@@ -22,6 +18,6 @@ fn main() {
     run = 20_000_000 - row_x
     pillar_percent = 100 * run / (run + waist + flare) - 1
     hall = WaistedHall { waist, flare, pillar_count: rng.between(200, 500), pillar_percent, row_x }
-    try_layout("{hall}", hall.drawn(rng.between(50, 1_990)).facing(random_facing(edit rng)), 30)
+    try_floor("{hall}", hall.drawn(rng.between(50, 1_990)).facing(random_facing(edit rng)), 30)
   }
 }

@@ -1,15 +1,14 @@
 // Halls where a partition hides thousands of cells from a thousand lamps have to be lit in good
 // time. slow/every_facing.stet tries the other facings.
 
-import ./checks { try_layout }
 import ./floors { hall_with_bays, hall_with_passage }
+import ./trial { try_floor }
 
 fn main() {
-  // `check_shares` counts the triangles, which here are as many as the corners.
-  try_layout("bays", hall_with_bays(is_centered: false), 1_310)
-  try_layout("stretched bays", hall_with_bays(is_centered: true), 1_310, stretch: 6_000_000_000_000)
+  try_floor("bays", hall_with_bays(is_centered: false), 1_310)
+  try_floor("stretched bays", hall_with_bays(is_centered: true), 1_310, stretch: 6_000_000_000_000)
 
   passage = hall_with_passage(1).facing(:half_turned)
-  try_layout("passage", passage, 1_010)
-  try_layout("stretched passage", passage, 1_010, stretch: 60_000_000_000)
+  try_floor("passage", passage, 1_010)
+  try_floor("stretched passage", passage, 1_010, stretch: 60_000_000_000)
 }

@@ -2,10 +2,10 @@
 // facing, however large its coordinates are. An argument sets the number of random halls.
 
 import random
-import ./checks { try_layout }
 import ./facings { random_facing }
 import ./floors { PartitionedHall, Row }
 import ./shapes { at }
+import ./trial { number_given, try_floor }
 
 const length = 300_000_000
 
@@ -37,15 +37,11 @@ fn random_hall(edit rng: random.Rng) -> PartitionedHall {
 }
 
 fn main() {
-  count: Size = match Env.args() {
-    [given] => given.to_int() else panic("the argument is a number of halls")
-    else => 4
-  }
-
+  count = number_given("halls") else 4
   var rng = random.new(1)
   for _ in 0..count {
     hall = random_hall(edit rng)
     facing = hall.drawn().facing(random_facing(edit rng))
-    try_layout("{hall}", facing, hall.bays.count + 15, [1, stretch][rng.below(2)])
+    try_floor("{hall}", facing, hall.bays.count + 15, [1, stretch][rng.below(2)])
   }
 }

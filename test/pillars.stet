@@ -2,9 +2,10 @@
 
 import lamps { Point }
 import random
-import ./checks { check_none_is_needless, try_layout }
+import ./checks { check_none_is_needless }
 import ./floors { Floor, car_park, circle, colonnade }
 import ./shapes { at, on_circle, sawblade }
+import ./trial { try_floor }
 
 // 500 tiny triangles, in a square that reaches this far from (0, 0). They hide almost nothing, but
 // split every lamp's light into hundreds of beams.
@@ -57,13 +58,12 @@ fn screened_dome(walls: Size, teeth: Size) -> Floor {
 }
 
 fn main() {
-  // `check_lamps` counts the car park's 3,002 triangles.
-  try_layout("car park", car_park(25, 20), 50)
-  try_layout("colonnade", colonnade(25, 20, 19), 500)
-  try_layout("rotunda", Floor { outline: circle(1e9, 8_500), pillars: specks(600_000_000) }, 200)
-  try_layout("sawblade", Floor { outline: sawblade(8_500), pillars: specks(1 << 49) }, 2_500)
-  try_layout("double comb", double_comb(1_416), 2_000)
-  try_layout("screened dome", screened_dome(5_000, 1_500), 1_600)
+  try_floor("car park", car_park(25, 20), 50)
+  try_floor("colonnade", colonnade(25, 20, 19), 500)
+  try_floor("rotunda", Floor { outline: circle(1e9, 8_500), pillars: specks(600_000_000) }, 200)
+  try_floor("sawblade", Floor { outline: sawblade(8_500), pillars: specks(1 << 49) }, 2_500)
+  try_floor("double comb", double_comb(1_416), 2_000)
+  try_floor("screened dome", screened_dome(5_000, 1_500), 1_600)
 
   for floor in [car_park(8, 6), colonnade(4, 3, 40), double_comb(30)] {
     check_none_is_needless(floor.room())
