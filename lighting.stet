@@ -1,16 +1,18 @@
 // Chooses the lamps, and hands each its triangles.
 
+import ./choice { Choice, is_fit }
 import ./coloring { smallest_class, smallest_class_round_pillars }
 import ./cover { cover_exactly, cover_floor }
 import ./geometry { Place, Point, Triangle, is_within }
 import ./mesh { Mesh }
 import ./pillar_search { light_tiling }
+import ./pillar_thinning { thin_with_pillars }
 import ./position { Position }
 import ./proofs/star { seeing_everything }
 import ./region { find_region }
 import ./room { Room }
 import ./search { find_plan }
-import ./thinning { Choice, is_fit, thin_out, thin_out_all, thin_out_by_cell }
+import ./thinning { thin_class_without_pillars, thin_plan_without_pillars }
 import ./tiling { Tiling }
 import ./visibility { reordering, sees_whole }
 
@@ -67,7 +69,7 @@ pub fn choose_by_coloring(mesh: Mesh) -> Choice {
   claim 3 * result.corners.size <= mesh.corners.size
   claim is_fit(mesh, result)
 
-  thin_out(mesh, smallest_class(mesh))
+  thin_class_without_pillars(mesh, smallest_class(mesh))
 }
 
 // For a room that has no region. The search's plan is used only if it beats the coloring.
@@ -85,7 +87,7 @@ fn lamps_at_corners(room: Room, swept: Mesh) -> List<Lamp> {
       and find_plan(swept) is some(plan)
       and plan.size < colored.corners.size {
     tailored = Mesh.of_parts(room, plan.values().join([]))
-    return hand_out(tailored, thin_out_all(tailored, plan.keys()))
+    return hand_out(tailored, thin_plan_without_pillars(tailored, plan.keys()))
   }
 
   hand_out(swept, colored)
@@ -107,7 +109,7 @@ fn lamps_among_pillars(room: Room, tiling: Tiling) -> List<Lamp> {
   )
   searched = List.filled_by(colored.size, cell => tiling.owners[cell] else colored[cell])
   proposed = if Set.of(searched).size <= class.size { searched } else { colored }
-  choice = thin_out_by_cell(room, tiling, mesh, proposed)
+  choice = thin_with_pillars(room, tiling, mesh, proposed)
   if choice.corners.size > room.most_lamps() { panic("the rarest color is under the ceiling") }
   hand_out(mesh, choice)
 }
@@ -136,7 +138,7 @@ fn hand_out(mesh: Mesh, choice: Choice) -> List<Lamp> {
       times_given(lamps, one) == mesh.triangles[..cell].count_of(one)
     }
 
-    lamps[choice.owners[cell]].triangles.push(triangle)
+    lamps[choice.lamp_indexes[cell]].triangles.push(triangle)
   }
 
   prove every one: Triangle {
