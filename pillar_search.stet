@@ -8,6 +8,8 @@
 
 import bitset { BitSet }
 import random
+import ./budget { Budget }
+import ./cost
 import ./cut { Cut, Manner, patch_worth }
 import ./patches { find_patches }
 import ./room { Room }
@@ -35,9 +37,8 @@ const most_newcomers = 3
 // The search ends when this many groups for each lamp have been tried since it last saved one.
 const patience = 30
 
-// Work is counted rather than timed, so that a room gets the same answer on any machine. Each stage
-// adds its steps to what's left of the budget, so a poor start can't use up those for saving lamps.
-// Together they take two to four seconds.
+// Each stage adds its steps to what's left of the budget, so a poor start can't use up those for
+// saving lamps. Together they take two to four seconds.
 const first_draft_steps = 300_000_000
 const second_draft_steps = 200_000_000
 const saving_steps = 300_000_000
@@ -52,7 +53,7 @@ const later_tries = 6
 
 type Search {
   views: List<BitSet?>,  // For each corner that's been looked from, the corners that it lights.
-  steps_left: Int,
+  budget: Budget,
   rng: random.Rng,
 }
 
@@ -70,26 +71,29 @@ pub fn light_tiling(room: Room) -> Tiling {
   // The seed is fixed, so that a room always gets the same answer.
   var search = Search {
     views: List.filled(corner_count, none),
-    steps_left: first_draft_steps,
+    budget: Budget(first_draft_steps),
     rng: random.new(1),
   }
 
   var best = Draft { tiling }, other = Draft { tiling }
   if not search.light(edit best, cells, Attempt { toll: low_toll, most_lamps: corner_count }) {
-    search.steps_left += hasty_steps * corner_count
+    search.budget.add(hasty_steps * corner_count)
     if not search.light_hastily(edit best, cells) { return best.tiling }
 
     // Handing out the triangles may take a view from each lamp, so time is left for that.
-    search.steps_left = -20 * best.lamps.size * cells.size
+    search.budget = Budget(0)
+    search.budget.spend(cost.hand_out(best.lamps.size, cells.size))
   }
 
-  search.steps_left += second_draft_steps
+  search.budget.add(second_draft_steps)
   again = Attempt { toll: high_toll, most_lamps: best.lamps.size }
   if search.light(edit other, cells, again) { best = other }
 
-  search.steps_left += saving_steps
+  search.budget.add(saving_steps)
   var fruitless = 0
-  while best.lamps.size > 2 and fruitless < patience * best.lamps.size and not search.is_spent() {
+  while best.lamps.size > 2
+      and fruitless < patience * best.lamps.size
+      and not search.budget.is_spent() {
     before = best.lamps.size
 
     // It works on a copy, since most lamps can't be replaced.
@@ -120,7 +124,7 @@ fn Search.replace_group(edit self, take draft: Draft) -> Draft? {
     place = if dark.is_empty() { @rng.below(draft.lamps.size) } else { @pick_neighbor(draft, dark) }
     lamp = draft.lamps.swap_remove(place)
     dark.append(draft.tiling.darken(owner => owner == lamp))
-    @spend(3 * draft.tiling.owners.size)
+    @budget.spend(cost.take_out_lamp(draft.tiling.owners.size))
   }
 
   @shorten(edit draft.tiling, dark)
@@ -136,7 +140,7 @@ fn Search.pick_crowd(edit self, draft: Draft) -> BitSet? {
   if draft.lamps.size <= largest_group or @rng.below(2) == 0 { return none }
   var shares = List.filled(@views.size, 0)
   for owner in draft.tiling.owners { shares[owner else panic("every cell is lit")] += 1 }
-  @spend(2 * draft.tiling.owners.size)
+  @budget.spend(cost.pick_crowd(draft.tiling.owners.size))
 
   largest = @rng.between(1, largest_crowd_share)
   crowd = draft.lamps.filter(lamp => shares[lamp] <= largest)
@@ -155,7 +159,7 @@ fn Search.replace_crowd(edit self, take draft: Draft, crowd: BitSet) -> Draft? {
     if draft.tiling.swap_longest(cell) is some(beyond) { dark.push(beyond) }
   }
 
-  @spend(10 * draft.tiling.owners.size)
+  @budget.spend(cost.take_out_crowd(draft.tiling.owners.size))
   _ = @cut_with_lamps(edit draft, dark, attempt.toll)
   for _ in 0..@rng.between(1, most_newcomers) {
     dark.retain(cell => draft.tiling.is_dark(cell))
@@ -194,10 +198,10 @@ fn Search.pick_corner(edit self, tiling: Tiling, cells: [Int]) -> Int {
 // Returns false if that takes too many lamps, or the budget runs out.
 fn Search.light(edit self, edit draft: Draft, take dark: List<Int>, attempt: Attempt) -> Bool {
   loop {
-    @spend(dark.size)
+    @budget.spend(cost.scan(dark.size))
     dark.retain(cell => draft.tiling.is_dark(cell))
     target = @rng.choice(dark) else return true
-    if @is_spent() { return false }
+    if @budget.is_spent() { return false }
     if @cut_with_lamps(edit draft, [target], attempt.toll) { continue }
     if draft.lamps.size == attempt.most_lamps { return false }
     @add_lamp(edit draft, target, dark, attempt)
@@ -231,8 +235,8 @@ fn Search.cut_with_lamps(edit self, edit draft: Draft, cells: [Int], toll: Int) 
 
   var has_cut = false
   for lamp in draft.lamps {
-    @spend(@views.size / 64)
-    if @is_spent() or @view(draft.tiling, lamp).count_shared(corners) < 3 { continue }
+    @budget.spend(cost.count_shared_corners(@views.size))
+    if @budget.is_spent() or @view(draft.tiling, lamp).count_shared(corners) < 3 { continue }
     cut = @cut(draft.tiling, lamp, Manner { toll })
     @make(cut, edit draft.tiling)
     if cut.worth > 0 { has_cut = true }
@@ -260,7 +264,7 @@ fn Search.improve_on(edit self, take best: Cut, tiling: Tiling, candidates: [Siz
   var best_place = places[0]
   loop {
     for place in places {
-      if @is_spent() { return best }
+      if @budget.is_spent() { return best }
       cut = @cut(tiling, candidates.get(place) else continue, best.manner)
       if cut.worth > best.worth {
         best = cut
@@ -280,7 +284,7 @@ fn Search.light_hastily(edit self, edit draft: Draft, take cells: List<Int>) -> 
   @rng.shuffle(edit cells)
   for cell in cells {
     while draft.tiling.is_dark(cell) {
-      if @is_spent() { return false }
+      if @budget.is_spent() { return false }
       cuts = draft.tiling.cell(cell).map(corner => @cut(draft.tiling, corner, hasty))
       @switch_on(edit draft, cuts.max_by(cut => cut.worth) else panic("a cell has corners"))
     }
@@ -291,19 +295,19 @@ fn Search.light_hastily(edit self, edit draft: Draft, take cells: List<Int>) -> 
 
 fn Search.cut(edit self, tiling: Tiling, lamp: Int, manner: Manner) -> Cut {
   cut = Cut(tiling, lamp, manner)
-  @spend(50 + 10 * cut.work)
+  @budget.spend(cost.find_cut(cut.work))
   cut
 }
 
 fn Search.make(edit self, cut: Cut, edit tiling: Tiling) {
   recut = cut.make(edit tiling)
   if recut.is_empty() { return }
-  @spend(100 * cut.patch_count() + 50 * recut.size)
+  @budget.spend(cost.make_cut(cut.patch_count(), recut.size))
   @shorten(edit tiling, recut)
 }
 
 fn Search.shorten(edit self, edit tiling: Tiling, cells: [Int]) {
-  @spend(4 * tiling.shorten(cells, later_tries * cells.size))
+  @budget.spend(cost.shorten(tiling.shorten(cells, later_tries * cells.size)))
 }
 
 // It's the same in any tiling, so it's only worked out once.
@@ -316,14 +320,8 @@ fn Search.view(edit self, tiling: Tiling, lamp: Int) -> edit BitSet {
     }
 
     @views[lamp] = corners
-
-    // The view's own size is counted too, so that the budget limits memory.
-    @spend(10 * work + @views.size / 4)
+    @budget.spend(cost.view_through_tiling(work, @views.size))
   }
 
   @views[lamp] else panic("the corner was looked from")
 }
-
-fn Search.spend(edit self, steps: Int) { @steps_left -= steps }
-
-fn Search.is_spent(self) -> Bool { @steps_left < 0 }

@@ -17,7 +17,7 @@ test "replacing any crowd leaves every cell with a lamp that sees it, and takes 
 
   crowd = BitSet.of(draft.lamps.filter(_ => rng.chance(0.7)).map(lamp => Size(lamp)))
   views = List<BitSet?>.filled(draft.tiling.corners.size, none)
-  var search = Search { views, steps_left: Int.max_value(), rng }
+  var search = Search { views, budget: Budget(Int.max_value()), rng }
   replaced = search.replace_crowd(copy draft, crowd) else return
   expect replaced.lamps.size <= draft.lamps.size
   mesh = Mesh.of_cells(room, replaced.tiling.cells())

@@ -6,6 +6,7 @@
 // again when they're handed out.
 
 import random
+import ./cost
 import ./mesh { Mesh }
 import ./part { Part, Side, join }
 import ./survey { Survey }
@@ -40,7 +41,7 @@ pub fn find_plan(mesh: Mesh) -> Plan? {
   add_pieces(edit plan, try search.light([whole], [], most: mesh.corners.size))
 
   var fruitless = 0
-  while plan.size > 2 and fruitless < patience * plan.size and not search.survey.is_spent() {
+  while plan.size > 2 and fruitless < patience * plan.size and not search.survey.budget.is_spent() {
     before = plan.size
     search.replace_group(edit plan)
     fruitless = if plan.size < before { 0 } else { fruitless + 1 }
@@ -58,7 +59,8 @@ fn Search.replace_group(edit self, edit plan: Plan) {
     lamp = others.swap_remove(place)
     group.push(lamp)
     parts.extend(plan.get(lamp) else panic("the lamp is in the plan"))
-    @survey.spend(4 * plan.size + parts.sum(part => 50 + 4 * part.corners.size))
+    @survey.budget.spend(cost.pick_lamp(plan.size))
+    @survey.budget.spend(parts.sum(part => cost.join_part(part.corners.size)))
     parts = join(parts)
   }
 
@@ -94,7 +96,10 @@ fn Search.light(
   var dark = @cut_with(lamps, parts, edit pieces)
   while not dark.is_empty() {
     if lamps.size == most { return none }
-    if @survey.is_spent() and @survey.corner_count() > most_corners_always_finished { return none }
+    if @survey.budget.is_spent() and @survey.corner_count() > most_corners_always_finished {
+      return none
+    }
+
     lamp = @choose_lamp(dark)
     lamps.push(lamp)
 
@@ -119,7 +124,7 @@ fn Search.cut_with(
 ) -> List<Part> {
   var dark = List<Part>()
   while parts.pop() is some(part) {
-    @survey.spend(50 + 3 * part.corners.size)
+    @survey.budget.spend(cost.try_part(part.corners.size))
     place = lamps.find_where(lamp => @survey.gain(lamp, part) > 0) else {
       dark.push(part)
       continue
@@ -191,7 +196,7 @@ fn Search.corners_that_see(edit self, side: Side) -> List<Int> {
   @survey.look_from(side.to)
   var both = copy @survey.view(side.from).corners
   both.retain_all(@survey.view(side.to).corners)
-  @survey.spend(both.count() + @survey.corner_count() / 32)
+  @survey.budget.spend(cost.list_shared_corners(both.count(), @survey.corner_count()))
   both.list()
 }
 
@@ -199,6 +204,6 @@ fn Search.pick_side(edit self, part: Part) -> Side { part.side_to(@rng.below(par
 
 // The whole room has no doorway, so for that it picks a wall.
 fn Search.pick_doorway(edit self, part: Part) -> Side {
-  @survey.spend(part.corners.size)
+  @survey.budget.spend(cost.scan(part.corners.size))
   @rng.choice(part.doorways(@survey.corner_count())) else @pick_side(part)
 }

@@ -1,33 +1,28 @@
-// What the search knows of a room's views, and how much work it has done.
+// What the search knows of a room's views, and how much work it may still do.
 
+import ./budget { Budget }
+import ./cost
 import ./mesh { Mesh }
 import ./part { Part }
 import ./sight { View, view_from }
 
-// Work is counted rather than timed, so that a room gets the same answer on any machine. A step is
-// about as long as asking whether one corner is in a view, and all of these take about a second.
-const budget = 400_000_000
+// These take about a second.
+const allowed_steps = 400_000_000
 
-pub type Survey { mesh: read Mesh, views: List<View?>, steps: Int }
+pub type Survey { mesh: read Mesh, views: List<View?>, pub budget: Budget }
 
 pub fn Survey.new(mesh: Mesh) -> Survey {
-  Survey { mesh, views: List.filled(mesh.corners.size, none), steps: 0 }
+  Survey { mesh, views: List.filled(mesh.corners.size, none), budget: Budget(allowed_steps) }
 }
 
 pub fn Survey.corner_count(self) -> Size { @views.size }
-
-pub fn Survey.spend(edit self, steps: Int) { @steps += steps }
-
-pub fn Survey.is_spent(self) -> Bool { @steps > budget }
 
 // Works out a corner's view, unless that's been done.
 pub fn Survey.look_from(edit self, corner: Int) {
   if @views[corner] is not none { return }
   (view, cells_reached) = view_from(@mesh, corner)
   @views[corner] = view
-
-  // The view's own size is counted too, so that the budget limits memory.
-  @steps += 8 * cells_reached + @views.size / 4
+  @budget.spend(cost.view_through_mesh(cells_reached, @views.size))
 }
 
 pub fn Survey.view(self, corner: Int) -> read View {
@@ -36,8 +31,8 @@ pub fn Survey.view(self, corner: Int) -> read View {
 
 // How many triangles a lamp can cut out of a part. Its corner has to have been looked from.
 pub fn Survey.gain(edit self, lamp: Int, part: Part) -> Int {
-  @steps += 8
+  @budget.spend(cost.test_doorway())
   if not part.is_open_to(@view(lamp)) { return 0 }
-  @steps += part.corners.size
+  @budget.spend(cost.scan(part.corners.size))
   part.count_lit_triangles(@view(lamp))
 }
