@@ -13,6 +13,7 @@ import ./cost
 import ./cut { Cut, Manner, patch_worth }
 import ./patches { find_patches }
 import ./room { Room }
+import ./sample { Sample }
 import ./tiling { Tiling }
 
 // Along a curve, a cut has to cross a side or two for each patch that it gains, which the low toll
@@ -256,26 +257,18 @@ fn Search.corners_that_see(edit self, tiling: Tiling, first: Int, others: [Int])
   shared.list()
 }
 
-// Along a curve, neighboring corners see nearly the same, so few candidates have to be tried.
+// Returns the given cut, unless it finds a better one from one of the candidates.
 fn Search.improve_on(edit self, take best: Cut, tiling: Tiling, candidates: [Size]) -> Cut {
-  var stride = candidates.size.ceil_div(sample_size), places = List<Int>()
-  for place in @rng.below(stride)..candidates.size by stride { places.push(place) }
+  sample = Sample(candidates.size, sample_size, edit @rng)
+  _ = sample.close_in(sample.first, place => {
+    if @budget.is_spent() { return false }
+    cut = @cut(tiling, candidates[place], best.manner)
+    if cut.worth <= best.worth { return false }
+    best = cut
+    true
+  })
 
-  var best_place = places[0]
-  loop {
-    for place in places {
-      if @budget.is_spent() { return best }
-      cut = @cut(tiling, candidates.get(place) else continue, best.manner)
-      if cut.worth > best.worth {
-        best = cut
-        best_place = place
-      }
-    }
-
-    if stride == 1 { return best }
-    stride = stride.ceil_div(2)
-    places = [best_place - stride, best_place + stride]
-  }
+  best
 }
 
 // Gives each dark cell in turn a lamp at the best of its own corners. Returns false if the budget

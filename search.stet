@@ -9,6 +9,7 @@ import random
 import ./cost
 import ./mesh { Mesh }
 import ./part { Part, Side, join }
+import ./sample { Sample }
 import ./survey { Survey }
 
 // For each lamp's corner, some parts that it sees whole. Together they make up the room.
@@ -148,47 +149,29 @@ fn Search.choose_lamp(edit self, dark: [Part]) -> Int {
   candidates = @corners_that_see(side)
 
   // The side's own ends can always cut something out.
-  var best = Trial { place: 0, gain: 0 }
+  var best_place = 0, best_gain = 0
   for end in [side.from, side.to] {
     place = candidates.find(end) else panic("a side's ends see each other")
-    @consider(candidates, place, largest, dark, edit best)
+    if @improves_on(edit best_gain, end, largest, dark) { best_place = place }
   }
 
-  // Along a curve, neighboring corners see nearly the same, so few of them have to be tried.
-  var stride = candidates.size.ceil_div(sample_size)
-  for place in @rng.below(stride)..candidates.size by stride {
-    @consider(candidates, place, largest, dark, edit best)
-  }
+  sample = Sample(candidates.size, sample_size, edit @rng)
+  best_place = sample.close_in(best_place, place => {
+    @improves_on(edit best_gain, candidates[place], largest, dark)
+  })
 
-  while stride > 1 {
-    stride = stride.ceil_div(2)
-    for place in [best.place - stride, best.place + stride] {
-      @consider(candidates, place, largest, dark, edit best)
-    }
-  }
-
-  candidates[best.place]
+  candidates[best_place]
 }
 
-// A place among the candidates, and how many triangles a lamp there could cut out of the dark
-// parts.
-data Trial { place: Int, gain: Int }
-
-// Keeps the candidate at this place, if there is one, and it's the best so far that helps with
-// `target`.
-fn Search.consider(
-  edit self,
-  candidates: [Int],
-  place: Int,
-  target: Part,
-  dark: [Part],
-  edit best: Trial,
-) {
-  lamp = candidates.get(place) else return
+// Whether a lamp helps with `target`, and could cut more triangles than `best` out of the dark
+// parts. If so, that's the new best.
+fn Search.improves_on(edit self, edit best: Int, lamp: Int, target: Part, dark: [Part]) -> Bool {
   @survey.look_from(lamp)
-  if @survey.gain(lamp, target) == 0 { return }
+  if @survey.gain(lamp, target) == 0 { return false }
   gain = dark.sum(part => @survey.gain(lamp, part))
-  if gain > best.gain { best = Trial { place, gain } }
+  if gain <= best { return false }
+  best = gain
+  true
 }
 
 fn Search.corners_that_see(edit self, side: Side) -> List<Int> {
