@@ -21,7 +21,7 @@ fn Tiling.sides_across(self, from: Int, to: Int) -> List<Int> {
 
 fn expect_right_patches(floor: Floor, edit rng: random.Rng) {
   var tiling = Tiling(floor.room())
-  cells = List.filled_by(tiling.owners.size, cell => cell)
+  cells = tiling.cell_numbers()
   _ = tiling.shorten(cells, [0, 100_000][rng.below(2)])
   for edit owner in tiling.owners {
     if rng.chance(0.1) { owner = 0 }

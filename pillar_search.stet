@@ -64,51 +64,64 @@ data Attempt { toll: Int, most_lamps: Int, most_sights: Int = 0 }
 
 // Some cells are left dark if it would take too long to light them.
 pub fn light_tiling(room: Room) -> Tiling {
-  var tiling = Tiling(room)
-  cells = List.filled_by(tiling.owners.size, cell => cell)
-  _ = tiling.shorten(cells, first_tries * cells.size)
-  corner_count = tiling.corners.size
+  var unlit = Tiling(room)
+  cells = unlit.cell_numbers()
+  _ = unlit.shorten(cells, first_tries * cells.size)
 
-  // The seed is fixed, so that a room always gets the same answer.
-  var search = Search {
-    views: List.filled(corner_count, none),
-    budget: Budget(first_draft_steps),
-    rng: random.new(1),
-  }
+  var search = Search(unlit.corners.size), best = Draft { tiling: unlit }
+  if not search.light_first_draft(edit best) { return best.tiling }
+  if search.second_draft(unlit, most_lamps: best.lamps.size) is some(draft) { best = draft }
+  search.save_lamps(edit best)
+  best.tiling
+}
 
-  var best = Draft { tiling }, other = Draft { tiling }
-  if not search.light(edit best, cells, Attempt { toll: low_toll, most_lamps: corner_count }) {
-    search.budget.add(hasty_steps * corner_count)
-    if not search.light_hastily(edit best, cells) { return best.tiling }
+// The seed is fixed, so that a room always gets the same answer.
+fn Search.new(corner_count: Size) -> Search {
+  Search { views: List.filled(corner_count, none), budget: Budget(0), rng: random.new(1) }
+}
 
-    // Handing out the triangles may take a view from each lamp, so time is left for that.
-    search.budget = Budget(0)
-    search.budget.spend(cost.hand_out(best.lamps.size, cells.size))
-  }
+// Lights the whole room, in haste if it has to. Returns false if even that runs out of steps.
+fn Search.light_first_draft(edit self, edit draft: Draft) -> Bool {
+  cells = draft.tiling.cell_numbers()
+  corner_count = draft.tiling.corners.size
+  @budget.add(first_draft_steps)
+  if @light(edit draft, cells, Attempt { toll: low_toll, most_lamps: corner_count }) { return true }
 
-  search.budget.add(second_draft_steps)
-  again = Attempt { toll: high_toll, most_lamps: best.lamps.size }
-  if search.light(edit other, cells, again) { best = other }
+  @budget.add(hasty_steps * corner_count)
+  if not @light_hastily(edit draft, cells) { return false }
 
-  search.budget.add(saving_steps)
+  // The steps that haste didn't need are given up. And since it may have placed thousands of lamps,
+  // the later stages have to leave time for handing out their triangles.
+  @budget = Budget(0)
+  @budget.spend(cost.hand_out(draft.lamps.size, cells.size))
+  true
+}
+
+// Starts afresh with the high toll. Returns none if that takes too many lamps or steps.
+fn Search.second_draft(edit self, take unlit: Tiling, most_lamps: Int) -> Draft? {
+  @budget.add(second_draft_steps)
+  cells = unlit.cell_numbers()
+  var draft = Draft { tiling: unlit }
+  if @light(edit draft, cells, Attempt { toll: high_toll, most_lamps }) { draft } else { none }
+}
+
+// Replaces a few lamps at a time with as many or fewer, until that stops paying.
+fn Search.save_lamps(edit self, edit best: Draft) {
+  @budget.add(saving_steps)
   var fruitless = 0
-  while best.lamps.size > 2
-      and fruitless < patience * best.lamps.size
-      and not search.budget.is_spent() {
+  while best.lamps.size > 2 and fruitless < patience * best.lamps.size and not @budget.is_spent() {
     before = best.lamps.size
 
     // It works on a copy, since most lamps can't be replaced.
-    replaced = if search.pick_crowd(best) is some(crowd) {
-      search.replace_crowd(copy best, crowd)
+    replaced = if @pick_crowd(best) is some(crowd) {
+      @replace_crowd(copy best, crowd)
     } else {
-      search.replace_group(copy best)
+      @replace_group(copy best)
     }
 
     if replaced is some(draft) { best = draft }
     fruitless = if best.lamps.size < before { 0 } else { fruitless + 1 }
   }
-
-  best.tiling
 }
 
 // A new group of the same size is accepted too, since moving lamps about may open a way to save

@@ -59,6 +59,8 @@ pub fn Tiling.cell(self, number: Int) -> [Int; 3] {
   [@starts[3 * number], @starts[3 * number + 1], @starts[3 * number + 2]]
 }
 
+pub fn Tiling.cell_numbers(self) -> List<Int> { List.filled_by(@owners.size, cell => cell) }
+
 pub fn Tiling.cells(self) -> List<[Int; 3]> {
   List.filled_by(@owners.size, number => @cell(number))
 }
@@ -82,9 +84,7 @@ pub fn Tiling.fill(edit self, edge: Set<Side>, lamp: Int) {
 
 // Takes some lamps' cells away from them, and returns those.
 pub fn Tiling.darken(edit self, is_out: fn(Int) -> Bool) -> List<Int> {
-  cells = List
-    .filled_by(@owners.size, cell => cell)
-    .filter(cell => @owners[cell] is some(lamp) and is_out(lamp))
+  cells = @cell_numbers().filter(cell => @owners[cell] is some(lamp) and is_out(lamp))
   for cell in cells { @owners[cell] = none }
   cells
 }

@@ -17,9 +17,7 @@ fn expect_sound(room: Room, tiling: Tiling) {
   }
 }
 
-fn Tiling.shorten_all(edit self) {
-  _ = @shorten(List.filled_by(@owners.size, cell => cell), Int.max_value())
-}
+fn Tiling.shorten_all(edit self) { _ = @shorten(@cell_numbers(), Int.max_value()) }
 
 test "shortening leaves a sound tiling, with no side that could be shorter" (seed: Int) {
   var rng = random.new(seed)
