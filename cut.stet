@@ -1,7 +1,7 @@
 // Cuts what a lamp lights out of the dark cells of a tiling.
 
-import ./part { Side }
 import ./patches { Patch, find_patches }
+import ./segment { Segment }
 import ./tiling { Tiling }
 
 // What a patch is worth, against a toll.
@@ -61,14 +61,14 @@ pub fn Cut.make(self, edit tiling: Tiling) -> List<Int> {
     return []
   }
 
-  sides = Set.of(@patches.flat_map(patch => sides_of(patch.corners)))
-  edge = sides.filter(side => not sides.has(Side { from: side.to, to: side.from }))
+  segments = Set.of(@patches.flat_map(patch => segments_round(patch.corners)))
+  edge = segments.filter(segment => not segments.has(segment.backward()))
   var recut = List<Int>()
-  for side in edge { recut.append(tiling.add_side(side.from, side.to)) }
+  for segment in edge { recut.append(tiling.add_side(segment.from, segment.to)) }
   tiling.fill(edge, @lamp)
   recut
 }
 
-fn sides_of(corners: [Int; 3]) -> List<Side> {
-  List.filled_by(3, i => Side { from: corners[i], to: corners[(i + 1) % 3] })
+fn segments_round(corners: [Int; 3]) -> List<Segment> {
+  List.filled_by(3, i => Segment { from: corners[i], to: corners[(i + 1) % 3] })
 }

@@ -3,9 +3,10 @@
 import ./cover { closing_up, cover_exactly, cover_floor, cutting_off, fill_between, is_proper }
 import ./ears { count_ears, count_ears_by_part }
 import ./geometry { Point, Triangle, Wall, turn }
-import ./part { Part, Side }
+import ./part { Part }
 import ./proofs/sides { all_backward, balance, balancing, pairing_up, sides_of }
 import ./room { Room }
+import ./segment { Segment }
 
 // A triangle by its corners' numbers, which run counterclockwise. Side i leads from corner i to the
 // next, and `neighbors[i]` is the cell beyond it, or none at a wall.
@@ -119,22 +120,22 @@ fn link(proposed: [[Int; 3]]) -> List<Cell> {
   claim are_linked(result)
 
   cells = proposed.map(corners => Cell { corners, neighbors: [none, none, none] })
-  var beyond = Map<Side, Int>()
+  var beyond = Map<Segment, Int>()
   for number, cell in cells {
-    invariant every side, found in beyond { has_side(cells, found, side.to, side.from) }
+    invariant every segment, found in beyond { has_side(cells, found, segment.to, segment.from) }
 
     [a, b, c] = cell.corners
-    beyond[Side { from: b, to: a }] = number
-    beyond[Side { from: c, to: b }] = number
-    beyond[Side { from: a, to: c }] = number
+    beyond[Segment { from: b, to: a }] = number
+    beyond[Segment { from: c, to: b }] = number
+    beyond[Segment { from: a, to: c }] = number
   }
 
   proposed.map(([a, b, c]) => Cell {
     corners: [a, b, c],
     neighbors: [
-      beyond.get(Side { from: a, to: b }),
-      beyond.get(Side { from: b, to: c }),
-      beyond.get(Side { from: c, to: a }),
+      beyond.get(Segment { from: a, to: b }),
+      beyond.get(Segment { from: b, to: c }),
+      beyond.get(Segment { from: c, to: a }),
     ],
   })
 }

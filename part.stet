@@ -4,34 +4,32 @@
 // corners of a part sees all of it, and the order of the corners says which parts lie beyond which
 // cuts.
 
+import ./segment { Segment }
 import ./sight { View }
 
-// A simple polygon within a room. Its corners are the room's, by number and in rising order.
+// A simple polygon within a room. Its corners are the room's, by number and in rising order. The
+// segment from each to the next is either a wall, or a doorway that it shares with another part.
 pub data Part { corners: List<Int> }
-
-// A part's side is either a wall, or a doorway that it shares with another part.
-pub data Side { from: Int, to: Int }
-
-pub fn Side.is_in(self, view: View) -> Bool { view.corners.has(@from) and view.corners.has(@to) }
 
 pub fn Part.whole_room(corner_count: Size) -> Part {
   Part { corners: List.filled_by(corner_count, corner => corner) }
 }
 
-// The side that leads to the part's corner at this place in its list.
-pub fn Part.side_to(self, place: Int) -> Side {
-  Side {
+// The segment that leads to the part's corner at this place in its list.
+pub fn Part.segment_to(self, place: Int) -> Segment {
+  Segment {
     from: @corners[if place == 0 { @corners.size - 1 } else { place - 1 }],
     to: @corners[place],
   }
 }
 
-pub fn Part.doorways(self, corner_count: Size) -> List<Side> {
-  var doorways = List<Side>()
+pub fn Part.doorways(self, corner_count: Size) -> List<Segment> {
+  var doorways = List<Segment>()
   for place in 0..@corners.size {
-    side = @side_to(place)
-    is_wall = side.to == side.from + 1 or (side.to == 0 and side.from == corner_count - 1)
-    if not is_wall { doorways.push(side) }
+    segment = @segment_to(place)
+    is_wall =
+      segment.to == segment.from + 1 or (segment.to == 0 and segment.from == corner_count - 1)
+    if not is_wall { doorways.push(segment) }
   }
 
   doorways
@@ -39,8 +37,8 @@ pub fn Part.doorways(self, corner_count: Size) -> List<Side> {
 
 // Whether the lamp is at one of the part's corners, or sees all of the doorway that it's beyond.
 pub fn Part.is_open_to(self, view: View) -> Bool {
-  entrance = @side_to(@corners.partition_point(corner => corner < view.lamp) % @corners.size)
-  entrance.to == view.lamp or entrance.is_in(view)
+  entrance = @segment_to(@corners.partition_point(corner => corner < view.lamp) % @corners.size)
+  entrance.to == view.lamp or view.has_ends_of(entrance)
 }
 
 // How many triangles the lamp can cut out of a part that's open to it.
@@ -70,18 +68,18 @@ pub fn Part.split(self, view: View) -> (Part, List<Part>) {
 
 // Joins up the parts that share a doorway. None may overlap another.
 pub fn join(take parts: List<Part>) -> List<Part> {
-  // The side from a part's last corner to its first is its base. The part beyond that has a wider
-  // base, and so comes earlier.
-  parts.sort_by_int(part => part.side_to(0).to - part.side_to(0).from)
-  var joined = List<Part>(), owners = Map<Side, Int>()
+  // The segment from a part's last corner to its first is its base. The part beyond that has a
+  // wider base, and so comes earlier.
+  parts.sort_by_int(part => part.segment_to(0).to - part.segment_to(0).from)
+  var joined = List<Part>(), joined_at = Map<Segment, Int>()
   for part in parts {
-    base = part.side_to(0)
-    owner = owners.get(Side { from: base.to, to: base.from }) else joined.size
-    if owner == joined.size { joined.push(Part { corners: [base.to, base.from] }) }
-    joined[owner].corners.extend(part.corners[1..part.corners.size - 1])
+    base = part.segment_to(0)
+    index = joined_at.get(base.backward()) else joined.size
+    if index == joined.size { joined.push(Part { corners: [base.to, base.from] }) }
+    joined[index].corners.extend(part.corners[1..part.corners.size - 1])
     for place in 1..part.corners.size {
-      side = part.side_to(place)
-      if side.to > side.from + 1 { owners[side] = owner }
+      segment = part.segment_to(place)
+      if segment.to > segment.from + 1 { joined_at[segment] = index }
     }
   }
 

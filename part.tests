@@ -57,7 +57,7 @@ fn expect_clean_cuts(outline: [Point], edit rng: random.Rng) {
   // Each doorway is a side of two pieces, and a wall is none.
   doorways = pieces.flat_map(piece => piece.doorways(mesh.corners.size))
   expect doorways.size == 2 * (pieces.size - 1)
-  expect doorways.all(side => doorways.has(Side { from: side.to, to: side.from }))
+  expect doorways.all(doorway => doorways.has(doorway.backward()))
 
   // Without one piece, the others join up into a part beyond each of its doorways.
   for missing in pieces {

@@ -11,7 +11,7 @@
 // once, or twice if light comes round both sides of the walls behind the lamp.
 
 import ./geometry { Turn }
-import ./tiling { Tiling, after, before }
+import ./tiling { Tiling, after, before, cell_of }
 
 // It has the far corner of `cell`, and its two new edges cross `crossings` sides. It's dark if all
 // the cells that it lies in are.
@@ -69,7 +69,7 @@ data Mileage { sides: Int = 0, lit_cells: Int = 0 }
 // The cell that has this side is at the lamp's own corner.
 fn Light.start(edit self, side: Int) {
   @steps += 1
-  cell = side / 3
+  cell = cell_of(side)
   bundle = Bundle { entrance: side, rightmost: @beams.size, leftmost: @beams.size, reach: @reach }
   @beams.push(Beam {
     right: Ray { corner: @tiling.end(side) },
@@ -175,10 +175,10 @@ inline fn Light.split(edit self, bundle: Bundle, far: Int, bearings: (Turn, Turn
     left_base = Base { crossings: sides - beam.left.since.sides, patch: @patches.size }
     is_dark = beam.right.since.lit_cells == lit_cells
       and beam.left.since.lit_cells == lit_cells
-      and @tiling.is_dark(bundle.entrance / 3)
+      and @tiling.is_dark(cell_of(bundle.entrance))
     @patches.push(Patch {
       corners: [beam.right.corner, far, beam.left.corner],
-      cell: bundle.entrance / 3,
+      cell: cell_of(bundle.entrance),
       base: beam.base,
       crossings: right_base.crossings + left_base.crossings,
       is_dark,
@@ -239,7 +239,7 @@ inline fn Light.leave(edit self, bundle: Bundle, exit: Int) -> Bundle? {
   if bundle.size == 0 or bundle.reach == 0 { return none }
   mileage = Mileage {
     sides: bundle.mileage.sides + 1,
-    lit_cells: bundle.mileage.lit_cells + Int(not @tiling.is_dark(exit / 3)),
+    lit_cells: bundle.mileage.lit_cells + Int(not @tiling.is_dark(cell_of(exit))),
   }
 
   // A ray that grazes an end of the side hasn't left its corner yet.

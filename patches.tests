@@ -42,7 +42,7 @@ fn expect_right_patches(floor: Floor, edit rng: random.Rng) {
       expect crossed.size == 2 * patch.crossings
       expect tiling.sides_across(left, right).size == 2 * patch.base.crossings
       expect patch.is_dark
-        == (tiling.is_dark(patch.cell) and crossed.all(side => tiling.is_dark(side / 3)))
+        == (tiling.is_dark(patch.cell) and crossed.all(side => tiling.is_dark(cell_of(side))))
     }
   }
 }

@@ -245,8 +245,8 @@ fn sweep(boundary: Boundary) -> List<Stop> fails Clash {
 // Replaces the walls that end at a corner with those that start there.
 fn pass_corner(boundary: Boundary, corner: Int, edit crossed: Lineup) -> Stop fails Clash {
   point = boundary.corners[corner]
-  crossed.move_above(number => side(boundary, number, point) == :above)
-  while crossed.above() is some(number) and side(boundary, number, point) == :on {
+  crossed.move_above(number => level(boundary, number, point) == :above)
+  while crossed.above() is some(number) and level(boundary, number, point) == :on {
     if number != corner and number != boundary.previous(corner) {
       fail Clash { walls: [number, corner] }
     }
@@ -280,7 +280,7 @@ fn walls_starting_at(boundary: Boundary, corner: Int) -> List<Int> fails Clash {
     (false, false) => []
     (true, false) => [before]
     (false, true) => [corner]
-    (true, true) => match side(boundary, before, after) {
+    (true, true) => match level(boundary, before, after) {
       :above => [before, corner]
       :below => [corner, before]
       :on => fail Clash { walls: [before, corner] }
@@ -288,10 +288,10 @@ fn walls_starting_at(boundary: Boundary, corner: Int) -> List<Int> fails Clash {
   }
 }
 
-type Side = above | on | below
+type Level = above | on | below
 
-// Which side of a wall's line a point is on.
-fn side(boundary: Boundary, number: Int, point: Point) -> Side {
+// Whether a point is above a wall's line, on it or below it.
+fn level(boundary: Boundary, number: Int, point: Point) -> Level {
   Wall { from, to } = boundary.wall(number)
   match if from < to { turn(from, to, point) } else { turn(to, from, point) } {
     :left => :above
@@ -303,5 +303,5 @@ fn side(boundary: Boundary, number: Int, point: Point) -> Side {
 // Whether one wall has an end on each side of another wall's line.
 fn straddles(boundary: Boundary, number: Int, other: Int) -> Bool {
   Wall { from, to } = boundary.wall(number)
-  (side(boundary, other, from), side(boundary, other, to)) is (:above, :below) | (:below, :above)
+  (level(boundary, other, from), level(boundary, other, to)) is (:above, :below) | (:below, :above)
 }

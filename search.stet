@@ -8,8 +8,9 @@
 import random
 import ./cost
 import ./mesh { Mesh }
-import ./part { Part, Side, join }
+import ./part { Part, join }
 import ./sample { Sample }
+import ./segment { Segment }
 import ./survey { Survey }
 
 // For each lamp's corner, some parts that it sees whole. Together they make up the room.
@@ -75,7 +76,7 @@ fn Search.pick_neighbor(edit self, lamps: [Int], parts: [Part]) -> Int {
   doorway = @pick_doorway(parts[@rng.below(parts.size)])
   var places = List<Int>()
   for place, lamp in lamps {
-    if doorway.is_in(@survey.view(lamp)) { places.push(place) }
+    if @survey.view(lamp).has_ends_of(doorway) { places.push(place) }
   }
 
   @rng.choice(places) else panic("the piece beyond a doorway has a lamp")
@@ -145,13 +146,13 @@ fn Search.choose_lamp(edit self, dark: [Part]) -> Int {
   largest = dark.max_by(part => part.corners.size) else panic("something is dark")
 
   // Going on from a doorway leaves no gap between the new lamp's piece and the last.
-  side = if @rng.below(4) > 0 { @pick_doorway(largest) } else { @pick_side(largest) }
-  candidates = @corners_that_see(side)
+  segment = if @rng.below(4) > 0 { @pick_doorway(largest) } else { @pick_segment(largest) }
+  candidates = @corners_that_see(segment)
 
-  // The side's own ends can always cut something out.
+  // The segment's own ends can always cut something out.
   var best_place = 0, best_gain = 0
-  for end in [side.from, side.to] {
-    place = candidates.find(end) else panic("a side's ends see each other")
+  for end in [segment.from, segment.to] {
+    place = candidates.find(end) else panic("a segment's ends see each other")
     if @improves_on(edit best_gain, end, largest, dark) { best_place = place }
   }
 
@@ -174,19 +175,21 @@ fn Search.improves_on(edit self, edit best: Int, lamp: Int, target: Part, dark: 
   true
 }
 
-fn Search.corners_that_see(edit self, side: Side) -> List<Int> {
-  @survey.look_from(side.from)
-  @survey.look_from(side.to)
-  var both = copy @survey.view(side.from).corners
-  both.retain_all(@survey.view(side.to).corners)
+fn Search.corners_that_see(edit self, segment: Segment) -> List<Int> {
+  @survey.look_from(segment.from)
+  @survey.look_from(segment.to)
+  var both = copy @survey.view(segment.from).corners
+  both.retain_all(@survey.view(segment.to).corners)
   @survey.budget.spend(cost.list_shared_corners(both.count(), @survey.corner_count()))
   both.list()
 }
 
-fn Search.pick_side(edit self, part: Part) -> Side { part.side_to(@rng.below(part.corners.size)) }
+fn Search.pick_segment(edit self, part: Part) -> Segment {
+  part.segment_to(@rng.below(part.corners.size))
+}
 
 // The whole room has no doorway, so for that it picks a wall.
-fn Search.pick_doorway(edit self, part: Part) -> Side {
+fn Search.pick_doorway(edit self, part: Part) -> Segment {
   @survey.budget.spend(cost.scan(part.corners.size))
-  @rng.choice(part.doorways(@survey.corner_count())) else @pick_side(part)
+  @rng.choice(part.doorways(@survey.corner_count())) else @pick_segment(part)
 }

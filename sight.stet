@@ -6,6 +6,7 @@ import ./mesh { Cell, Mesh, has_side }
 import ./proofs/beams {
   Wedge, filling, leaving_on_the_left, leaving_on_the_right, starting_out, turned, turning,
 }
+import ./segment { Segment }
 import ./visibility { sees_whole }
 
 // Light that enters a cell through the side that starts at `cell.corners[side]`. It fills the angle
@@ -120,6 +121,10 @@ pub fn walk_to_lamp(mesh: Mesh, cell: Int, lamp: Int) -> (Bool, Int) {
 // The corners that a lamp lights, and its own. One that only a single ray could reach, between two
 // other corners, is left out.
 pub data View { lamp: Int, corners: BitSet }
+
+pub fn View.has_ends_of(self, segment: Segment) -> Bool {
+  @corners.has(segment.from) and @corners.has(segment.to)
+}
 
 // Also returns how many cells the light reached, which is what the time depends on.
 pub fn view_from(mesh: Mesh, lamp: Int) -> (View, Int) {

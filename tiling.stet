@@ -1,11 +1,12 @@
 // A room's triangles while they're still being recut, and the lamp that each has so far.
 //
-// Cell number n has the sides 3n, 3n + 1 and 3n + 2, which run counterclockwise.
+// A side is a number, and belongs to one cell: cell n has the sides 3n, 3n + 1 and 3n + 2, which
+// run counterclockwise.
 
 import ./ears { extend_chain, list_triangles }
 import ./geometry { Point, turn }
-import ./part { Side }
 import ./room { Room }
+import ./segment { Segment }
 
 pub type Tiling {
   pub readonly corners: Frozen<List<Point>>,
@@ -31,6 +32,10 @@ pub fn Tiling.new(room: Room) -> Tiling {
   tiling
 }
 
+pub inline fn cell_of(side: Int) -> Int { side / 3 }
+
+inline fn sides_of(cell: Int) -> [Int; 3] { [3 * cell, 3 * cell + 1, 3 * cell + 2] }
+
 // The next side of the same cell.
 pub inline fn after(side: Size) -> Int {
   if side % 3 == 2 { side - 2 } else { side + 1 }
@@ -44,6 +49,10 @@ pub inline fn Tiling.start(self, side: Int) -> Int { @starts[side] }
 
 pub inline fn Tiling.end(self, side: Int) -> Int { @starts[after(side)] }
 
+inline fn Tiling.segment(self, side: Int) -> Segment {
+  Segment { from: @start(side), to: @end(side) }
+}
+
 // The corner of a side's cell that's opposite it.
 pub inline fn Tiling.far(self, side: Int) -> Int { @starts[before(side)] }
 
@@ -56,7 +65,8 @@ pub inline fn Tiling.turn(self, a: Int, b: Int, c: Int) -> geometry.Turn {
 pub inline fn Tiling.is_dark(self, cell: Int) -> Bool { @owners[cell] is none }
 
 pub fn Tiling.cell(self, number: Int) -> [Int; 3] {
-  [@starts[3 * number], @starts[3 * number + 1], @starts[3 * number + 2]]
+  [a, b, c] = sides_of(number)
+  [@starts[a], @starts[b], @starts[c]]
 }
 
 pub fn Tiling.cell_numbers(self) -> List<Int> { List.filled_by(@owners.size, cell => cell) }
@@ -65,18 +75,18 @@ pub fn Tiling.cells(self) -> List<[Int; 3]> {
   List.filled_by(@owners.size, number => @cell(number))
 }
 
-// Gives a lamp the dark cells within these sides, which have to run counterclockwise round them.
-pub fn Tiling.fill(edit self, edge: Set<Side>, lamp: Int) {
+// Gives a lamp the dark cells within these segments, which have to run counterclockwise round them.
+pub fn Tiling.fill(edit self, edge: Set<Segment>, lamp: Int) {
   var waiting = edge.map(along => {
     @sides_from(along.from).first_where(side => @end(side) == along.to)
       else panic("the edge follows sides")
   })
 
   while waiting.pop() is some(entrance) {
-    if not @is_dark(entrance / 3) { continue }
-    @owners[entrance / 3] = lamp
+    if not @is_dark(cell_of(entrance)) { continue }
+    @owners[cell_of(entrance)] = lamp
     for exit in [after(entrance), before(entrance)] {
-      if edge.has(Side { from: @start(exit), to: @end(exit) }) { continue }
+      if edge.has(@segment(exit)) { continue }
       waiting.push(@twins[exit] else panic("the edge is closed"))
     }
   }
@@ -98,10 +108,8 @@ pub fn Tiling.sides_from(self, corner: Int) -> List<Int> {
 
 // Makes twins of the sides that run between the same corners, and walls of the rest.
 fn Tiling.pair_up(edit self, sides: [Int]) {
-  by_ends = Map.of(sides, side => (Side { from: @start(side), to: @end(side) }, side))
-  for side in sides {
-    @link(side, by_ends.get(Side { from: @end(side), to: @start(side) }))
-  }
+  by_ends = Map.of(sides, side => (@segment(side), side))
+  for side in sides { @link(side, by_ends.get(@segment(side).backward())) }
 }
 
 fn Tiling.link(edit self, side: Int, twin: Int?) {
@@ -115,13 +123,16 @@ fn Tiling.link(edit self, side: Int, twin: Int?) {
 pub fn Tiling.shorten(edit self, cells: [Int], most: Int) -> Int {
   var waiting = Deque<Int>(), tried = 0
   for cell in cells {
-    for side in 3 * cell..3 * cell + 3 { waiting.push_back(side) }
+    for side in sides_of(cell) { waiting.push_back(side) }
   }
 
   while tried < most and waiting.pop_front() is some(side) {
     tried += 1
     twin = @twins[side] else continue
-    if @owners[side / 3] != @owners[twin / 3] or not @has_shorter_swap(side, twin) { continue }
+    if @owners[cell_of(side)] != @owners[cell_of(twin)] or not @has_shorter_swap(side, twin) {
+      continue
+    }
+
     @swap(side, twin)
     for outer in [side, after(side), twin, after(twin)] { waiting.push_back(outer) }
   }
@@ -132,13 +143,13 @@ pub fn Tiling.shorten(edit self, cells: [Int], most: Int) -> Int {
 // Cuts a dark cell and the lit one beyond its longest side the other way, if that can be done. The
 // other one is then dark too, and is returned.
 pub fn Tiling.swap_longest(edit self, cell: Int) -> Int? {
-  sides = [3 * cell, 3 * cell + 1, 3 * cell + 2]
+  sides = sides_of(cell)
   side = sides.max_by(one => @squared_length(@start(one), @end(one))) else panic("a cell has sides")
   twin = try @twins[side]
-  if @is_dark(twin / 3) or not @can_swap(side, twin) { return none }
+  if @is_dark(cell_of(twin)) or not @can_swap(side, twin) { return none }
   @swap(side, twin)
-  @owners[twin / 3] = none
-  twin / 3
+  @owners[cell_of(twin)] = none
+  cell_of(twin)
 }
 
 fn Tiling.has_shorter_swap(self, side: Int, twin: Int) -> Bool {
@@ -178,12 +189,12 @@ pub fn Tiling.add_side(edit self, from: Int, to: Int) -> List<Int> {
   ) else panic("the line leads onto the floor")
 
   // The corners on each side of the line are cut off as they come, as in building a convex hull.
-  var cells: List<Int> = [first / 3], triangles = List<[Int; 3]>()
+  var cells: List<Int> = [cell_of(first)], triangles = List<[Int; 3]>()
   var right: List<Int> = [from, @end(first)], left: List<Int> = [from, @far(first)]
   var crossed = after(first)
   loop {
     entrance = @twins[crossed] else panic("the line crosses no wall")
-    cells.push(entrance / 3)
+    cells.push(cell_of(entrance))
     corner = @far(entrance)
     bend = @turn(from, to, corner)
     if bend != :left {
@@ -207,7 +218,7 @@ fn Tiling.replace_cells(edit self, cells: [Int], triangles: [[Int; 3]]) {
   var sides = List<Int>()
   for i, cell in cells {
     for place, corner in triangles[i] {
-      side = 3 * cell + place
+      side = sides_of(cell)[place]
       @starts[side] = corner
       sides.push(side)
       if @twins[side] is some(twin) { sides.push(twin) }

@@ -8,12 +8,12 @@ import ./tests/plain
 fn expect_sound(room: Room, tiling: Tiling) {
   mesh = Mesh.of_cells(room, tiling.cells())
   for side in 0..3 * mesh.cells.size {
-    expect tiling.twin(side).map(twin => twin / 3) == mesh.cells[side / 3].neighbors[side % 3]
+    expect tiling.twin(side).map(twin => cell_of(twin)) == mesh.cells[side / 3].neighbors[side % 3]
     if tiling.twin(side) is some(twin) { expect tiling.twin(twin) == side }
   }
 
   for corner, fan in mesh.fans {
-    expect tiling.sides_from(corner).map(side => side / 3).sorted() == fan
+    expect tiling.sides_from(corner).map(side => cell_of(side)).sorted() == fan
   }
 }
 
