@@ -40,8 +40,7 @@ pub fn Boundary.wall(self, number: Int) -> Wall {
   Wall { from: @corners[number], to: @corners[@next(number)] }
 }
 
-// Whether the room is above this wall.
-pub fn Boundary.is_floor(self, number: Int) -> Bool {
+pub fn Boundary.has_floor_above(self, number: Int) -> Bool {
   found = @wall(number)
   found.from < found.to
 }

@@ -16,16 +16,16 @@ fn each_triangle(room: Room, visit: fn([Int; 3])) {
   var chains = List.filled(boundary.corners.size, List<Int>())
   for stop in room.stops {
     for number in [boundary.previous(stop.corner), stop.corner] {
-      bend = if boundary.is_floor(number) { Turn.right } else { Turn.left }
+      bend = if boundary.has_floor_above(number) { Turn.right } else { Turn.left }
       extend_chain(boundary.corners, edit chains[number], stop.corner, bend, visit)
     }
 
     // These walls matter only if they face the corner, with the room's inside in between.
-    if stop.below is some(number) and boundary.is_floor(number) {
+    if stop.below is some(number) and boundary.has_floor_above(number) {
       extend_chain(boundary.corners, edit chains[number], stop.corner, :right, visit)
     }
 
-    if stop.above is some(number) and not boundary.is_floor(number) {
+    if stop.above is some(number) and not boundary.has_floor_above(number) {
       extend_chain(boundary.corners, edit chains[number], stop.corner, :left, visit)
     }
   }

@@ -1,8 +1,8 @@
 // The region from which one lamp lights a whole room, which geometers call its kernel. It's what
 // lies on the inner side of every wall.
 //
-// Walls that lead rightward bound it from below, and those that lead leftward from above. It
-// reaches as far to each side as that floor stays under that ceiling, and upright walls allow.
+// Walls that lead rightward make its bottom, and those that lead leftward its top. It reaches as
+// far to each side as the bottom stays under the top, and upright walls allow.
 
 part proofs/region
 
@@ -14,30 +14,30 @@ import ./proofs/halfplanes { Heading, comparing_uprights, gap, ordering_places, 
 import ./room { Room }
 
 // It's convex and includes its edge. It's never empty, but may be just a segment or a point.
-pub type Region { floor: Envelope, ceiling: Envelope, left: Line, right: Line }
-  claim @floor.is_convex(:rightward) and @ceiling.is_convex(:leftward)
+pub type Region { bottom: Envelope, top: Envelope, left: Line, right: Line }
+  claim @bottom.is_convex(:rightward) and @top.is_convex(:leftward)
   claim Heading.rightward.starts_at(@left) and Heading.leftward.starts_at(@right)
-  claim @floor.lines.size > 0 and @ceiling.lines.size > 0
+  claim @bottom.lines.size > 0 and @top.lines.size > 0
   claim every place: Place {
     if place.scale > 0 { @left.leaves_room_with(@right, place) }
   }
   claim every place: Place {
     if place.scale > 0 and @left.at(place) >= 0 and @right.at(place) >= 0 {
-      has_headroom(@floor, @ceiling, place)
+      has_headroom(@bottom, @top, place)
     }
   }
 
-// If the place is on the floor then it's under the ceiling, and the other way round.
-spec fn has_headroom(floor: Envelope, ceiling: Envelope, place: Place) -> Bool {
-  (if floor.touches(place) { ceiling.allows(place) })
-    and (if ceiling.touches(place) { floor.allows(place) })
+// If the place is on the bottom then it's under the top, and the other way round.
+spec fn has_headroom(bottom: Envelope, top: Envelope, place: Place) -> Bool {
+  (if bottom.touches(place) { top.allows(place) })
+    and (if top.touches(place) { bottom.allows(place) })
 }
 
 // The places that the region stands for.
 internal spec fn Region.contains(self, place: Place) -> Bool {
   place.scale > 0
-    and @floor.allows(place)
-    and @ceiling.allows(place)
+    and @bottom.allows(place)
+    and @top.allows(place)
     and @left.at(place) >= 0
     and @right.at(place) >= 0
 }
@@ -49,8 +49,8 @@ internal fn find_region(walls: [Wall]) -> Region? {
     every place: Place { region.contains(place) == is_within(walls, place) }
   }
 
-  floor = Envelope(walls.filter(wall => wall.from.x < wall.to.x))
-  ceiling = Envelope(walls.filter(wall => wall.from.x > wall.to.x))
+  bottom = Envelope(walls.filter(wall => wall.from.x < wall.to.x))
+  top = Envelope(walls.filter(wall => wall.from.x > wall.to.x))
   var span = Span {}
   for at, wall in walls {
     invariant span.allows_all_within(walls)
@@ -59,13 +59,12 @@ internal fn find_region(walls: [Wall]) -> Region? {
     if wall.from.x == wall.to.x { span.narrow(Line.along(wall)) }
   }
 
-  keep_floor_under_ceiling(floor, ceiling, edit span)
+  keep_bottom_under_top(bottom, top, edit span)
 
   // Each limit follows from the walls, so an empty span means an empty region.
   prove span.allows_all_within(walls)
   prove every place: Place {
-    is_within(walls, place)
-      == (span.allows(place) and floor.allows(place) and ceiling.allows(place))
+    is_within(walls, place) == (span.allows(place) and bottom.allows(place) and top.allows(place))
   }
 
   if span.is_ruled_out { return none }
@@ -80,21 +79,21 @@ internal fn find_region(walls: [Wall]) -> Region? {
   }
 
   proof width.allows_everything()
-  region = Region { floor, ceiling, left, right }
+  region = Region { bottom, top, left, right }
   proof region.having_a_place()
   region
 }
 
 // Goes from left to right, through each pair of lines of which one is straight above the other.
-fn keep_floor_under_ceiling(floor: Envelope, ceiling: Envelope, edit span: Span) {
-  proved require floor.is_convex(:rightward) and ceiling.is_convex(:leftward)
-  claim floor.lines.size > 0 and ceiling.lines.size > 0
+fn keep_bottom_under_top(bottom: Envelope, top: Envelope, edit span: Span) {
+  proved require bottom.is_convex(:rightward) and top.is_convex(:leftward)
+  claim bottom.lines.size > 0 and top.lines.size > 0
   claim every place: Place {
-    if span.allows(place) { has_headroom(floor, ceiling, place) }
+    if span.allows(place) { has_headroom(bottom, top, place) }
   }
 
   claim every place: Place {
-    if (old span).allows(place) and floor.allows(place) and ceiling.allows(place) {
+    if (old span).allows(place) and bottom.allows(place) and top.allows(place) {
       span.allows(place)
     }
   }
@@ -103,45 +102,43 @@ fn keep_floor_under_ceiling(floor: Envelope, ceiling: Envelope, edit span: Span)
     if span.allows(place) { (old span).allows(place) }
   }
 
-  var lower = 0, upper = ceiling.lines.size - 1
+  var lower = 0, upper = top.lines.size - 1
   loop {
     invariant every place: Place {
-      if span.allows(place) and is_passed(floor, ceiling, lower, upper, place) {
-        has_headroom(floor, ceiling, place)
+      if span.allows(place) and is_passed(bottom, top, lower, upper, place) {
+        has_headroom(bottom, top, place)
       }
     }
 
-    span.narrow(floor.lines[lower].cancel_y(ceiling.lines[upper]))
+    span.narrow(bottom.lines[lower].cancel_y(top.lines[upper]))
     prove every place: Place {
       if span.allows(place)
-          and floor.spans(:rightward, lower, place)
-          and ceiling.spans(:leftward, upper, place) {
-        has_headroom(floor, ceiling, place)
+          and bottom.spans(:rightward, lower, place)
+          and top.spans(:leftward, upper, place) {
+        has_headroom(bottom, top, place)
       }
     } by {
-      comparing_a_pair(floor, ceiling, lower, upper, place)
+      comparing_a_pair(bottom, top, lower, upper, place)
     }
 
-    if lower == floor.joints.size and upper == 0 { return }
+    if lower == bottom.joints.size and upper == 0 { return }
 
-    floor_bends_first = upper == 0
-      or (lower < floor.joints.size and floor.joints[lower].is_left_of(ceiling.joints[upper - 1]))
+    bottom_bends_first = upper == 0
+      or (lower < bottom.joints.size and bottom.joints[lower].is_left_of(top.joints[upper - 1]))
     prove every place: Place {
       if span.allows(place)
-          and (if floor_bends_first {
-            is_passed(floor, ceiling, lower + 1, upper, place)
+          and (if bottom_bends_first {
+            is_passed(bottom, top, lower + 1, upper, place)
           } else {
-            is_passed(floor, ceiling, lower, upper - 1, place)
+            is_passed(bottom, top, lower, upper - 1, place)
           }) {
-        has_headroom(floor, ceiling, place)
+        has_headroom(bottom, top, place)
       }
     } by {
-      if lower < floor.joints.size and upper > 0 {
-        moving_past(floor, ceiling, lower, upper, place)
-      }
+      if lower < bottom.joints.size and upper > 0 { moving_past(bottom, top, lower, upper, place) }
     }
 
-    if floor_bends_first { lower += 1 } else { upper -= 1 }
+    if bottom_bends_first { lower += 1 } else { upper -= 1 }
   }
 }
 
@@ -223,10 +220,10 @@ spec fn Region.is_hull_of(self, corners: [Position]) -> Bool {
 pub fn Region.corners(self) -> List<Position> {
   claim result.size > 0 and @is_hull_of(result)
 
-  below = @floor.corners_between(@left, @right)
-  above = @ceiling.corners_between(@right, @left)
-  spec on_floor = below
-  spec on_ceiling = above
+  below = @bottom.corners_between(@left, @right)
+  above = @top.corners_between(@right, @left)
+  spec on_bottom = below
+  spec on_top = above
   spots = below + above
   var corners = spots.map(spot => spot.position())
   prove every i, spot in spots { corners[i].place().is_same_as(spot.place()) }
@@ -234,7 +231,7 @@ pub fn Region.corners(self) -> List<Position> {
   corners.dedup()
   prove stand_at(corners, spots)
   if corners.size > 1 and corners[0] == corners[corners.size - 1] { corners.pop() }
-  proof @outlining(on_floor, on_ceiling, corners)
+  proof @outlining(on_bottom, on_top, corners)
   corners
 }
 
@@ -246,7 +243,7 @@ pub fn Region.has(self, point: Point) -> Bool {
   if @left.side(spot) < 0 or @right.side(spot) < 0 { return false }
 
   upright = Line.upright_at(spot)
-  @floor.line_at(upright).side(spot) >= 0 and @ceiling.line_at(upright.flipped()).side(spot) >= 0
+  @bottom.line_at(upright).side(spot) >= 0 and @top.line_at(upright.flipped()).side(spot) >= 0
 }
 
 // Where to put the single lamp. A wrong place would leave shadows, so it's checked against each
@@ -282,12 +279,12 @@ fn Region.best_spot(self, room: Room) -> Spot {
   if @has(rounded) { Spot.of(rounded) } else { middle }
 }
 
-// Halfway between the two ends, and there halfway between the floor and the ceiling.
+// Halfway between the two ends, and there halfway between the bottom and the top.
 fn Region.middle(self) -> Spot {
-  left_end = @left.meet(@floor.line_at(@left))
-  right_end = @right.meet(@ceiling.line_at(@right))
+  left_end = @left.meet(@bottom.line_at(@left))
+  right_end = @right.meet(@top.line_at(@right))
   facing_right = Line.upright_at(left_end.halfway_to(right_end))
   facing_left = facing_right.flipped()
-  bottom = facing_right.meet(@floor.line_at(facing_right))
-  bottom.halfway_to(facing_left.meet(@ceiling.line_at(facing_left)))
+  lowest = facing_right.meet(@bottom.line_at(facing_right))
+  lowest.halfway_to(facing_left.meet(@top.line_at(facing_left)))
 }

@@ -173,7 +173,7 @@ fn Room.first_pillar_out_of_place(self) -> Int? {
     var outside = 0
     if stop.below is some(wall) {
       outside = on_the_left[@boundary.ring_of(wall)] else panic("the sweep has met that ring")
-      if not @boundary.is_floor(wall) { outside -= 1 }
+      if not @boundary.has_floor_above(wall) { outside -= 1 }
     }
 
     on_the_left[ring] = if ring == 0 { outside + 1 } else { outside }

@@ -3,59 +3,47 @@
 part of region
 
 // The place is left of where one of these two lines takes over.
-spec fn is_passed(
-  floor: Envelope,
-  ceiling: Envelope,
-  lower: Int,
-  upper: Int,
-  place: Place,
-) -> Bool {
-  (0 < lower <= floor.joints.size and gap(floor.joints[lower - 1].place(), place) < 0)
-    or (0 <= upper < ceiling.joints.size and gap(ceiling.joints[upper].place(), place) < 0)
+spec fn is_passed(bottom: Envelope, top: Envelope, lower: Int, upper: Int, place: Place) -> Bool {
+  (0 < lower <= bottom.joints.size and gap(bottom.joints[lower - 1].place(), place) < 0)
+    or (0 <= upper < top.joints.size and gap(top.joints[upper].place(), place) < 0)
 }
 
-// Where two lines form the floor and the ceiling, it's enough to compare those.
-proof fn comparing_a_pair(
-  floor: Envelope,
-  ceiling: Envelope,
-  lower: Int,
-  upper: Int,
-  place: Place,
-) {
-  require floor.is_convex(:rightward), ceiling.is_convex(:leftward), place.scale > 0
-  require floor.spans(:rightward, lower, place), ceiling.spans(:leftward, upper, place)
-  require floor.lines[lower].leaves_room_with(ceiling.lines[upper], place)
-  claim has_headroom(floor, ceiling, place)
+// Where two lines form the bottom and the top, it's enough to compare those.
+proof fn comparing_a_pair(bottom: Envelope, top: Envelope, lower: Int, upper: Int, place: Place) {
+  require bottom.is_convex(:rightward), top.is_convex(:leftward), place.scale > 0
+  require bottom.spans(:rightward, lower, place), top.spans(:leftward, upper, place)
+  require bottom.lines[lower].leaves_room_with(top.lines[upper], place)
+  claim has_headroom(bottom, top, place)
 
-  floor.taking_over(:rightward, lower, place)
-  ceiling.taking_over(:leftward, upper, place)
+  bottom.taking_over(:rightward, lower, place)
+  top.taking_over(:leftward, upper, place)
 }
 
 // Moving on past the nearer joint skips only places that the current pair of lines spans.
-proof fn moving_past(floor: Envelope, ceiling: Envelope, lower: Int, upper: Int, place: Place) {
-  require 0 <= lower < floor.joints.size, 0 < upper <= ceiling.joints.size, place.scale > 0
+proof fn moving_past(bottom: Envelope, top: Envelope, lower: Int, upper: Int, place: Place) {
+  require 0 <= lower < bottom.joints.size, 0 < upper <= top.joints.size, place.scale > 0
 
-  spec below = floor.joints[lower].place()
-  spec above = ceiling.joints[upper - 1].place()
+  spec below = bottom.joints[lower].place()
+  spec above = top.joints[upper - 1].place()
   claim if gap(below, above) > 0 and gap(below, place) < 0 { gap(above, place) < 0 }
   claim if gap(below, above) <= 0 and gap(above, place) < 0 { gap(below, place) < 0 }
 
   ordering_places(above, below, place)
 }
 
-// The left end of the floor is in the region.
+// The left end of the bottom is in the region.
 proof fn Region.having_a_place(self) {
   claim any place: Place { @contains(place) }
 
-  @floor.starting_at(:rightward, @left)
+  @bottom.starting_at(:rightward, @left)
 
   // This names the place that the claim says exists.
-  prove @contains(@floor.place_at(@left))
+  prove @contains(@bottom.place_at(@left))
 }
 
 proof fn Region.outlining(self, below: [Spot], above: [Spot], corners: [Position]) {
-  require @floor.is_traced_by(:rightward, @left, @right, below)
-  require @ceiling.is_traced_by(:leftward, @right, @left, above)
+  require @bottom.is_traced_by(:rightward, @left, @right, below)
+  require @top.is_traced_by(:leftward, @right, @left, above)
   require stand_at(corners, below + above)
   claim @is_hull_of(corners)
 
@@ -88,9 +76,9 @@ proof fn Region.outlining(self, below: [Spot], above: [Spot], corners: [Position
       if @contains(place) { fence.at(place) >= 0 }
     } by {
       if fence.b.value() >= 0 {
-        @floor.fencing(:rightward, @left, @right, below, fence, place)
+        @bottom.fencing(:rightward, @left, @right, below, fence, place)
       } else {
-        @ceiling.fencing(:leftward, @right, @left, above, fence, place)
+        @top.fencing(:leftward, @right, @left, above, fence, place)
       }
     }
   }

@@ -37,9 +37,9 @@ fn comb_on_its_side(size: Size) -> List<Point> {
 // A winding passage with rough walls.
 fn cave(size: Size) -> List<Point> {
   var rng = random.new(2)
-  floor = List.filled_by(size / 2, i => at(10 * i, (i % 40 - 20).abs() * 10 - rng.below(50)))
-  roof = List.filled_by(size / 2, i => at(10 * i, (i % 40 - 20).abs() * 10 + 1 + rng.below(50)))
-  floor + roof.reversed()
+  lower = List.filled_by(size / 2, i => at(10 * i, (i % 40 - 20).abs() * 10 - rng.below(50)))
+  upper = List.filled_by(size / 2, i => at(10 * i, (i % 40 - 20).abs() * 10 + 1 + rng.below(50)))
+  lower + upper.reversed()
 }
 
 // A round hall with a slanting alcove at every few corners. This is slow: it needs very many

@@ -23,12 +23,12 @@ pub fn hourglass(size: Size) -> List<Point> {
 
 // A corridor that follows six parabolas, up and down in turn. It has 12 * size + 2 corners.
 pub fn wave(size: Size) -> List<Point> {
-  floor = List.filled_by(6 * size + 1, i => {
+  lower_wall = List.filled_by(6 * size + 1, i => {
     height = 12 * (i % size) * (size - i % size)
     at(10 * size * i, if (i / size) % 2 == 0 { height } else { -height })
   })
 
-  floor + floor.reversed().map(corner => at(corner.x, corner.y + 4 * size * size))
+  lower_wall + lower_wall.reversed().map(corner => at(corner.x, corner.y + 4 * size * size))
 }
 
 // A corridor between two half circles, each drawn as this many walls.
