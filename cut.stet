@@ -1,6 +1,6 @@
 // Cuts what a lamp lights out of the dark cells of a tiling.
 
-import ./patches { Patch, find_patches }
+import ./patches { Patch, PatchTree, find_patches }
 import ./segment { Segment }
 import ./tiling { Tiling }
 
@@ -25,7 +25,7 @@ pub type Cut {
 
 // It always has the dark cells that the light shows whole, such as those at the lamp's own corner.
 pub fn Cut.new(tiling: Tiling, lamp: Int, manner: Manner) -> Cut {
-  (patches, work) = find_patches(tiling, lamp, manner.reach)
+  PatchTree { patches, work } = find_patches(tiling, lamp, manner.reach)
 
   // What it gains to take each patch, given the best choice of those that rest on it. An edge that
   // two patches share is free if both are taken, and if neither is.

@@ -25,18 +25,17 @@ pub fn Lookout.sees(edit self, lamp: Int, cell: Int) -> Bool {
   match @known[lamp] {
     :seen(cells) => cells.has(cell)
     :walked(earlier) => {
-      (is_clear, steps) = walk_to_lamp(@mesh, cell, lamp)
-      walked = earlier + steps
+      walk = walk_to_lamp(@mesh, cell, lamp)
+      walked = earlier + walk.steps
       @known[lamp] = if walked < @mesh.cells.size { :walked(walked) } else { :seen(@seen_by(lamp)) }
-      is_clear
+      walk.is_clear
     }
   }
 }
 
 fn Lookout.seen_by(self, lamp: Int) -> BitSet {
-  (patches, _) = find_patches(@tiling, lamp)
   var cells = BitSet()
-  for patch in patches {
+  for patch in find_patches(@tiling, lamp).patches {
     if patch.is_its_cell() { cells.add(patch.cell) }
   }
 

@@ -15,7 +15,7 @@ fn Part.outline(self, mesh: Mesh) -> List<Point> { @corners.map(corner => mesh.c
 fn cut_up(mesh: Mesh, lamps: [Int]) -> List<Part> {
   var pieces = List<Part>(), dark: List<Part> = [Part.whole_room(mesh.corners.size)]
   for lamp in lamps {
-    (view, _) = view_from(mesh, lamp)
+    view = view_from(mesh, lamp)
     spot = Place { x: mesh.corners[lamp].x, y: mesh.corners[lamp].y, scale: 1 }
     for part in replace(edit dark, []) {
       if not part.is_open_to(view) or part.count_lit_triangles(view) == 0 {

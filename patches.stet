@@ -1,9 +1,9 @@
 // Finds the patches that a lamp sees in a tiling.
 //
-// Light is followed from cell to cell, as in sight.stet. Whenever a beam meets a corner, that
-// corner and the two that bound the beam make a triangle that the lamp sees whole, which is called
-// a patch. A lamp's patches don't overlap, and each rests on the one before it, so they form a
-// tree.
+// Light is followed from cell to cell, as in sight.stet, which compares the ways to do that.
+// Whenever a beam meets a corner, that corner and the two that bound the beam make a triangle that
+// the lamp sees whole, which is called a patch. A lamp's patches don't overlap, and each rests on
+// the one before it, so they form a tree.
 //
 // Pillars split the light into hundreds of beams, which may then all cross the same thousands of
 // slivers. So beams that come to the same cell go on as one bundle. For that, a bundle waits at a
@@ -24,14 +24,18 @@ pub data Base { crossings: Int = 0, patch: Int? = none }
 // That's so just if the lamp sees the whole cell.
 pub fn Patch.is_its_cell(self) -> Bool { @crossings == 0 }
 
-// Each comes after the one that it rests on. Light is given up once it's gone through `reach` cells
-// without a dark patch. Also returns the work, which is about a step for each cell and each patch.
-pub fn find_patches(tiling: Tiling, lamp: Int, reach: Int = Int.max_value()) -> (List<Patch>, Int) {
+pub data PatchTree {
+  patches: List<Patch>,  // Each comes after the one that it rests on.
+  work: Int,             // What it took to find them: about one for each cell and each patch.
+}
+
+// Light is given up once it's gone through `reach` cells without a dark patch.
+pub fn find_patches(tiling: Tiling, lamp: Int, reach: Int = Int.max_value()) -> PatchTree {
   var light = Light { tiling, lamp, reach }
   for side in tiling.sides_from(lamp) { light.start(side) }
   while light.next_bundle() is some(bundle) { light.follow(bundle) }
   work = light.steps + light.patches.size
-  (take light.patches, work)
+  PatchTree { patches: take light.patches, work }
 }
 
 // `front` and then `waiting` from its end hold the bundles from right to left. Each one that waits

@@ -29,7 +29,7 @@ fn expect_right_patches(floor: Floor, edit rng: random.Rng) {
 
   for _ in 0..4 {
     lamp = rng.below(tiling.corners.size)
-    (patches, _) = find_patches(tiling, lamp)
+    patches = find_patches(tiling, lamp).patches
     expect patches.filter(patch => patch.is_its_cell()).map(patch => patch.cell).sorted()
       == cells.filter(
         cell => plain.lights(floor, tiling.corners[lamp], tiling.draw(tiling.cell(cell)))

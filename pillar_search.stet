@@ -319,14 +319,14 @@ fn Search.shorten(edit self, edit tiling: Tiling, cells: [Int]) {
 // It's the same in any tiling, so it's only worked out once.
 fn Search.view(edit self, tiling: Tiling, lamp: Int) -> edit BitSet {
   if @views[lamp] is none {
-    (patches, work) = find_patches(tiling, lamp)
+    tree = find_patches(tiling, lamp)
     var corners = BitSet()
-    for patch in patches {
+    for patch in tree.patches {
       for corner in patch.corners { corners.add(corner) }
     }
 
     @views[lamp] = corners
-    @budget.spend(cost.view_through_tiling(work, @views.size))
+    @budget.spend(cost.view_through_tiling(tree.work, @views.size))
   }
 
   @views[lamp] else panic("the corner was looked from")

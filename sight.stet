@@ -1,4 +1,19 @@
-// Finds what a corner sees, by following its light from each triangle into the next.
+// Finds what a corner sees, by following its light from each cell into the next. A beam of light
+// enters a cell through one side, and the cell's far corner may split it in two.
+//
+// Five functions say what a lamp sees. These two are proved never to report a cell that's partly
+// hidden, and every cell that one of several lamps gets has passed one of them:
+// - `cells_seen_from` lists all the cells that a lamp sees whole. Rooms without pillars are thinned
+//   by it, and with pillars it's the last check on a lamp that has many cells.
+// - `is_seen_from` answers for one cell. It's the last check on a lamp that has few.
+//
+// That those two miss no cell is only tested. So is all that the other three say, which is why
+// their answers only guide a choice:
+// - `view_from` gives the corners that a lamp sees, for the search in a room without pillars.
+// - `walk_to_lamp` answers for one cell, and is quick to say no. A Lookout tries it first.
+// - `find_patches`, in patches.stet, follows light through a tiling that's still being recut, and
+//   finds triangles that the lamp sees even if they aren't cells yet. It serves the search in a
+//   room with pillars, and a Lookout once walking gets costly.
 
 import bitset { BitSet }
 import ./geometry { Point, Triangle, turn }
@@ -77,12 +92,14 @@ fn Beam.takes_in(self, mesh: Mesh, lamp: Int, corner: Int) -> Bool {
     and turn(mesh.corners[lamp], mesh.corners[@left], mesh.corners[corner]) != :left
 }
 
-// The same answer, found by going from the cell toward the lamp. It isn't proved, but it's much
-// quicker to say no, since what hides a cell from most lamps is usually close to it. Also returns
-// how many cells it went through.
-pub fn walk_to_lamp(mesh: Mesh, cell: Int, lamp: Int) -> (Bool, Int) {
+// Whether the lamp sees all of the cell, and how many cells it took to find out.
+pub data Walk { is_clear: Bool, steps: Int }
+
+// Answers as `is_seen_from` does, by going from the cell toward the lamp. It's much quicker to say
+// no, since what hides a cell from most lamps is usually close to it.
+pub fn walk_to_lamp(mesh: Mesh, cell: Int, lamp: Int) -> Walk {
   var here = mesh.cells[cell], steps = 1
-  if here.corners.has(lamp) { return (true, steps) }
+  if here.corners.has(lamp) { return Walk { is_clear: true, steps } }
 
   // If two sides face the lamp, the walls at the corner between them shade one.
   source = mesh.corners[lamp]
@@ -95,7 +112,7 @@ pub fn walk_to_lamp(mesh: Mesh, cell: Int, lamp: Int) -> (Bool, Int) {
     (true, false, false) => 0
     (false, true, false) => 1
     (false, false, true) => 2
-    else => return (false, steps)
+    else => return Walk { is_clear: false, steps }
   }
 
   left = mesh.corners[here.corners[side]]
@@ -105,7 +122,7 @@ pub fn walk_to_lamp(mesh: Mesh, cell: Int, lamp: Int) -> (Bool, Int) {
     entrance = place_in(mesh.cells[nearer], here.corners[(side + 1) % 3])
     here = mesh.cells[nearer]
     far = here.corners[(entrance + 2) % 3]
-    if far == lamp { return (true, steps) }
+    if far == lamp { return Walk { is_clear: true, steps } }
     if turn(source, right, mesh.corners[far]) != :left {
       side = (entrance + 1) % 3
     } else if turn(source, left, mesh.corners[far]) != :right {
@@ -115,19 +132,22 @@ pub fn walk_to_lamp(mesh: Mesh, cell: Int, lamp: Int) -> (Bool, Int) {
     }
   }
 
-  (false, steps)
+  Walk { is_clear: false, steps }
 }
 
 // The corners that a lamp lights, and its own. One that only a single ray could reach, between two
 // other corners, is left out.
-pub data View { lamp: Int, corners: BitSet }
+pub data View {
+  lamp: Int,
+  corners: BitSet,
+  cells_reached: Int,  // How many cells the light came to, which is what the time depends on.
+}
 
 pub fn View.has_ends_of(self, segment: Segment) -> Bool {
   @corners.has(segment.from) and @corners.has(segment.to)
 }
 
-// Also returns how many cells the light reached, which is what the time depends on.
-pub fn view_from(mesh: Mesh, lamp: Int) -> (View, Int) {
+pub fn view_from(mesh: Mesh, lamp: Int) -> View {
   var corners = BitSet(), beams = first_beams(mesh, lamp), reached = mesh.fans[lamp].size
   for cell in mesh.fans[lamp] {
     for corner in mesh.cells[cell].corners { corners.add(corner) }
@@ -142,7 +162,7 @@ pub fn view_from(mesh: Mesh, lamp: Int) -> (View, Int) {
     }
   }
 
-  (View { lamp, corners }, reached)
+  View { lamp, corners, cells_reached: reached }
 }
 
 // The light that leaves the cells at the lamp's own corner.

@@ -18,7 +18,7 @@ fn expect_right_sight(outline: [Point]) {
     expect cells_seen_from(mesh, lamp).sorted() == expected
 
     // A view has no hidden corner, and lacks none unless another is in line with it.
-    (view, _) = view_from(mesh, lamp)
+    view = view_from(mesh, lamp)
     for number, corner in mesh.corners {
       in_line = mesh.corners.count(other => plain.area(point, corner, other) == 0)
       if view.corners.has(number) {
@@ -55,7 +55,7 @@ test "each corner of a room with pillars sees the right triangles" (seed: Int) {
     expect cells_seen_from(mesh, lamp).sorted() == expected
     for cell in 0..mesh.cells.size {
       expect is_seen_from(mesh, lamp, cell) == expected.has(cell)
-      expect walk_to_lamp(mesh, cell, lamp).0 == expected.has(cell)
+      expect walk_to_lamp(mesh, cell, lamp).is_clear == expected.has(cell)
     }
   }
 }
@@ -80,5 +80,5 @@ test "a pillar's shadow hides a triangle, even if its three corners are lit" {
   ])
   expect mesh.triangles[0] == shaded
   expect cells_seen_from(mesh, 0).sorted() == [4, 5, 6, 7]
-  expect not is_seen_from(mesh, 0, 0) and not walk_to_lamp(mesh, 0, 0).0
+  expect not is_seen_from(mesh, 0, 0) and not walk_to_lamp(mesh, 0, 0).is_clear
 }

@@ -20,9 +20,9 @@ pub fn Survey.corner_count(self) -> Size { @views.size }
 // Works out a corner's view, unless that's been done.
 pub fn Survey.look_from(edit self, corner: Int) {
   if @views[corner] is not none { return }
-  (view, cells_reached) = view_from(@mesh, corner)
+  view = view_from(@mesh, corner)
+  @budget.spend(cost.view_through_mesh(view.cells_reached, @views.size))
   @views[corner] = view
-  @budget.spend(cost.view_through_mesh(cells_reached, @views.size))
 }
 
 pub fn Survey.view(self, corner: Int) -> read View {
