@@ -121,7 +121,10 @@ inline fn Light.follow(edit self, start: Bundle) {
       exit = before(bundle.entrance)
     } else {
       from_left = @bearing(@beams[bundle.leftmost].left, far)
-      if from_left != :left { return @split(bundle, far, (from_right, from_left)) }
+      if from_left != :left {
+        return @split(bundle, far, Bearings { from_right, from_left })
+      }
+
       if @waiting.last() is some(other) and other.entrance == before(bundle.entrance) {
         bundle = @join(bundle, @waiting.pop() else panic("one is waiting"))
       }
@@ -159,64 +162,106 @@ inline fn Ray.recount(edit self, from: Mileage, to: Mileage) {
   @since.lit_cells += to.lit_cells - from.lit_cells
 }
 
+// The beam of a bundle that a corner is in, or that has the corner in the shadow on its left.
+data Hit {
+  number: Int,
+  count: Int,  // How many of the bundle's beams there are from the right up to this one.
+  bearings: Bearings,
+}
+
+// Which side a corner is on of a ray on the right, and of one on the left.
+data Bearings { from_right: Turn, from_left: Turn }
+
+// What a new patch leaves for the beams that pass on each side of its far corner.
+data Fork { right_base: Base, left_base: Base, is_dark: Bool }
+
 // Parts a bundle at its cell's far corner, which has these bearings from the two outermost rays.
-inline fn Light.split(edit self, bundle: Bundle, far: Int, bearings: (Turn, Turn)) {
-  (number, count) = if bundle.size == 1 { (bundle.rightmost, 1) } else { @find_beam(bundle, far) }
-  beam = @beams[number]
-  (from_right, from_left) = if bundle.size == 1 {
-    bearings
+inline fn Light.split(edit self, bundle: Bundle, far: Int, bearings: Bearings) {
+  hit = if bundle.size == 1 {
+    Hit { number: bundle.rightmost, count: 1, bearings }
   } else {
-    (@bearing(beam.right, far), @bearing(beam.left, far))
+    @find_beam(bundle, far)
   }
 
-  var right = Bundle { ..bundle, leftmost: number, size: count }
-  var left = Bundle { ..bundle, rightmost: beam.leftward, size: bundle.size - count }
+  beam = @beams[hit.number]
+  var right = Bundle { ..bundle, leftmost: hit.number, size: hit.count }
+  var left = Bundle { ..bundle, rightmost: beam.leftward, size: bundle.size - hit.count }
 
   // Otherwise the corner is in the shadow between two beams.
-  if from_left != :left {
-    Mileage { sides, lit_cells } = bundle.mileage
-    right_base = Base { crossings: sides - beam.right.since.sides, patch: @patches.size }
-    left_base = Base { crossings: sides - beam.left.since.sides, patch: @patches.size }
-    is_dark = beam.right.since.lit_cells == lit_cells
-      and beam.left.since.lit_cells == lit_cells
-      and @tiling.is_dark(cell_of(bundle.entrance))
-    @patches.push(Patch {
-      corners: [beam.right.corner, far, beam.left.corner],
-      cell: cell_of(bundle.entrance),
-      base: beam.base,
-      crossings: right_base.crossings + left_base.crossings,
-      is_dark,
-    })
-
-    if is_dark { (right.reach, left.reach) = (@reach, @reach) }
-    if from_left == :right and @tiling.twin(before(bundle.entrance)) is not none {
-      @add_on_the_right(edit left, Beam { ..beam, right: Ray { corner: far }, base: left_base })
-    }
-
-    if from_right == :left {
-      @beams[number].left = Ray { corner: far }
-      @beams[number].base = right_base
-    } else {
-      right.leftmost = beam.rightward
-      right.size -= 1
-    }
+  if hit.bearings.from_left != :left {
+    fork = @add_patch(bundle, beam, far)
+    if fork.is_dark { (right.reach, left.reach) = (@reach, @reach) }
+    @divide_beam(hit, far, fork, edit right, edit left)
   }
 
   @send(right, after(bundle.entrance))
   @send(left, before(bundle.entrance))
 }
 
-// The leftmost beam whose right ray isn't left of the corner, and how many there are up to it from
-// the right. It looks from both ends, since a corner usually parts just a few from the rest.
-fn Light.find_beam(edit self, bundle: Bundle, corner: Int) -> (Int, Int) {
+// Finds the leftmost beam whose right ray isn't left of the corner. It looks from both ends, since
+// a corner usually parts just a few from the rest.
+fn Light.find_beam(edit self, bundle: Bundle, corner: Int) -> Hit {
   var right = bundle.rightmost, left = bundle.leftmost, passed = 0
   loop {
     @steps += 1
-    if @bearing(@beams[left].right, corner) != :right { return (left, bundle.size - passed) }
+    if @bearing(@beams[left].right, corner) != :right {
+      return @hit(left, bundle.size - passed, corner)
+    }
+
     passed += 1
     next = @beams[right].leftward
-    if @bearing(@beams[next].right, corner) == :right { return (right, passed) }
+    if @bearing(@beams[next].right, corner) == :right { return @hit(right, passed, corner) }
     (right, left) = (next, @beams[left].rightward)
+  }
+}
+
+inline fn Light.hit(self, number: Int, count: Int, corner: Int) -> Hit {
+  from_right = @bearing(@beams[number].right, corner)
+  from_left = @bearing(@beams[number].left, corner)
+  Hit { number, count, bearings: Bearings { from_right, from_left } }
+}
+
+// Adds the patch that one of a bundle's beams makes with the far corner of its cell.
+inline fn Light.add_patch(edit self, bundle: Bundle, beam: Beam, far: Int) -> Fork {
+  cell = cell_of(bundle.entrance)
+  Mileage { sides, lit_cells } = bundle.mileage
+  right_base = Base { crossings: sides - beam.right.since.sides, patch: @patches.size }
+  left_base = Base { crossings: sides - beam.left.since.sides, patch: @patches.size }
+  is_dark = beam.right.since.lit_cells == lit_cells
+    and beam.left.since.lit_cells == lit_cells
+    and @tiling.is_dark(cell)
+  @patches.push(Patch {
+    corners: [beam.right.corner, far, beam.left.corner],
+    cell,
+    base: beam.base,
+    crossings: right_base.crossings + left_base.crossings,
+    is_dark,
+  })
+
+  Fork { right_base, left_base, is_dark }
+}
+
+// The beam that was hit is the leftmost of `right`. What passes left of the corner moves to `left`,
+// unless a wall stops it there. The rest stays, if there is any.
+inline fn Light.divide_beam(
+  edit self,
+  hit: Hit,
+  far: Int,
+  fork: Fork,
+  edit right: Bundle,
+  edit left: Bundle,
+) {
+  beam = @beams[hit.number]
+  if hit.bearings.from_left == :right and @tiling.twin(before(left.entrance)) is not none {
+    @add_on_the_right(edit left, Beam { ..beam, right: Ray { corner: far }, base: fork.left_base })
+  }
+
+  if hit.bearings.from_right == :left {
+    @beams[hit.number].left = Ray { corner: far }
+    @beams[hit.number].base = fork.right_base
+  } else {
+    right.leftmost = beam.rightward
+    right.size -= 1
   }
 }
 
