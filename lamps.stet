@@ -8,6 +8,7 @@ import ./geometry { Place, is_within }
 import ./lighting
 import ./mesh { Mesh }
 import ./position
+import ./problem
 import ./region
 import ./room
 import ./visibility { sees_whole }
@@ -20,8 +21,8 @@ pub type Position = position.Position
 pub type Region = region.Region
 pub type Lamp = lighting.Lamp
 pub type Room = room.Room
-pub type Problem = room.Problem
-pub type PillarProblem = room.PillarProblem
+pub type Problem = problem.Problem
+pub type PillarProblem = problem.PillarProblem
 
 // Chooses lamps that light the whole room, and gives each of the room's triangles to one of them.
 pub fn place(room: Room) -> List<Lamp> {

@@ -1,54 +1,12 @@
-// Checks that an outline is a simple polygon, and that any pillars stand apart on its floor, by
-// sweeping across them from left to right.
+// A room, which is only made if its outline is a simple polygon and any pillars stand apart on its
+// floor.
 
 import ./boundary { Boundary }
 import ./geometry { Point, Turn, Wall, turn }
 import ./cover { walls_round }
-import ./lineup { Lineup }
+import ./problem { PillarProblem, Problem }
 import ./shape { enclose_the_same, is_tidied, tidying_keeps_the_shape, without_repeats }
-
-// Why an outline isn't a room.
-pub type Problem =
-  | too_few_corners
-  // They cross, touch or overlap, other than at the corner that joins them.
-  | walls_meet(Wall, Wall)
-
-Problem is Shown {
-  fn text(self) -> Text {
-    match self {
-      :too_few_corners => "a room needs at least three different corners"
-      :walls_meet(a, b) => "the wall from {a.from} to {a.to} meets the wall from {b.from} to {b.to}"
-    }
-  }
-}
-
-// Why a pillar can't be in a room, with its index in the caller's list. These aren't cases of
-// Problem, since a caller of `Room.new` would then have to match them too.
-pub type PillarProblem =
-  | pillar_has_too_few_corners(Int)
-  // It's outside the outline, or inside another pillar.
-  | pillar_out_of_place(Int)
-
-PillarProblem is Shown {
-  fn text(self) -> Text {
-    match self {
-      :pillar_has_too_few_corners(index) =>
-        "the {ordinal(index + 1)} pillar needs at least three different corners"
-      :pillar_out_of_place(index) =>
-        "the {ordinal(index + 1)} pillar is outside the outline or inside another pillar"
-    }
-  }
-}
-
-fn ordinal(number: Int) -> Text {
-  if number % 100 is 11..=13 { return "{number}th" }
-  match number % 10 {
-    1 => "{number}st"
-    2 => "{number}nd"
-    3 => "{number}rd"
-    else => "{number}th"
-  }
-}
+import ./sweep { Stop, find_stops }
 
 // A simple polygon, less any pillars. The floor is on the left of every wall.
 pub type Room {
@@ -57,9 +15,6 @@ pub type Room {
   internal readonly boundary: Boundary,     // Ring 0 is the outline, and the pillars follow.
   internal readonly stops: List<Stop>,      // One for each of its corners, from left to right.
 } where corners.size >= 3
-
-// A corner that the sweep came to, and the nearest walls straight below and above it.
-internal data Stop { corner: Int, below: Int?, above: Int? }
 
 // The outline may run either way round. A corner that's given twice in a row counts once, and so
 // does a first corner that's repeated at the end.
@@ -148,7 +103,7 @@ fn Room.of_rings(rings: [Ring]) -> Room fails Problem {
 
   var boundary = Boundary()
   for ring in rings { boundary.add_ring(ring.corners) }
-  stops = sweep(boundary) catch clash {
+  stops = find_stops(boundary) catch clash {
     as_given = clash.walls.map(number => {
       found = boundary.wall(number)
       if rings[boundary.ring_of(number)].is_reversed { found.backward() } else { found }
@@ -217,91 +172,4 @@ fn is_clockwise(corners: [Point]) -> Bool {
   leftmost = corners.find_min_by(corner => corner) else panic("an outline has corners")
   before = corners[(leftmost + corners.size - 1) % corners.size]
   turn(before, corners[leftmost], corners[(leftmost + 1) % corners.size]) == :right
-}
-
-// Two walls that meet where they shouldn't.
-type Clash { walls: [Int; 2] }
-
-// Shamos and Hoey's sweep. Corners with the same x are taken from the bottom up, as if the sweep
-// line leaned a little, so an upright wall is no special case.
-fn sweep(boundary: Boundary) -> List<Stop> fails Clash {
-  corners = boundary.corners[..]
-  var order = List.filled_by(corners.size, corner => corner)
-  order.sort_by(corner => corners[corner])
-
-  var stops = List<Stop>()
-  var crossed = Lineup()
-  for rank, corner in order {
-    if order.get(rank + 1) is some(twin) and corners[twin] == corners[corner] {
-      fail Clash { walls: [corner, twin] }
-    }
-
-    stops.push(pass_corner(boundary, corner, edit crossed))
-  }
-
-  stops
-}
-
-// Replaces the walls that end at a corner with those that start there.
-fn pass_corner(boundary: Boundary, corner: Int, edit crossed: Lineup) -> Stop fails Clash {
-  point = boundary.corners[corner]
-  crossed.move_above(number => level(boundary, number, point) == :above)
-  while crossed.above() is some(number) and level(boundary, number, point) == :on {
-    if number != corner and number != boundary.previous(corner) {
-      fail Clash { walls: [number, corner] }
-    }
-
-    crossed.remove_above()
-  }
-
-  stop = Stop { corner, below: crossed.below(), above: crossed.above() }
-  starting = walls_starting_at(boundary, corner)
-  for number in starting { crossed.insert_below(number) }
-
-  // Two walls are always neighbors on the sweep line before it reaches their crossing.
-  for pair in [(stop.below, starting.first()), (crossed.below(), stop.above)] {
-    if pair is (some(lower), some(upper))
-        and straddles(boundary, lower, upper)
-        and straddles(boundary, upper, lower) {
-      fail Clash { walls: [lower, upper] }
-    }
-  }
-
-  stop
-}
-
-// The walls whose left end is this corner, from the bottom up.
-fn walls_starting_at(boundary: Boundary, corner: Int) -> List<Int> fails Clash {
-  corners = boundary.corners[..]
-  before = boundary.previous(corner)
-  point = corners[corner]
-  after = corners[boundary.next(corner)]
-  match (corners[before] > point, after > point) {
-    (false, false) => []
-    (true, false) => [before]
-    (false, true) => [corner]
-    (true, true) => match level(boundary, before, after) {
-      :above => [before, corner]
-      :below => [corner, before]
-      :on => fail Clash { walls: [before, corner] }
-    }
-  }
-}
-
-type Level = above | on | below
-
-// Whether a point is above a wall's line, on it or below it.
-fn level(boundary: Boundary, number: Int, point: Point) -> Level {
-  Wall { from, to } = boundary.wall(number)
-  match if from < to { turn(from, to, point) } else { turn(to, from, point) } {
-    :left => :above
-    :straight => :on
-    :right => :below
-  }
-}
-
-// Whether one wall has an end on each side of another wall's line.
-fn straddles(boundary: Boundary, number: Int, other: Int) -> Bool {
-  Wall { from, to } = boundary.wall(number)
-  (level(boundary, other, from), level(boundary, other, to)) is (:above, :below) | (:below, :above)
 }
