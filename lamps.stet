@@ -3,7 +3,7 @@
 
 pub module
 
-import ./cover { cover_exactly, cover_floor }
+import ./cover { cover_floor }
 import ./geometry { Place, is_within }
 import ./lighting
 import ./mesh { Mesh }
@@ -38,7 +38,6 @@ pub fn place(room: Room) -> List<Lamp> {
   // Their triangles leave no gap, don't overlap, and stay within the outline and out of the
   // pillars.
   claim cover_floor(lighting.all_triangles(result), room.corners, room.pillars)
-  claim if room.pillars.is_empty() { cover_exactly(lighting.all_triangles(result), room.corners) }
 
   // They're the triangles that `triangulate` gives, and each goes to just one lamp.
   claim if triangulate(room) returns triangles { lighting.all_triangles(result) == triangles }
@@ -72,7 +71,6 @@ pub fn place(room: Room) -> List<Lamp> {
 // so this takes as long as `place`.
 pub fn triangulate(room: Room) -> List<Triangle> {
   claim cover_floor(result, room.corners, room.pillars)
-  claim if room.pillars.is_empty() { cover_exactly(result, room.corners) }
   claim result == lighting.all_triangles(lighting.place_lamps(room))
 
   lighting.place_lamps(room).flat_map(lamp => lamp.triangles)

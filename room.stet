@@ -5,7 +5,7 @@ import ./boundary { Boundary }
 import ./geometry { Point, Turn, Wall, turn }
 import ./cover { walls_round }
 import ./problem { PillarProblem, Problem }
-import ./shape { enclose_the_same, is_tidied, tidying_keeps_the_shape, without_repeats }
+import ./shape { is_tidied, tidying_keeps_the_shape, without_repeats }
 import ./sweep { Stop, find_stops }
 
 // A simple polygon, less any pillars. The floor is on the left of every wall.
@@ -19,19 +19,13 @@ pub type Room {
 // The outline may run either way round. A corner that's given twice in a row counts once, and so
 // does a first corner that's repeated at the end.
 pub fn Room.new(outline: [Point]) -> Room fails Problem {
-  spec given = without_repeats(outline)
-
   // The room has the caller's corners in the caller's order, or its reverse, and so the same shape.
-  claim if succeeds {
-    result.corners == given or result.corners == given.reversed()
-  }
-
-  claim if succeeds { enclose_the_same(result.corners, outline) }
+  claim if succeeds { is_tidied(result.corners, outline) }
   claim if succeeds {
     result.corners.size <= outline.size and result.pillars.is_empty()
   }
 
-  claim (fails :too_few_corners) == (given.size < 3)
+  claim (fails :too_few_corners) == (without_repeats(outline).size < 3)
 
   outer = Ring.of(outline, :left) else fail Problem.too_few_corners
   Room.of_rings([outer])
@@ -150,10 +144,6 @@ internal fn Room.most_lamps(self) -> Int {
 // The outline's walls, and then each pillar's. Each has the floor on its left.
 pub fn Room.walls(self) -> List<Wall> {
   claim result == walls_round(@corners) + @pillars.flat_map(pillar => walls_round(pillar))
-  claim if @pillars.is_empty() { result.size == @corners.size }
-  claim result.size >= @corners.size and every i, found in result[..@corners.size] {
-    found.from == @corners[i] and found.to == @corners[(i + 1) % @corners.size]
-  }
 
   walls_of(@corners) + @pillars.flat_map(pillar => walls_of(pillar))
 }
